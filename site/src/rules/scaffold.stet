@@ -1,0 +1,87 @@
+// The wall is divided into bays, and the scaffold in each bay rises from the ground in levels.
+// All prices are in whole pounds, for one year's hire.
+
+pub const bay_count = 24
+pub const top_level = 16
+pub const bay_meters = 5
+pub const level_meters = 4
+
+pub type Bay = Int where 0 <= it < bay_count
+
+// The ground is level 0, and needs no scaffold.
+pub type Level = Int where 0 <= it <= top_level
+
+// The bays that a job has to work from, and the level that it has to get up to.
+pub data Reach { first: Bay, last: Bay, level: Level } where first <= last
+
+pub fn Reach.needs(self, bay: Int, level: Int) -> Bool {
+  @first <= bay <= @last and 1 <= level <= @level
+}
+
+// The price of one level in one bay. Each is dearer than the last, since it's hoisted further.
+pub fn level_price(level: Level) -> Int { 500 + 100 * level }
+
+// The price of one bay, from the ground up to this level.
+pub fn bay_price(height: Level) -> Int {
+  // It pays for each level once, with all of those beneath the top one.
+  claim result == levels_added_up(height)
+
+  500 * height + 50 * height * (height + 1)
+}
+
+spec fn levels_added_up(height: Level) -> Int {
+  if height == 0 { 0 } else { levels_added_up(height - 1) + level_price(height) }
+}
+
+// One year's scaffold. It has just a height for each bay, so no level can stand without those
+// beneath it, and no bay can be there twice.
+pub type Scaffold { pub readonly heights: List<Level> }
+  claim @heights.size == bay_count
+
+pub fn Scaffold.new() -> Scaffold {
+  claim every height in result.heights { height == 0 }
+  claim result.price() == 0
+
+  Scaffold { heights: List<Level>.filled(bay_count, 0) }
+}
+
+pub fn Scaffold.has(self, bay: Bay, level: Int) -> Bool { 1 <= level <= @heights[bay] }
+
+pub fn Scaffold.price(self) -> Int { @heights.sum(bay_price) }
+
+// Raises whichever bays are too low for this job.
+pub fn Scaffold.extend(edit self, reach: Reach) {
+  claim every bay: Bay {
+    every level: Level {
+      @has(bay, level) == (old @has(bay, level) or reach.needs(bay, level))
+    }
+  }
+
+  // What a job is quoted for scaffold is exactly what it adds to the price.
+  claim @price() == old @price() + old @extra_for(reach)
+
+  spec before = @heights
+  for bay in reach.first..reach.last + 1 {
+    invariant @heights.size == bay_count and @heights[bay..] == before[bay..]
+    invariant @heights.sum(bay_price)
+      == before.sum(bay_price)
+        + before[reach.first..bay].sum(height => price_to_raise(height, reach.level))
+
+    @heights[bay] = max(@heights[bay], reach.level)
+  }
+}
+
+// The price of the levels that this job needs, and that aren't there yet.
+pub fn Scaffold.extra_for(self, reach: Reach) -> Int {
+  // Somebody else's scaffold never makes a job dearer.
+  claim 0 <= result <= reach.price_alone()
+
+  @heights[reach.first..reach.last + 1].sum(height => price_to_raise(height, reach.level))
+}
+
+fn price_to_raise(from: Level, to: Level) -> Int {
+  if from < to { bay_price(to) - bay_price(from) } else { 0 }
+}
+
+// What the job's scaffold would cost if it shared with nobody.
+pub fn Reach.price_alone(self) -> Int { (@last - @first + 1) * bay_price(@level) }

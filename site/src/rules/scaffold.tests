@@ -1,0 +1,39 @@
+fn scaffold_for(reaches: [Reach]) -> Scaffold {
+  var scaffold = Scaffold()
+  for reach in reaches { scaffold.extend(reach) }
+  scaffold
+}
+
+test "a bay's price includes every level beneath its top" {
+  expect bay_price(0) == 0
+  expect bay_price(1) == 600
+  expect bay_price(3) == 600 + 700 + 800
+  expect bay_price(16) == 21_600
+}
+
+test "two jobs in the same place pay for one scaffold" {
+  reach = Reach { first: 4, last: 5, level: 3 }
+  expect scaffold_for([reach]).price() == 4200
+  expect scaffold_for([reach, reach]).price() == 4200
+}
+
+test "a neighbor pays only for the levels that are missing" {
+  scaffold = scaffold_for([Reach { first: 4, last: 5, level: 3 }])
+  expect scaffold.extra_for(Reach { first: 5, last: 5, level: 2 }) == 0
+  expect scaffold.extra_for(Reach { first: 5, last: 5, level: 4 }) == 900
+  expect scaffold.extra_for(Reach { first: 5, last: 6, level: 4 }) == 900 + 3000
+  expect scaffold.extra_for(Reach { first: 9, last: 9, level: 0 }) == 0
+}
+
+test "the price is that of each level that any job needs, counted once" (reaches: List<Reach>) {
+  var expected = 0
+  for bay in 0..bay_count {
+    for level in 1..=top_level {
+      if reaches.any(it => it.first <= bay <= it.last and level <= it.level) {
+        expected += 500 + 100 * level
+      }
+    }
+  }
+
+  expect scaffold_for(reaches).price() == expected
+}
