@@ -1,0 +1,84 @@
+// A defect as the surveyor recorded it, and what follows from that alone.
+import csv
+import ./scaffold { Reach, bay_count, bay_meters, level_meters, top_level }
+import ./years { Year, first_year, last_year }
+
+// Work up to this height is done from the ground.
+const arms_reach_meters = 2
+
+// The most pressing comes first. `due` is the last year in which the repair is in good time.
+pub table Urgency | label: Str  | due: Year {
+  dangerous       | "Dangerous" | first_year
+  urgent          | "Urgent"    | first_year + 1
+  necessary       | "Necessary" | last_year
+  desirable       | "Desirable" | last_year
+}
+
+// Each year of waiting adds `percent` of the estimate to the price of the repair.
+pub table Worsening | label: Str | percent: Int {
+  stable            | "Stable"   | 0
+  slow              | "Slow"     | 4
+  steady            | "Steady"   | 10
+  rapid             | "Rapid"    | 25
+}
+
+pub table Part   | label: Str {
+  west_tower     | "West tower"
+  nave           | "Nave"
+  south_porch    | "South porch"
+  south_transept | "South transept"
+  crossing_tower | "Crossing tower"
+  spire          | "Spire"
+  choir          | "Choir"
+  lady_chapel    | "Lady chapel"
+}
+
+// Both are in meters, from the west end and from the ground.
+pub type Along = Int where 0 <= it <= bay_count * bay_meters
+pub type Height = Int where 0 <= it <= top_level * level_meters
+
+pub type Estimate = Int where it >= 0
+
+pub data Defect {
+  key number: Int,
+  part: Part,
+  title: Text,
+  remedy: Text,
+  from: Along,
+  to: Along,
+  height: Height,
+  urgency: Urgency,
+  worsening: Worsening,
+  estimate: Estimate,
+} where from < to
+
+pub Defect is csv.Csv
+
+pub fn Defect.is_dangerous(self) -> Bool { @urgency == :dangerous }
+
+pub fn Defect.reach(self) -> Reach {
+  // The bays cover the whole defect, and none of them is to spare.
+  claim result.first * bay_meters <= @from < (result.first + 1) * bay_meters
+  claim result.last * bay_meters < @to <= (result.last + 1) * bay_meters
+
+  // The same goes for the levels.
+  claim if @height <= arms_reach_meters {
+    result.level == 0
+  } else {
+    (result.level - 1) * level_meters < @height <= result.level * level_meters
+  }
+
+  Reach {
+    first: @from / bay_meters,
+    last: (@to - 1) / bay_meters,
+    level: if @height <= arms_reach_meters { 0 } else { @height.ceil_div(level_meters) },
+  }
+}
+
+// The price of the repair itself, without its scaffold. It's rounded down to a pound.
+pub fn Defect.work_in(self, year: Year) -> Int {
+  claim result >= @estimate
+  claim if year == first_year { result == @estimate }
+
+  @estimate + @estimate * @worsening.percent * (year - first_year) / 100
+}
