@@ -45,6 +45,19 @@ pub fn Scaffold.new() -> Scaffold {
   Scaffold { heights: List<Level>.filled(bay_count, 0) }
 }
 
+pub fn Scaffold.for_jobs(reaches: [Reach]) -> Scaffold {
+  // A level stands exactly where some job needs it.
+  claim every bay: Bay {
+    every level: Level {
+      result.has(bay, level) == reaches.any(reach => reach.needs(bay, level))
+    }
+  }
+
+  var scaffold = Scaffold()
+  for reach in reaches { scaffold.extend(reach) }
+  scaffold
+}
+
 pub fn Scaffold.has(self, bay: Bay, level: Int) -> Bool { 1 <= level <= @heights[bay] }
 
 pub fn Scaffold.price(self) -> Int { @heights.sum(bay_price) }

@@ -1,9 +1,3 @@
-fn scaffold_for(reaches: [Reach]) -> Scaffold {
-  var scaffold = Scaffold()
-  for reach in reaches { scaffold.extend(reach) }
-  scaffold
-}
-
 test "a bay's price includes every level beneath its top" {
   expect bay_price(0) == 0
   expect bay_price(1) == 600
@@ -13,12 +7,12 @@ test "a bay's price includes every level beneath its top" {
 
 test "two jobs in the same place pay for one scaffold" {
   reach = Reach { first: 4, last: 5, level: 3 }
-  expect scaffold_for([reach]).price() == 4200
-  expect scaffold_for([reach, reach]).price() == 4200
+  expect Scaffold.for_jobs([reach]).price() == 4200
+  expect Scaffold.for_jobs([reach, reach]).price() == 4200
 }
 
 test "a neighbor pays only for the levels that are missing" {
-  scaffold = scaffold_for([Reach { first: 4, last: 5, level: 3 }])
+  scaffold = Scaffold.for_jobs([Reach { first: 4, last: 5, level: 3 }])
   expect scaffold.extra_for(Reach { first: 5, last: 5, level: 2 }) == 0
   expect scaffold.extra_for(Reach { first: 5, last: 5, level: 4 }) == 900
   expect scaffold.extra_for(Reach { first: 5, last: 6, level: 4 }) == 900 + 3000
@@ -35,5 +29,5 @@ test "the price is that of each level that any job needs, counted once" (reaches
     }
   }
 
-  expect scaffold_for(reaches).price() == expected
+  expect Scaffold.for_jobs(reaches).price() == expected
 }
