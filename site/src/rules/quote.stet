@@ -20,4 +20,4 @@ pub fn Quote.new(defect: Defect, bill: Bill, budget: Int) -> Quote {
 }
 
 // A repair is cheap to reach once others have paid for three quarters of its scaffold.
-pub fn Quote.is_cheap(self, defect: Defect) -> Bool { @access <= defect.reach().price_alone() / 4 }
+pub fn is_cheap(access: Int, defect: Defect) -> Bool { access <= defect.reach().price_alone() / 4 }

@@ -1,0 +1,74 @@
+// Where each repair stands, and the order in which the committee takes those that are open.
+import ./bill { Bill }
+import ./defect { Defect }
+import ./plan { Plan }
+import ./quote { is_cheap }
+import ./years { ByYear, Year, first_year }
+
+// A repair that has `returned` was deferred, and has since become cheap to reach in that year.
+pub type Status = waiting | returned(year: Year) | scheduled(year: Year) | deferred
+
+pub fn Status.is_open(self) -> Bool { self is :waiting | :returned(_) }
+
+pub data Entry { defect: Defect, status: Status }
+
+// Every defect in the survey, with where it stands.
+pub fn entries(survey: [Defect], plan: Plan) -> List<Entry> {
+  bills = plan.bills(survey)
+  survey.map(defect => Entry { defect, status: status_of(defect, plan, bills) })
+}
+
+fn status_of(defect: Defect, plan: Plan, bills: [Bill]) -> Status {
+  verdict = plan.verdicts.get(defect.number) else return :waiting
+  match verdict {
+    :scheduled(year) => :scheduled(year)
+    :deferred(access_then) => {
+      if year_of_return(defect, access_then, bills) is some(year) {
+        :returned(year)
+      } else {
+        :deferred
+      }
+    }
+  }
+}
+
+// The first year whose scaffold has made a deferred repair cheap, if any has.
+fn year_of_return(defect: Defect, access_then: ByYear, bills: [Bill]) -> Year? {
+  claim (result is none) == not bills.any(bill => has_made_cheap(bill, defect, access_then))
+  claim if result is some(year) {
+    bills.any(bill => bill.year == year and has_made_cheap(bill, defect, access_then))
+  }
+
+  bills.first_where(bill => has_made_cheap(bill, defect, access_then))?.year
+}
+
+fn has_made_cheap(bill: Bill, defect: Defect, access_then: ByYear) -> Bool {
+  spec access_now = bill.scaffold.extra_for(defect.reach())
+  claim result
+    == (access_now * 4 <= defect.reach().price_alone()
+      and access_now < access_then[bill.year - first_year])
+
+  access = bill.scaffold.extra_for(defect.reach())
+  is_cheap(access, defect) and access < access_then[bill.year - first_year]
+}
+
+// The repairs that need a verdict, in the order that they're put to the committee.
+pub fn open_entries(all: [Entry]) -> List<Entry> {
+  claim is_permutation(result, all.filter(entry => entry.status.is_open()))
+
+  // Nothing is put ahead of a dangerous defect.
+  claim every later in 1..result.size {
+    if result[later].defect.is_dangerous() { result[later - 1].defect.is_dangerous() }
+  }
+
+  var open = all.filter(entry => entry.status.is_open())
+  open.sort_by(entry => (rank(entry), -entry.defect.worsening.percent, -entry.defect.height))
+  open
+}
+
+// What has returned comes straight after the dangers, while its scaffold is fresh in mind.
+fn rank(entry: Entry) -> Int {
+  if entry.defect.is_dangerous() { return 0 }
+  if entry.status is :returned(_) { return 1 }
+  1 + Int(entry.defect.urgency)
+}

@@ -1,0 +1,80 @@
+import ./examples { Sketch, empty_plan, example, sketched }
+
+// The first of these needs four levels, which cost £3,000 alone. The next three would leave it
+// £1,700, £900 and nothing to pay.
+const stack = [
+  example(1, height: 16),
+  example(2, height: 8),
+  example(3, height: 12),
+  example(4, height: 16),
+]
+
+fn status_of_first(survey: [Defect], plan: Plan) -> Status { entries(survey, plan)[0].status }
+
+test "a deferred repair returns when new scaffold makes it cheap, and not before" {
+  var plan = empty_plan()
+  plan.defer(stack, stack[0])
+  plan.schedule(2, 2028)
+  plan.schedule(3, 2028)
+  expect status_of_first(stack, plan) == :deferred
+
+  plan.schedule(4, 2029)
+  expect status_of_first(stack, plan) == :returned(2029)
+
+  plan.reopen(4)
+  expect status_of_first(stack, plan) == :deferred
+}
+
+test "exactly a quarter of the scaffold left to pay for is cheap" {
+  survey = [example(1, from: 0, to: 20), example(2, from: 0, to: 15)]
+  var plan = empty_plan()
+  plan.defer(survey, survey[0])
+  plan.schedule(2, 2027)
+  expect status_of_first(survey, plan) == :returned(2027)
+}
+
+test "a repair that's deferred again stays away until there's newer scaffold" {
+  var plan = empty_plan()
+  plan.schedule(4, 2029)
+  plan.defer(stack, stack[0])
+  expect status_of_first(stack, plan) == :deferred
+
+  plan.schedule(4, 2027)
+  expect status_of_first(stack, plan) == :returned(2027)
+}
+
+test "work on the ground never returns, since no scaffold helps it" {
+  survey = [example(1, height: 1), example(2)]
+  var plan = empty_plan()
+  plan.defer(survey, survey[0])
+  plan.schedule(2, 2027)
+  expect status_of_first(survey, plan) == :deferred
+}
+
+test "dangers come first, then what has returned, and then the rest by urgency and worsening" {
+  survey = [
+    example(1, urgency: :desirable),
+    example(2, urgency: :necessary),
+    example(3, urgency: :necessary, worsening: :rapid),
+    example(4, urgency: :urgent),
+    example(5, urgency: :desirable),
+    example(6, urgency: :dangerous),
+    example(7),
+    example(8, from: 50, to: 55),
+  ]
+  var plan = empty_plan()
+  plan.defer(survey, survey[4])
+  plan.defer(survey, survey[7])
+  plan.schedule(7, 2030)
+
+  expect open_entries(entries(survey, plan)).map(entry => entry.defect.number) == [6, 5, 4, 3, 2, 1]
+}
+
+test "no repair returns the moment that it's deferred" (sketches: List<Sketch>) {
+  (survey, plan) = sketched(sketches, 50_000)
+  for at, defect in survey {
+    var changed = copy plan
+    changed.defer(survey, defect)
+    expect entries(survey, changed)[at].status == :deferred
+  }
+}
