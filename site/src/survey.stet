@@ -1,6 +1,7 @@
 // The survey of Wendmouth Cathedral's south side. Both are made up.
 import csv
 import ./rules/defect { Defect }
+import ./rules/plan { Plan }
 
 const survey_file: [u8] = embed "survey.csv"
 
@@ -12,6 +13,17 @@ fn read_survey() -> List<Defect> {
   csv.decode<Defect>(text, ',') catch e { panic("survey.csv can't be read: {e}") }
 }
 
-test "the survey has two hundred defects, numbered in order" {
-  expect defects.map(defect => defect.number) == List.filled_by(200, index => index + 1)
+// The plan that the committee inherits. Its predecessors deferred the lesser repairs whose scaffold
+// would have cost more than four times the work.
+pub const opening_plan: Plan = inherited_plan()
+
+fn inherited_plan() -> Plan {
+  var plan = Plan { budgets: [300_000, 170_000, 70_000, 70_000, 70_000] }
+  for defect in defects {
+    if not defect.is_pressing() and defect.reach().price_alone() > 4 * defect.estimate {
+      plan.defer(defects, defect)
+    }
+  }
+
+  plan
 }

@@ -56,6 +56,8 @@ pub Defect is csv.Csv
 
 pub fn Defect.is_dangerous(self) -> Bool { @urgency == :dangerous }
 
+pub fn Defect.is_pressing(self) -> Bool { @urgency is :dangerous | :urgent }
+
 pub fn Defect.reach(self) -> Reach {
   // The bays cover the whole defect, and none of them is to spare.
   claim result.first * bay_meters <= @from < (result.first + 1) * bay_meters

@@ -32,11 +32,15 @@ pub fn Plan.bill(self, survey: [Defect], year: Year) -> Bill {
 
 pub fn Plan.bills(self, survey: [Defect]) -> List<Bill> { years.map(year => @bill(survey, year)) }
 
-// The repair's price in each year. If it has a year already, it's priced as if it hadn't, or it
-// would seem to get its own scaffold for nothing.
+// If the repair has a year already, it's priced as if it hadn't, or it would seem to get its own
+// scaffold for nothing.
+pub fn Plan.quote(self, survey: [Defect], defect: Defect, year: Year) -> Quote {
+  others = survey.filter(it => it.number != defect.number and @year_of(it.number) == year)
+  Quote(defect, Bill(year, others), @budget(year))
+}
+
 pub fn Plan.quotes(self, survey: [Defect], defect: Defect) -> List<Quote> {
-  others = survey.filter(other => other.number != defect.number)
-  years.map(year => Quote(defect, @bill(others, year), @budget(year)))
+  years.map(year => @quote(survey, defect, year))
 }
 
 pub fn Plan.schedule(edit self, number: Int, year: Year) { @verdicts[number] = :scheduled(year) }

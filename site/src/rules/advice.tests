@@ -1,0 +1,91 @@
+import ./examples { Sketch, empty_plan, example, sketched }
+
+fn advice_on_first(survey: [Defect], plan: Plan) -> Advice { advice_for(survey, plan, survey[0]) }
+
+test "a danger is made safe at once, with no money and free scaffold a year later" {
+  survey = [example(1, urgency: :dangerous), example(2)]
+  var plan = empty_plan(budget: 0)
+  plan.schedule(2, 2028)
+  expect advice_on_first(survey, plan) == :make_safe
+}
+
+test "an urgent repair takes the cheapest year that's in time" {
+  survey = [example(1, urgency: :urgent), example(2, height: 8), example(3)]
+  var plan = empty_plan()
+  expect advice_on_first(survey, plan) == :in_time(2027)
+
+  plan.schedule(2, 2028)
+  plan.schedule(3, 2029)
+  expect advice_on_first(survey, plan) == :in_time(2028)
+}
+
+test "an urgent repair that can't be paid for in time is done as soon as it can be" {
+  survey = [example(1, urgency: :urgent)]
+  var plan = empty_plan(budget: 3099)
+  expect advice_on_first(survey, plan) == :no_money
+
+  plan.set_budget(2030, 3100)
+  plan.set_budget(2031, 9000)
+  expect advice_on_first(survey, plan) == :late(2030)
+}
+
+test "a necessary repair waits if its scaffold would cost more than the work" {
+  expect advice_on_first([example(1, estimate: 2099)], empty_plan()) == :await_scaffold
+  expect advice_on_first([example(1, estimate: 2100)], empty_plan()) == :in_time(2027)
+}
+
+test "a desirable repair waits for somebody else's scaffold" {
+  survey = [example(1, urgency: :desirable, estimate: 5000), example(2)]
+  var plan = empty_plan()
+  expect advice_on_first(survey, plan) == :await_scaffold
+
+  plan.schedule(2, 2030)
+  expect advice_on_first(survey, plan) == :in_time(2030)
+}
+
+test "money is kept for a danger that hasn't had its verdict" {
+  survey = [example(1, height: 0, estimate: 7000), example(2, urgency: :dangerous)]
+  var plan = empty_plan(budget: 0)
+  plan.set_budget(2027, 10_099)
+  expect advice_on_first(survey, plan) == :money_is_needed
+
+  plan.set_budget(2027, 10_100)
+  expect advice_on_first(survey, plan) == :in_time(2027)
+}
+
+test "an urgent repair doesn't take a danger's money" {
+  survey = [example(1, urgency: :urgent), example(2, from: 50, to: 55, urgency: :dangerous)]
+  var plan = empty_plan(budget: 0)
+  plan.set_budget(2027, 3100)
+  expect advice_on_first(survey, plan) == :money_is_needed
+}
+
+test "an urgent repair leaves room for a larger one that fits only one year" {
+  survey = [example(1, urgency: :urgent), example(2, height: 0, urgency: :urgent, estimate: 9000)]
+  var plan = empty_plan()
+  plan.set_budget(2028, 4000)
+  expect advice_on_first(survey, plan) == :in_time(2028)
+}
+
+// Each verdict tries every year against every other open repair, so long surveys are slow.
+type FewSketches = List<Sketch> where it.size <= 8
+
+test "following the advice empties the queue, and keeps the years already chosen" (
+  sketches: FewSketches,
+  budget: u16,
+) {
+  (survey, before) = sketched(sketches, Int(budget))
+  var plan = copy before
+  follow_advice(survey, edit plan)
+
+  expect open_entries(entries(survey, plan)).is_empty()
+  for entry in entries(survey, before) {
+    year = plan.year_of(entry.defect.number)
+    if entry.status is :scheduled(chosen) { expect year == chosen }
+    if entry.status.is_open() and entry.defect.is_dangerous() { expect year == 2027 }
+  }
+
+  for year in 2028..=2031 {
+    expect plan.bill(survey, year).total <= max(Int(budget), before.bill(survey, year).total)
+  }
+}

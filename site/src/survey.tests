@@ -1,0 +1,16 @@
+import ./rules/advice { follow_advice }
+
+test "the survey has two hundred defects, numbered in order" {
+  expect defects.map(defect => defect.number) == List.filled_by(200, index => index + 1)
+}
+
+test "the advice gets every pressing repair done in time, within the budgets" {
+  var plan = copy opening_plan
+  follow_advice(defects, edit plan)
+
+  for defect in defects.filter(it => it.is_pressing()) {
+    expect plan.year_of(defect.number) is some(year) and year <= defect.urgency.due
+  }
+
+  for bill in plan.bills(defects) { expect bill.total <= plan.budget(bill.year) }
+}
