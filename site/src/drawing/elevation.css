@@ -1,0 +1,6 @@
+.elevation { display: block; width: 100%; user-select: none }
+
+.scales text { fill: var(--muted-foreground); font-size: 14px }
+.guide { stroke: var(--ink); stroke-width: .6; stroke-dasharray: 1 5; opacity: .6 }
+.ground { stroke: var(--ink); stroke-width: 3 }
+.tick { stroke: var(--ink); stroke-width: .8 }
