@@ -19,11 +19,16 @@
   --shadow: light-dark(#5a482a26, #00000040);
 
   --scaffold: light-dark(#1f5c99, #7db7f0);
+  --scaffold-hatch: repeating-linear-gradient(135deg, var(--scaffold) 0 3px, color-mix(in srgb, var(--scaffold) 45%, transparent) 3px 5px);
+  --work: light-dark(#b99b62, #b79a63);
+  --danger-ink: light-dark(#b51d28, #ff8a8e);
   --scheduled: light-dark(#23714a, #6fcf9b);
   --returned: light-dark(#8a3fb0, #d5a2f2);
 }
 
 .dangerous { --urgency: light-dark(#c21f2b, #ff7075) }
-.urgent { --urgency: light-dark(#c75f00, #ffa64d) }
+.urgent { --urgency: light-dark(#b85700, #ffa64d) }
 .necessary { --urgency: light-dark(#6e5234, #e2cfa8) }
-.desirable { --urgency: light-dark(#6b7479, #9ba7b0) }
+.desirable { --urgency: light-dark(#636d73, #9ba7b0) }
+
+.urgency { color: var(--urgency); font-size: .78rem; font-weight: 700; letter-spacing: .04em; text-transform: uppercase }

@@ -1,5 +1,13 @@
-import ./drawing/elevation { Elevation }
+import ./meeting/meeting { Meeting }
 
 view Page() {
-  <main><Elevation/></main>
+  <div class="page">
+    <header class="masthead">
+      <hgroup>
+        <h1>"While the Scaffold Stands"</h1>
+        <p>"Wendmouth Cathedral · survey of the south side"</p>
+      </hgroup>
+    </header>
+    <main><Meeting/></main>
+  </div>
 }

@@ -1,6 +1,9 @@
 // The south side of the cathedral, from the west end on the left. survey.csv places its defects on
 // these same walls, so move nothing here without moving them.
-import ./masonry { Arcade, Belfry, Buttress, Course, Dial, Doorway, Gable, GlazedWindow, Parapet, Pinnacle, Roof, Rose, Wall }
+import ./masonry {
+  Arcade, Belfry, Buttress, Course, Dial, Doorway, Gable, GlazedWindow, Parapet, Pinnacle, Roof,
+  Rose, Wall,
+}
 
 const bay_width = 50
 
@@ -70,7 +73,9 @@ view WestTower() {
     <Buttress x={x} top={380} half_width={8}/>
     <Pinnacle x={x} bottom={380} height={74} half_width={8}/>
   }
-  for x in [7, 143] { <Buttress x={x} top={226}/> <Pinnacle x={x} bottom={226} height={26} half_width={5}/> }
+  for x in [7, 143] {
+    <Buttress x={x} top={226}/> <Pinnacle x={x} bottom={226} height={26} half_width={5}/>
+  }
 }
 
 view CrossingTower() {

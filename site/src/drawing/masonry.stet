@@ -26,7 +26,10 @@ pub view Pinnacle(x: Int, bottom: Int, height: Int, half_width: Int = 4) {
   shoulder = bottom + height * 2 / 5
   (left, right) = (x - half_width, x + half_width)
 
-  <path class="dressed" d="M{left} {bottom} V{shoulder} L{x} {bottom + height} L{right} {shoulder} V{bottom} Z"/>
+  <path
+    class="dressed"
+    d="M{left} {bottom} V{shoulder} L{x} {bottom + height} L{right} {shoulder} V{bottom} Z"
+  />
   <path class="shade" d="M{x} {shoulder} V{bottom + height} L{right} {shoulder} Z"/>
   <path class="line" d="M{left - 1} {shoulder} H{right + 1} M{x - 2} {bottom + height - 2} h4"/>
 }
@@ -74,14 +77,18 @@ pub view Belfry(x: Int, bottom: Int, height: Int) {
 }
 
 pub view Doorway(x: Int, half_width: Int, height: Int) {
-  for order in 0..3 { <path class="dressed" d={arch(x, 0, half_width - order * 4, height - order * 5)}/> }
+  for order in 0..3 {
+    <path class="dressed" d={arch(x, 0, half_width - order * 4, height - order * 5)}/>
+  }
   <path class="oak" d={arch(x, 0, half_width - 12, height - 15)}/>
   <path class="line" d="M{x} 0 v{height - 15}"/>
 }
 
 // A row of blind arches, each of them 16 wide.
 pub view Arcade(left: Int, count: Int, bottom: Int, height: Int) {
-  for index in 0..count { <path class="niche" d={arch(left + 8 + index * 16, bottom, 6, height)}/> }
+  for index in 0..count {
+    <path class="niche" d={arch(left + 8 + index * 16, bottom, 6, height)}/>
+  }
 }
 
 pub view Rose(x: Int, y: Int) {

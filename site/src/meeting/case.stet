@@ -1,0 +1,91 @@
+// The repair that's on the table, with its price in each year and a button for each verdict.
+import ../committee
+import ../rules/advice { advice_for }
+import ../rules/defect { Defect }
+import ../rules/queue { Entry }
+import ../rules/quote { Quote }
+import ../survey
+import ../wording { pounds }
+
+pub view Case(entry: Entry) {
+  live defect = entry.defect
+  live quotes = committee.plan.quotes(survey.defects, @defect)
+  live advice = advice_for(survey.defects, committee.plan, @defect)
+  live dearest = @quotes.map(quote => quote.total).max() else 0
+
+  <article class="case" aria-label="On the table">
+    <Particulars defect={@defect}/>
+    <div class="verdicts" role="group" aria-label="Verdict">
+      for quote in @quotes {
+        <button
+          class="plain verdict"
+          id="verdict-{quote.year}"
+          class.suggested={@advice.year() == quote.year}
+          on.click={if is_single(event) { committee.schedule(@defect, quote.year) }}
+        >
+          <strong class="when">"{quote.year}"</strong>
+          <Price defect={@defect} quote={quote} dearest={@dearest}/>
+          if @advice.year() == quote.year { <Suggested/> }
+        </button>
+      }
+      <button
+        class="plain verdict deferral"
+        id="verdict-defer"
+        class.suggested={@advice.year() is none}
+        on.click={if is_single(event) { committee.defer(@defect) }}
+      >
+        <strong class="when">"Defer"</strong>
+        <small class="split-up">"Leave it out of the program for now"</small>
+        if @advice.year() is none { <Suggested/> }
+      </button>
+    </div>
+    <p class="advice">{wording.reason_for(@advice, @defect)}</p>
+  </article>
+}
+
+// The second half of a double click would land on the next repair, which nobody has read yet.
+fn is_single(click: PointerEvent) -> Bool { click.click_count <= 1 }
+
+view Suggested() { <span class="suggestion">"Suggested"</span> }
+
+view Particulars(defect: Defect) {
+  <header>
+    <p class="place">"No. {defect.number} · {defect.part.label}"</p>
+    <span class="urgency {defect.urgency.name}">{defect.urgency.label}</span>
+  </header>
+  <h2>{defect.title}</h2>
+  <p class="remedy">"{defect.remedy}."</p>
+  <dl class="facts">
+    <div><dt>"Height"</dt><dd>"{defect.height} m"</dd></div>
+    <div><dt>"Worsening"</dt><dd>{wording.rate_of(defect.worsening)}</dd></div>
+    <div><dt>"Scaffold"</dt><dd>{wording.scaffold_needed(defect.reach())}</dd></div>
+  </dl>
+}
+
+view Price(defect: Defect, quote: Quote, dearest: Int) {
+  scale = F64(max(dearest, 1)) / 100.0
+  is_shared = quote.access < defect.reach().price_alone()
+
+  <span class="bar" aria-hidden="true">
+    <span class="work" style.width="{F64(quote.work) / scale}%"></span>
+    <span class="access" style.width="{F64(quote.access) / scale}%"></span>
+  </span>
+  <small class="split-up">
+    "{pounds(quote.work)} work + "
+    <span class.shared={is_shared}>
+      if quote.access > 0 {
+        "{pounds(quote.access)} scaffold"
+      } else if is_shared {
+        "free scaffold"
+      } else {
+        "no scaffold"
+      }
+    </span>
+  </small>
+  <strong class="total">{pounds(quote.total)}</strong>
+  if quote.left < 0 {
+    <small class="caution">"{pounds(-quote.left)} over"</small>
+  } else if quote.year > defect.urgency.due {
+    <small class="caution">"Late"</small>
+  }
+}

@@ -1,0 +1,34 @@
+// How sums, places and advice are put into words.
+import ./rules/advice { Advice }
+import ./rules/defect { Defect, Worsening }
+import ./rules/scaffold { Reach }
+
+pub fn pounds(amount: Int) -> Text { "£{amount.with_commas()}" }
+
+// People count the bays from 1.
+pub fn bays(first: Int, last: Int) -> Text {
+  if first == last { "Bay {first + 1}" } else { "Bays {first + 1}–{last + 1}" }
+}
+
+pub fn levels(count: Int) -> Text { count.with_noun("level", "levels") }
+
+pub fn scaffold_needed(reach: Reach) -> Text {
+  if reach.level == 0 { "None" } else { "{bays(reach.first, reach.last)}, {levels(reach.level)}" }
+}
+
+pub fn rate_of(worsening: Worsening) -> Text {
+  if worsening == :stable { "Stable" } else { "+{worsening.percent}% a year" }
+}
+
+pub fn reason_for(advice: Advice, defect: Defect) -> Text {
+  match advice {
+    :make_safe => "It could hurt someone, so do it this year, whatever it costs."
+    :in_time(year) => "{year} is the cheapest year that's in time and has money to spare."
+    :late(year) => "There's no money to spare by {defect.urgency.due}, and {year} is the first year that has any."
+    :await_scaffold =>
+      "It isn't worth its own scaffold. Defer it, and it returns if another job brings one."
+    :money_is_needed =>
+      "Defer it. The money is needed for dangerous or urgent repairs that are still to come."
+    :no_money => "No year has enough left for it. Defer it, or raise a budget."
+  }
+}
