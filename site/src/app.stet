@@ -1,3 +1,4 @@
+import widgets/tooltips
 import ./meeting/meeting { Meeting }
 
 view Page() {
@@ -9,5 +10,6 @@ view Page() {
       </hgroup>
     </header>
     <main><Meeting/></main>
+    <tooltips.Tooltips/>
   </div>
 }

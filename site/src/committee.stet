@@ -2,7 +2,7 @@
 import storage
 import ./rules/defect { Defect }
 import ./rules/queue { Entry, open_entries }
-import ./rules/years { Year }
+import ./rules/years { Year, first_year }
 import ./survey
 
 live saved = storage.slot("plan", survey.opening_plan)
@@ -22,9 +22,26 @@ pub live current: Entry? = if @picked is some(number) {
   @open.first()
 }
 
+var chosen_year: Year = first_year
+
+// The year of a verdict that's being pointed at, which is drawn only for that long.
+var previewed_year: Year? = none
+
+pub live drawn_year: Year = @previewed_year else @chosen_year
+
+pub fn show_year(year: Year) { (@chosen_year, @previewed_year) = (year, none) }
+
+pub fn preview(year: Year?) { @previewed_year = year }
+
+pub fn pick(number: Int) {
+  @picked = number
+  if @current?.status is some(:scheduled(year) | :returned(year)) { show_year(year) }
+}
+
 pub fn schedule(defect: Defect, year: Year) {
   @saved.change(it => it.schedule(defect.number, year))
   @picked = none
+  show_year(year)
 }
 
 pub fn defer(defect: Defect) {

@@ -1,6 +1,8 @@
 // How sums, places and advice are put into words.
 import ./rules/advice { Advice }
+import ./rules/bill { Bill }
 import ./rules/defect { Defect, Worsening }
+import ./rules/queue { Entry, Status }
 import ./rules/scaffold { Reach }
 
 pub fn pounds(amount: Int) -> Text { "£{amount.with_commas()}" }
@@ -14,6 +16,12 @@ pub fn levels(count: Int) -> Text { count.with_noun("level", "levels") }
 
 pub fn scaffold_needed(reach: Reach) -> Text {
   if reach.level == 0 { "None" } else { "{bays(reach.first, reach.last)}, {levels(reach.level)}" }
+}
+
+pub fn scaffold_of(bill: Bill) -> Text {
+  count = bill.scaffold.heights.count(height => height > 0)
+  if count == 0 { return "No scaffold" }
+  "{count.with_noun("bay", "bays")} of scaffold, {pounds(bill.access)}"
 }
 
 pub fn rate_of(worsening: Worsening) -> Text {
@@ -31,4 +39,23 @@ pub fn reason_for(advice: Advice, defect: Defect) -> Text {
       "Defer it. The money is needed for dangerous or urgent repairs that are still to come."
     :no_money => "No year has enough left for it. Defer it, or raise a budget."
   }
+}
+
+pub fn balance(budget: Int, spent: Int) -> Text {
+  if spent > budget { "{pounds(spent - budget)} over" } else { "{pounds(budget - spent)} left" }
+}
+
+pub fn standing(status: Status) -> Text {
+  match status {
+    :waiting => "Awaiting a verdict"
+    :returned(year) => "Cheap now, in {year}"
+    :scheduled(year) => "Planned for {year}"
+    :deferred => "Deferred"
+  }
+}
+
+pub fn summary(entry: Entry) -> Text {
+  defect = entry.defect
+  "No. {defect.number}, {defect.title}. {defect.urgency.label}, {defect.height} m up, "
+    + "{rate_of(defect.worsening).lower_ascii()}. {standing(entry.status)}."
 }

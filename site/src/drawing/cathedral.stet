@@ -4,8 +4,7 @@ import ./masonry {
   Arcade, Belfry, Buttress, Course, Dial, Doorway, Gable, GlazedWindow, Parapet, Pinnacle, Roof,
   Rose, Wall,
 }
-
-const bay_width = 50
+import ./units { bay_width }
 
 pub view Cathedral() {
   <defs>

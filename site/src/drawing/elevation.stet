@@ -1,26 +1,37 @@
-// The drawing: the cathedral, its scales, and a pin on each defect.
+// The drawing: the cathedral and its scales, a year's scaffold, and a pin on each defect.
 import ../rules/defect { Defect }
-import ../rules/scaffold { bay_count, bay_meters, level_meters, top_level }
-import ../survey
+import ../rules/queue { Entry }
+import ../rules/scaffold { Scaffold, bay_count, level_meters, top_level }
 import ./cathedral { Cathedral }
-import ./pins { Mark }
+import ./pins { Pin, Spotlight }
+import ./scaffolding { Scaffolding }
+import ./units { bay_width, level_height }
 
-// The drawing's unit is a tenth of a meter.
-const meter = 10
-const bay_width = bay_meters * meter
-
-pub view Elevation() {
-  <svg class="elevation" viewBox="-56 -660 1276 700" role="group" aria-label="The south side">
+// `considered` is the repair that's on the table, and `on.pick` gets a defect's number.
+pub view Elevation(
+  label: Str,
+  entries: List<Entry>,
+  scaffold: Scaffold,
+  considered: Defect? = none,
+  on.pick: Int,
+) {
+  <svg class="elevation" viewBox="-56 -664 1276 698" role="group" aria-label={label}>
     <Scales/>
-    <g transform="scale(1 -1)"><Cathedral/></g>
-    for defect in survey.defects { <Pin defect={defect}/> }
+    <g transform="scale(1 -1)">
+      <Cathedral/>
+      <Scaffolding standing={scaffold} wanted={considered?.reach()}/>
+    </g>
+    for entry in entries key entry.defect.number {
+      <Pin entry={entry} on.pick={on.pick(entry.defect.number)}/>
+    }
+    if considered is some(defect) { <Spotlight key={defect.number} defect={defect}/> }
   </svg>
 }
 
 view Scales() {
   <g class="scales" aria-hidden="true">
     for level in 2..=top_level by 2 {
-      y = -level * level_meters * meter
+      y = -level * level_height
       <path class="guide" d="M-8 {y} H1212"/>
       <text x="-12" y={y + 4} text-anchor="end">"{level * level_meters} m"</text>
     }
@@ -30,13 +41,5 @@ view Scales() {
       <path class="tick" d="M{bay * bay_width} 2 v9 m{bay_width} 0 v-9"/>
       <text x={bay * bay_width + bay_width / 2} y="24" text-anchor="middle">"{bay + 1}"</text>
     }
-  </g>
-}
-
-view Pin(defect: Defect) {
-  x = (defect.from + defect.to) * meter / 2
-
-  <g class="pin" transform="translate({x} {-defect.height * meter})" data-number={defect.number}>
-    <Mark urgency={defect.urgency} worsening={defect.worsening}/>
   </g>
 }

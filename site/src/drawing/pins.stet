@@ -1,5 +1,9 @@
-// A defect's mark. Its shape and color give the urgency, and the streak under it the worsening.
-import ../rules/defect { Urgency, Worsening }
+// The defects' pins. The shape and color of one give its urgency, and the streak under it shows how
+// fast it's worsening.
+import ../rules/defect { Defect, Urgency, Worsening }
+import ../rules/queue { Entry, Status }
+import ../wording
+import ./units { meter }
 
 table outline(urgency: Urgency) -> Str {
   :dangerous => "M0 -13 L12 8 H-12 Z"
@@ -15,12 +19,69 @@ table streak_length(worsening: Worsening) -> Int {
   :rapid  => 27
 }
 
-// It's drawn around the origin, with y downward.
-pub view Mark(urgency: Urgency, worsening: Worsening = :stable) {
-  <g class="mark {urgency.name}">
-    if worsening != :stable {
-      <path class="streak" d="M-3 0 L0 {streak_length(worsening)} L3 0 Z"/>
-    }
-    <path class="head" d={outline(urgency)}/>
+pub view Pin(entry: Entry, on.pick) {
+  defect = entry.defect
+  summary = wording.summary(entry)
+
+  // The queue and the register lead to the same repairs, so Tab needn't stop at two hundred pins.
+  <g
+    class="pin"
+    role="button"
+    aria-label={summary}
+    data-tip={summary}
+    data-number={defect.number}
+    transform={position_of(defect)}
+    on.click={on.pick()}
+  >
+    <circle class="target" r="13"/>
+    <Mark urgency={defect.urgency} worsening={defect.worsening} status={entry.status}/>
   </g>
+}
+
+fn position_of(defect: Defect) -> Text {
+  "translate({(defect.from + defect.to) * meter / 2} {-defect.height * meter})"
+}
+
+// Picks out the repair that's on the table, and shows how far along the wall it runs.
+pub view Spotlight(defect: Defect) {
+  half = (defect.to - defect.from) * meter / 2
+
+  <g class="spotlight" transform={position_of(defect)}>
+    if half > 20 {
+      <path d="M-20 0 H-{half} m0 -6 v12 M20 0 H{half} m0 -6 v12"/>
+    }
+    <circle class="ripple" r="20"/>
+    <circle r="20"/>
+  </g>
+}
+
+// It's drawn around the origin, with y downward.
+view Mark(urgency: Urgency, worsening: Worsening, status: Status) {
+  if status is :scheduled(year) {
+    <circle class="seal" r="10.5"/>
+    <text class="year" y="4.2" text-anchor="middle">"{year % 100}"</text>
+  } else {
+    <g class={urgency.name} class.deferred={status == :deferred}>
+      if status is :returned(_) { <circle class="halo" r="11"/> }
+      if worsening != :stable {
+        <path class="streak" d="M-3 0 L0 {streak_length(worsening)} L3 0 Z"/>
+      }
+      <path class="head" d={outline(urgency)}/>
+    </g>
+  }
+}
+
+// A mark by itself, for a key or a list.
+pub view Symbol(
+  urgency: Urgency = :necessary,
+  worsening: Worsening = :stable,
+  status: Status = :waiting,
+) {
+  <svg
+    class="symbol"
+    viewBox={if worsening == :stable { "-14 -14 28 28" } else { "-14 -6 28 32" }}
+    aria-hidden="true"
+  >
+    <Mark urgency={urgency} worsening={worsening} status={status}/>
+  </svg>
 }

@@ -1,7 +1,7 @@
 .case { display: grid; gap: 4px; padding: 14px 18px }
 
 header { display: flex; align-items: center; justify-content: space-between }
-h2 { font-size: 1.4rem; line-height: 1.2 }
+h2 { margin: 0; font-family: var(--font-heading); font-size: 1.4rem; line-height: 1.2 }
 p { margin: 0 }
 .place, .remedy, dt, .split-up { color: var(--muted-foreground) }
 .place { font-size: .85rem }

@@ -22,6 +22,10 @@ pub view Case(entry: Entry) {
           id="verdict-{quote.year}"
           class.suggested={@advice.year() == quote.year}
           on.click={if is_single(event) { committee.schedule(@defect, quote.year) }}
+          on.pointerenter={committee.preview(quote.year)}
+          on.pointerleave={committee.preview(none)}
+          on.focus={committee.preview(quote.year)}
+          on.blur={committee.preview(none)}
         >
           <strong class="when">"{quote.year}"</strong>
           <Price defect={@defect} quote={quote} dearest={@dearest}/>

@@ -1,12 +1,11 @@
-import test_tabs { BrowserTab, css, open_tab }
+import test_tabs { css, open_tab }
+import ../helpers { on_table, pin, schedule, text_of }
 
 with test_tabs
 
-fn title(tab: BrowserTab) -> Text { tab.texts(css(".case h2")).join("") }
-
 test "the first repair is a danger, priced for each year" {
   tab = open_tab("/")
-  expect title(tab) == "Gable cross rocking in the wind"
+  expect on_table(tab) == "Gable cross rocking in the wind"
   expect tab.texts(css(".facts dd")) == ["32 m", "+25% a year", "Bays 13–14, 8 levels"]
 
   // Eight levels cost £7,600 a bay, and the work rises by £3,100 a year.
@@ -20,13 +19,37 @@ test "the first repair is a danger, priced for each year" {
 test "a verdict brings up the next repair, and outlasts a reload" {
   tab = open_tab("/")
   tab.click(css("#verdict-2027"))
-  expect title(tab) == "Stone falling from the arch"
+  expect on_table(tab) == "Stone falling from the arch"
   tab.reload()
-  expect title(tab) == "Stone falling from the arch"
+  expect on_table(tab) == "Stone falling from the arch"
 }
 
 test "a double click gives one verdict" {
   tab = open_tab("/")
   tab.double_click(css("#verdict-2027"))
-  expect title(tab) == "Stone falling from the arch"
+  expect on_table(tab) == "Stone falling from the arch"
+}
+
+test "a price falls in the year whose scaffold an earlier verdict paid for" {
+  tab = open_tab("/")
+  schedule(tab, 112, 2028)
+
+  // Five of the cross's eight levels now stand in 2028.
+  expect text_of(tab, ".verdict .total") == "£27,600 | £22,700 | £33,800 | £36,900 | £40,000"
+  expect text_of(tab, ".verdict .shared") == "£7,200 scaffold"
+
+  schedule(tab, 110, 2027)
+  tab.click(pin(112))
+  expect text_of(tab, "#verdict-2027 .split-up") == "£34,000 work + free scaffold"
+  expect text_of(tab, "#verdict-2028 .split-up") == "£37,400 work + £8,000 scaffold"
+}
+
+test "a year that can't pay for a repair says by how much" {
+  tab = open_tab("/")
+  schedule(tab, 112, 2029)
+  tab.click(pin(130))
+
+  // 2029 has £70,000 less £48,800. This needs £26,250 and £16,200.
+  expect text_of(tab, "#verdict-2029 .caution") == "£21,250 over"
+  expect tab.count(css("#verdict-2028 .caution")) == 0
 }

@@ -1,0 +1,25 @@
+// Steps and questions that the page tests share. These are the defects that they use:
+//
+// - 110, the gable cross, is dangerous and first in the queue. It needs 8 levels of bays 13 and 14,
+//   at £7,600 a bay. The work is £12,400, and rises by a quarter each year.
+// - 112, the rose window, is urgent. It needs 5 levels of those bays, at £4,000 a bay. The work is
+//   £34,000, and rises by a tenth each year.
+// - 130, the bell frame, is urgent. It needs 11 levels of those bays, at £12,100 a bay. The work is
+//   £17,500, and rises by a quarter each year.
+import test_tabs { BrowserTab, css }
+
+pub fn pin(number: Int) -> Text { css(".pin[data-number='{number}']") }
+
+pub fn text_of(tab: BrowserTab, selector: Str) -> Text { tab.texts(css(selector)).join(" | ") }
+
+pub fn on_table(tab: BrowserTab) -> Text { text_of(tab, ".case h2") }
+
+pub fn schedule(tab: BrowserTab, number: Int, year: Int) {
+  tab.click(pin(number))
+  tab.click(css("#verdict-{year}"))
+}
+
+pub fn defer(tab: BrowserTab, number: Int) {
+  tab.click(pin(number))
+  tab.click(css("#verdict-defer"))
+}

@@ -1,0 +1,6 @@
+.legend { display: flex; flex-wrap: wrap; justify-content: center; gap: 2px 14px; margin: 0; padding: 0 16px 8px; list-style: none }
+li { display: flex; align-items: center; gap: 3px; margin: 0; font-size: .78rem; color: var(--muted-foreground) }
+
+.swatch { width: 16px; height: 13px; margin-right: 2px; border: 1.5px solid var(--scaffold) }
+.standing { background: color-mix(in srgb, var(--scaffold) 22%, transparent) }
+.missing { border-style: dashed }

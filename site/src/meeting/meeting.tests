@@ -1,0 +1,65 @@
+import test_tabs { BrowserTab, css, open_tab, wait }
+import ../helpers { on_table, pin, schedule, text_of }
+
+with test_tabs
+
+// The levels that are drawn with this class in a bay, counting from 1.
+fn levels_in(tab: BrowserTab, bay: Int, class: Str) -> List<Int> {
+  all = List.filled_by(16, index => index + 1)
+  all.filter(level => tab.count(css("{class}[data-cell='{bay}/{level}']")) == 1)
+}
+
+test "the drawing has the scaffold that stands, and dashes what the next repair lacks" {
+  tab = open_tab("/")
+  expect tab.count(css(".lift")) == 0 and text_of(tab, ".caption span") == "No scaffold"
+
+  schedule(tab, 112, 2028)
+  for bay in [13, 14] {
+    expect levels_in(tab, bay, ".lift") == [1, 2, 3, 4, 5]
+    expect levels_in(tab, bay, ".missing") == [6, 7, 8]
+  }
+
+  expect tab.count(css(".lift")) == 10 and tab.count(css("svg .missing")) == 6
+  expect tab.attribute(css(".lift[data-cell='14/5']"), "transform") == "translate(650 160)"
+  expect text_of(tab, ".caption > *") == "2028 | 2 bays of scaffold, £8,000"
+  expect text_of(tab, ".pin[data-number='112'] text") == "28"
+}
+
+test "the drawing follows the year that's chosen, or the verdict that's pointed at" {
+  tab = open_tab("/")
+  schedule(tab, 112, 2028)
+  tab.click(css("#year-2027"))
+  expect tab.count(css(".lift")) == 0
+
+  tab.hover(css("#verdict-2028"))
+  expect tab.count(css(".lift")) == 10
+  tab.hover(css("h1"))
+  expect tab.count(css(".lift")) == 0
+
+  tab.click(pin(112))
+  expect text_of(tab, ".caption strong") == "2028"
+}
+
+test "each year shows what it has spent and has left" {
+  tab = open_tab("/")
+  schedule(tab, 112, 2029)
+  schedule(tab, 130, 2029)
+  schedule(tab, 110, 2027)
+
+  expect text_of(tab, ".years .spent")
+    == "1 job, £27,600 | 0 jobs, £0 | 2 jobs, £91,250 | 0 jobs, £0 | 0 jobs, £0"
+  expect text_of(tab, ".years .balance")
+    == "£272,400 left | £170,000 left | £21,250 over | £70,000 left | £70,000 left"
+}
+
+test "a pin can be picked before and after zooming" {
+  tab = open_tab("/")
+  tab.click(pin(112))
+  expect on_table(tab) == "Rose window bowing inward"
+  unzoomed = tab.bounding_box(css(".elevation")).width
+  tab.click("Zoom in")
+  wait(1s)
+  expect tab.bounding_box(css(".elevation")).width > unzoomed
+  tab.click(pin(110))
+  expect on_table(tab) == "Gable cross rocking in the wind"
+}
