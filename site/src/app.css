@@ -4,5 +4,6 @@
 hgroup { display: grid; gap: 0 }
 h1 { font-size: 1.4rem; line-height: 1.15 }
 hgroup p { margin: 0; font-size: .8rem; color: var(--muted-foreground) }
+.tools { display: flex; gap: 2px; margin-inline-start: auto }
 
 main { min-height: 0 }

@@ -1,16 +1,29 @@
 // The page's state: the saved plan, the repair that's on the table, and the ways to change them.
 import storage
+import extra/undo
+import widgets/dialog
+import ./rules/advice
 import ./rules/defect { Defect }
+import ./rules/plan { Plan }
 import ./rules/queue { Entry, open_entries }
 import ./rules/years { Year, first_year }
 import ./survey
+import ./wording
 
-live saved = storage.slot("plan", survey.opening_plan)
+live saved = storage.slot("plan", survey.opening_plan, on.outside_change: forget_history())
 
 pub live plan = @saved.value
 pub live bills = @plan.bills(survey.defects)
 pub live entries = queue.entries(survey.defects, @plan)
 pub live open = open_entries(@entries)
+
+var history = undo.History<Plan>.new(max_steps: 300)
+
+pub live can_undo = @history.can_undo()
+pub live can_redo = @history.can_redo()
+
+// Says what the last change did. It's empty until there's been one.
+pub var minute = ""
 
 // The number of a repair that has been taken out of turn.
 var picked: Int? = none
@@ -38,13 +51,80 @@ pub fn pick(number: Int) {
   if @current?.status is some(:scheduled(year) | :returned(year)) { show_year(year) }
 }
 
-pub fn schedule(defect: Defect, year: Year) {
-  @saved.change(it => it.schedule(defect.number, year))
+// Gives the repair a year, or defers it if that's none.
+pub action decide(defect: Defect, year: Year?) {
+  skip if running
+
+  if defect.is_dangerous() and year != first_year {
+    if not await confirm_delay(defect, year) { return }
+  }
+
+  if year is some(chosen) { schedule(defect, chosen) } else { defer(defect) }
   @picked = none
+}
+
+fn confirm_delay(defect: Defect, year: Year?) -> Bool {
+  await dialog.confirm(
+    "Leave a dangerous defect?",
+    detail: "No. {defect.number}, {defect.title}, could hurt someone. It should be made safe in {first_year}.",
+    accept: if year is some(later) { "Leave it until {later}" } else { "Defer it anyway" },
+    is_destructive: true,
+  )
+}
+
+fn schedule(defect: Defect, year: Year) {
+  quote = @plan.quote(survey.defects, defect, year)
+  before = copy @entries
+  change(it => it.schedule(defect.number, year))
+  @minute = wording.minute_of(defect, quote, queue.count_returned_since(before, @entries))
   show_year(year)
 }
 
-pub fn defer(defect: Defect) {
-  @saved.change(it => it.defer(survey.defects, defect))
+fn defer(defect: Defect) {
+  change(it => it.defer(survey.defects, defect))
+  @minute = "No. {defect.number} is deferred."
+}
+
+pub fn reopen(defect: Defect) {
+  change(it => it.reopen(defect.number))
+  @minute = "No. {defect.number} is back in the queue."
+  pick(defect.number)
+}
+
+pub fn follow_advice() {
+  change(it => advice.follow_advice(survey.defects, edit it))
+  @minute = "The suggestions were followed for the rest of the queue. One Undo takes them all back."
   @picked = none
+}
+
+// Saves a change as one step of the history.
+fn change(make_change: pure fn(edit Plan)) {
+  before = copy @plan
+  @saved.change(make_change)
+  if @plan != before { @history.record(before) }
+}
+
+pub fn undo() {
+  var earlier = copy @plan
+  if @history.undo(edit earlier) { restore(earlier, "The last change was undone.") }
+}
+
+pub fn redo() {
+  var later = copy @plan
+  if @history.redo(edit later) { restore(later, "The change was made again.") }
+}
+
+// If just one verdict differs, its repair goes on the table, so that the change can be seen.
+fn restore(restored: Plan, minute: Str) {
+  changed =
+    survey.defects.filter(it => restored.verdicts.get(it.number) != @plan.verdicts.get(it.number))
+  @saved.set(restored)
+  @minute = minute
+  if changed is [only] { pick(only.number) } else { @picked = none }
+}
+
+// Undo would otherwise erase what was done in the other tab.
+fn forget_history() {
+  @history.clear()
+  @minute = "The plan was changed in another tab."
 }

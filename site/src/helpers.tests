@@ -14,12 +14,12 @@ pub fn text_of(tab: BrowserTab, selector: Str) -> Text { tab.texts(css(selector)
 
 pub fn on_table(tab: BrowserTab) -> Text { text_of(tab, ".case h2") }
 
-pub fn schedule(tab: BrowserTab, number: Int, year: Int) {
+pub fn give_year(tab: BrowserTab, number: Int, year: Int) {
   tab.click(pin(number))
   tab.click(css("#verdict-{year}"))
 }
 
-pub fn defer(tab: BrowserTab, number: Int) {
+pub fn put_off(tab: BrowserTab, number: Int) {
   tab.click(pin(number))
   tab.click(css("#verdict-defer"))
 }

@@ -3,6 +3,7 @@ import ./rules/advice { Advice }
 import ./rules/bill { Bill }
 import ./rules/defect { Defect, Worsening }
 import ./rules/queue { Entry, Status }
+import ./rules/quote { Quote }
 import ./rules/scaffold { Reach }
 
 pub fn pounds(amount: Int) -> Text { "£{amount.with_commas()}" }
@@ -58,4 +59,10 @@ pub fn summary(entry: Entry) -> Text {
   defect = entry.defect
   "No. {defect.number}, {defect.title}. {defect.urgency.label}, {defect.height} m up, "
     + "{rate_of(defect.worsening).lower_ascii()}. {standing(entry.status)}."
+}
+
+pub fn minute_of(defect: Defect, quote: Quote, returned: Int) -> Text {
+  verdict = "No. {defect.number} goes in {quote.year}, and adds {pounds(quote.total)}."
+  if returned == 0 { return verdict }
+  "{verdict} Its scaffold brings back {returned.with_noun("deferred repair", "deferred repairs")}."
 }

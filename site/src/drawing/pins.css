@@ -7,9 +7,9 @@
 .seal { fill: var(--scheduled); stroke: var(--paper); stroke-width: 1.2 }
 .year { fill: var(--paper); font-size: 12px; font-weight: 700 }
 
-.pin { cursor: pointer }
+.pin { cursor: pointer; outline: none }
 .target { fill: transparent }
-.pin:hover .target { stroke: var(--foreground); stroke-width: 1.5 }
+.pin:is(:hover, :focus-visible) .target { stroke: var(--foreground); stroke-width: 1.5 }
 
 .spotlight { fill: none; stroke: var(--foreground); stroke-width: 2.5; pointer-events: none }
 

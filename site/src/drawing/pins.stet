@@ -27,11 +27,13 @@ pub view Pin(entry: Entry, on.pick) {
   <g
     class="pin"
     role="button"
+    tabindex="-1"
     aria-label={summary}
     data-tip={summary}
     data-number={defect.number}
     transform={position_of(defect)}
     on.click={on.pick()}
+    on.keydown.enter={on.pick()}
   >
     <circle class="target" r="13"/>
     <Mark urgency={defect.urgency} worsening={defect.worsening} status={entry.status}/>

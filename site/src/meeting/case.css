@@ -30,6 +30,7 @@ p { margin: 0 }
 
 .verdict:hover { border-color: var(--scaffold); background: color-mix(in srgb, var(--scaffold) 7%, var(--card)) }
 .verdict.suggested { border-color: var(--scaffold); box-shadow: 0 0 0 1px var(--scaffold) }
+.verdict[aria-current=true] { background: color-mix(in srgb, var(--scheduled) 15%, var(--card)) }
 .deferral { grid-template: "when split" auto / 3rem 1fr; min-height: 38px }
 
 .when { grid-area: when; font-family: var(--font-heading); font-size: 1.15rem }
@@ -57,3 +58,6 @@ p { margin: 0 }
 }
 
 .advice { min-height: 2.8em; margin-top: 6px; font-size: .88rem; line-height: 1.4 }
+
+.standing { display: flex; justify-content: space-between; padding: 5px 10px; border-radius: var(--radius); background: var(--muted); font-size: .85rem }
+.standing.returned { background: color-mix(in srgb, var(--returned) 12%, transparent); color: var(--returned); font-weight: 600 }

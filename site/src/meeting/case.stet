@@ -21,7 +21,8 @@ pub view Case(entry: Entry) {
           class="plain verdict"
           id="verdict-{quote.year}"
           class.suggested={@advice.year() == quote.year}
-          on.click={if is_single(event) { committee.schedule(@defect, quote.year) }}
+          aria-current={entry.status == :scheduled(quote.year)}
+          on.click={if is_single(event) { committee.decide(@defect, quote.year) }}
           on.pointerenter={committee.preview(quote.year)}
           on.pointerleave={committee.preview(none)}
           on.focus={committee.preview(quote.year)}
@@ -36,7 +37,8 @@ pub view Case(entry: Entry) {
         class="plain verdict deferral"
         id="verdict-defer"
         class.suggested={@advice.year() is none}
-        on.click={if is_single(event) { committee.defer(@defect) }}
+        aria-current={entry.status == :deferred}
+        on.click={if is_single(event) { committee.decide(@defect, none) }}
       >
         <strong class="when">"Defer"</strong>
         <small class="split-up">"Leave it out of the program for now"</small>
@@ -44,11 +46,27 @@ pub view Case(entry: Entry) {
       </button>
     </div>
     <p class="advice">{wording.reason_for(@advice, @defect)}</p>
+    <Standing entry={entry}/>
   </article>
 }
 
 // The second half of a double click would land on the next repair, which nobody has read yet.
 fn is_single(click: PointerEvent) -> Bool { click.click_count <= 1 }
+
+view Standing(entry: Entry) {
+  match entry.status {
+    :waiting => {}
+    :returned(year) => <p class="standing returned">
+      "This was deferred, but new scaffold in {year} has made it cheap."
+    </p>
+    :scheduled(_) | :deferred => <p class="standing">
+      <span>{wording.standing(entry.status)}</span>
+      <button class="link" on.click={committee.reopen(entry.defect)}>
+        "Put it back in the queue"
+      </button>
+    </p>
+  }
+}
 
 view Suggested() { <span class="suggestion">"Suggested"</span> }
 

@@ -1,5 +1,5 @@
 import test_tabs { css, open_tab }
-import ../helpers { on_table, pin, schedule, text_of }
+import ../helpers { give_year, on_table, pin, text_of }
 
 with test_tabs
 
@@ -32,13 +32,13 @@ test "a double click gives one verdict" {
 
 test "a price falls in the year whose scaffold an earlier verdict paid for" {
   tab = open_tab("/")
-  schedule(tab, 112, 2028)
+  give_year(tab, 112, 2028)
 
   // Five of the cross's eight levels now stand in 2028.
   expect text_of(tab, ".verdict .total") == "£27,600 | £22,700 | £33,800 | £36,900 | £40,000"
   expect text_of(tab, ".verdict .shared") == "£7,200 scaffold"
 
-  schedule(tab, 110, 2027)
+  give_year(tab, 110, 2027)
   tab.click(pin(112))
   expect text_of(tab, "#verdict-2027 .split-up") == "£34,000 work + free scaffold"
   expect text_of(tab, "#verdict-2028 .split-up") == "£37,400 work + £8,000 scaffold"
@@ -46,7 +46,7 @@ test "a price falls in the year whose scaffold an earlier verdict paid for" {
 
 test "a year that can't pay for a repair says by how much" {
   tab = open_tab("/")
-  schedule(tab, 112, 2029)
+  give_year(tab, 112, 2029)
   tab.click(pin(130))
 
   // 2029 has £70,000 less £48,800. This needs £26,250 and £16,200.

@@ -4,6 +4,7 @@ import ../committee
 import ../drawing/elevation { Elevation }
 import ../rules/years { first_year }
 import ../wording
+import ./agenda { Agenda }
 import ./case { Case }
 import ./legend { Legend }
 import ./year_strip { YearStrip }
@@ -17,6 +18,7 @@ pub view Meeting() {
     </div>
     <aside aria-label="The queue">
       if committee.current is some(entry) { <Case entry={entry}/> }
+      if not committee.open.is_empty() { <Agenda/> }
     </aside>
   </div>
 }
@@ -24,6 +26,15 @@ pub view Meeting() {
 view Sheet() {
   live bill = committee.bills[committee.drawn_year - first_year]
 
+  <header>
+    <p class="minute" role="status">
+      if committee.minute.is_empty() { <Welcome/> } else { {committee.minute} }
+    </p>
+    <p class="caption">
+      <strong>"{@bill.year}"</strong>
+      <span>{wording.scaffold_of(@bill)}</span>
+    </p>
+  </header>
   <div class="sheet">
     <Zoomable label="Drawing" fills={true} most={5.0}>
       <Elevation
@@ -34,9 +45,11 @@ view Sheet() {
         on.pick={committee.pick(value)}
       />
     </Zoomable>
-    <p class="caption">
-      <strong>"{@bill.year}"</strong>
-      <span>{wording.scaffold_of(@bill)}</span>
-    </p>
   </div>
+}
+
+view Welcome() {
+  <strong>"Two hundred defects, and money for a few."</strong>
+  " Give each a year, or defer it. Once one job has paid for a scaffold, its neighbors can use it "
+  "for nothing that year."
 }

@@ -1,5 +1,5 @@
 import test_tabs { BrowserTab, css, open_tab, wait }
-import ../helpers { on_table, pin, schedule, text_of }
+import ../helpers { give_year, on_table, pin, text_of }
 
 with test_tabs
 
@@ -13,7 +13,7 @@ test "the drawing has the scaffold that stands, and dashes what the next repair 
   tab = open_tab("/")
   expect tab.count(css(".lift")) == 0 and text_of(tab, ".caption span") == "No scaffold"
 
-  schedule(tab, 112, 2028)
+  give_year(tab, 112, 2028)
   for bay in [13, 14] {
     expect levels_in(tab, bay, ".lift") == [1, 2, 3, 4, 5]
     expect levels_in(tab, bay, ".missing") == [6, 7, 8]
@@ -27,7 +27,7 @@ test "the drawing has the scaffold that stands, and dashes what the next repair 
 
 test "the drawing follows the year that's chosen, or the verdict that's pointed at" {
   tab = open_tab("/")
-  schedule(tab, 112, 2028)
+  give_year(tab, 112, 2028)
   tab.click(css("#year-2027"))
   expect tab.count(css(".lift")) == 0
 
@@ -42,9 +42,9 @@ test "the drawing follows the year that's chosen, or the verdict that's pointed 
 
 test "each year shows what it has spent and has left" {
   tab = open_tab("/")
-  schedule(tab, 112, 2029)
-  schedule(tab, 130, 2029)
-  schedule(tab, 110, 2027)
+  give_year(tab, 112, 2029)
+  give_year(tab, 130, 2029)
+  give_year(tab, 110, 2027)
 
   expect text_of(tab, ".years .spent")
     == "1 job, £27,600 | 0 jobs, £0 | 2 jobs, £91,250 | 0 jobs, £0 | 0 jobs, £0"

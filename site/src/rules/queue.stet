@@ -72,3 +72,9 @@ fn rank(entry: Entry) -> Int {
   if entry.status is :returned(_) { return 1 }
   1 + Int(entry.defect.urgency)
 }
+
+// How many repairs have returned that were still deferred in the earlier list of entries.
+pub fn count_returned_since(earlier: [Entry], now: [Entry]) -> Int {
+  deferred = Set.of(earlier.filter(it => it.status == :deferred).map(it => it.defect.number))
+  now.count(entry => entry.status is :returned(_) and deferred.has(entry.defect.number))
+}

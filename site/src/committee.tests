@@ -1,0 +1,112 @@
+import test_tabs { BrowserTab, css, open_tab }
+import ./helpers { give_year, on_table, pin, put_off, text_of }
+
+with test_tabs
+
+fn spent_in(tab: BrowserTab, year: Int) -> Text { text_of(tab, "#year-{year} .spent") }
+
+test "new scaffold brings back the deferred repairs beside it, straight after the dangers" {
+  tab = open_tab("/")
+  expect text_of(tab, ".agenda h3") == "167 to decide" and tab.count(css(".pin .deferred")) == 33
+
+  // The coping is under the cross's scaffold, and the netting is one level above it.
+  give_year(tab, 110, 2027)
+  expect text_of(tab, ".minute")
+    == "No. 110 goes in 2027, and adds £27,600. Its scaffold brings back 2 deferred repairs."
+  expect text_of(tab, ".agenda header > :not(button)") == "168 to decide | 2 brought back"
+  expect tab.texts(css(".agenda .title"))[4..6] == ["Torn bird netting", "Shifted coping"]
+  expect text_of(tab, ".agenda li .returned") == "Cheap in 2027 | Cheap in 2027"
+  expect tab.count(css(".pin .halo")) == 2
+
+  tab.click(css(".agenda li:nth-child(5) button"))
+  expect tab.is_visible("This was deferred, but new scaffold in 2027 has made it cheap.")
+  expect text_of(tab, ".suggested .split-up") == "£1,600 work + £1,400 scaffold"
+
+  tab.click(css("#verdict-defer"))
+  expect text_of(tab, ".agenda .tally") == "1 brought back"
+
+  // The coping has come back already, so it isn't counted again.
+  give_year(tab, 112, 2027)
+  expect text_of(tab, ".minute") == "No. 112 goes in 2027, and adds £34,000."
+}
+
+test "a repair that the committee defers comes back too, and goes if the scaffold does" {
+  tab = open_tab("/")
+  put_off(tab, 112)
+  expect tab.count(css(".pin[data-number='112'] .deferred")) == 1
+
+  give_year(tab, 130, 2028)
+  expect tab.name_of(pin(112))
+    == "No. 112, Rose window bowing inward. Urgent, 19 m up, +10% a year. Cheap now, in 2028."
+
+  tab.click(pin(130))
+  tab.click("Put it back in the queue")
+  expect tab.name_of(pin(112)).ends_with("Deferred.") and spent_in(tab, 2028) == "0 jobs, £0"
+}
+
+test "a danger is only put off after a warning" {
+  tab = open_tab("/")
+  tab.click(css("#verdict-defer"))
+  tab.click("Cancel")
+  tab.click(css("#verdict-2028"))
+  tab.press("escape")
+  expect on_table(tab) == "Gable cross rocking in the wind" and tab.is_disabled("Undo")
+
+  tab.click(css("#verdict-2028"))
+  tab.click("Leave it until 2028")
+  expect spent_in(tab, 2028) == "1 job, £30,700"
+
+  put_off(tab, 110)
+  tab.click("Defer it anyway")
+  tab.click(pin(110))
+  expect text_of(tab, "[aria-current=true] .when") == "Defer"
+  expect text_of(tab, ".suggested .when") == "2027"
+}
+
+test "Undo takes back a verdict and shows its repair, and Redo gives it again" {
+  tab = open_tab("/")
+  give_year(tab, 112, 2028)
+  give_year(tab, 112, 2028)
+  give_year(tab, 112, 2027)
+
+  tab.click("Undo")
+  expect on_table(tab) == "Rose window bowing inward"
+  expect (spent_in(tab, 2027), spent_in(tab, 2028)) == ("0 jobs, £0", "1 job, £45,400")
+
+  // Giving the same verdict twice was only one step.
+  tab.click("Undo")
+  expect spent_in(tab, 2028) == "0 jobs, £0" and tab.is_disabled("Undo")
+
+  tab.click("Redo")
+  tab.reload()
+  expect spent_in(tab, 2028) == "1 job, £45,400"
+}
+
+test "following all the suggestions empties the queue, as one step" {
+  tab = open_tab("/")
+  tab.click("Follow all suggestions")
+  expect tab.count(css(".agenda")) == 0 and tab.count(css(".years .over")) == 0
+  expect tab.count(css(".pin .dangerous")) == 0 and tab.count(css(".pin .urgent")) == 0
+
+  tab.click("Undo")
+  expect text_of(tab, ".agenda h3") == "167 to decide"
+}
+
+test "two tabs add to one plan, and neither can undo the other's work" {
+  first = open_tab("/")
+  second = open_tab("/")
+  give_year(first, 112, 2027)
+  give_year(second, 110, 2027)
+
+  expect spent_in(first, 2027) == "2 jobs, £61,600" and spent_in(second, 2027) == "2 jobs, £61,600"
+  expect first.is_disabled("Undo")
+  second.click("Undo")
+  expect spent_in(first, 2027) == "1 job, £42,000"
+}
+
+test "a saved plan that has been damaged gives way to a fresh one" {
+  tab = open_tab("/")
+  tab.store(:local, "plan", `{"verdicts":[[110,{"scheduled":1999}]],"budgets":[1]}`)
+  tab.reload()
+  expect text_of(tab, ".agenda h3") == "167 to decide"
+}

@@ -1,0 +1,38 @@
+// The repairs that still need a verdict, in the order that they'll come up.
+import ../committee
+import ../drawing/pins { Symbol }
+import ../rules/queue { Entry }
+
+pub view Agenda() {
+  live returned = committee.open.count(entry => entry.status is :returned(_))
+
+  <section class="agenda" aria-label="Still to decide">
+    <header>
+      <h3>"{committee.open.size} to decide"</h3>
+      if @returned > 0 {
+        <span class="returned tally">"{@returned} brought back"</span>
+      }
+      <button class="small" on.click={committee.follow_advice()}>"Follow all suggestions"</button>
+    </header>
+    <ol tabindex="-1">
+      for entry in committee.open key entry.defect.number { <Item entry={entry}/> }
+    </ol>
+  </section>
+}
+
+view Item(entry: Entry) {
+  defect = entry.defect
+  is_current = committee.current?.defect.number == defect.number
+
+  <li>
+    <button class="plain" aria-current={is_current} on.click={committee.pick(defect.number)}>
+      <Symbol urgency={defect.urgency} status={entry.status}/>
+      <span class="title">{defect.title}</span>
+      if entry.status is :returned(year) {
+        <small class="returned">"Cheap in {year}"</small>
+      } else {
+        <small>"{defect.part.label}, {defect.height} m"</small>
+      }
+    </button>
+  </li>
+}
