@@ -32,3 +32,7 @@
 .desirable { --urgency: light-dark(#636d73, #9ba7b0) }
 
 .urgency { color: var(--urgency); font-size: .78rem; font-weight: 700; letter-spacing: .04em; text-transform: uppercase }
+
+/* A repair's title in a table, which leads to the repair. */
+.repair { text-align: start }
+.repair:hover { text-decoration: underline }

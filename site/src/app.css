@@ -1,9 +1,19 @@
-.page { display: grid; grid-template: auto minmax(0, 1fr) / minmax(0, 1fr); height: 100dvh }
-
-.masthead { display: flex; align-items: center; gap: 8px 32px; padding: 8px 20px; border-bottom: 1px solid var(--border) }
-hgroup { display: grid; gap: 0 }
+.masthead { display: flex; flex-wrap: wrap; align-items: center; gap: 0 32px; padding: 0 20px; border-bottom: 1px solid var(--border) }
+hgroup { display: grid; gap: 0; padding: 8px 0 }
 h1 { font-size: 1.4rem; line-height: 1.15 }
 hgroup p { margin: 0; font-size: .8rem; color: var(--muted-foreground) }
-.tools { display: flex; gap: 2px; margin-inline-start: auto }
 
-main { min-height: 0 }
+.screens { align-self: end; margin: 0; border: 0; box-shadow: none }
+.tools { display: flex; gap: 2px; margin-inline-start: auto }
+.screen { margin: 0; padding: 0 }
+
+/* On a wide screen the page fills the window, and only its parts scroll. */
+@media screen and (min-width: 60rem) {
+  .page { display: grid; grid-template: auto minmax(0, 1fr) / minmax(0, 1fr); height: 100dvh }
+  .screen { position: relative; height: 100%; overflow-y: auto }
+}
+
+@media print {
+  .screens, .tools { display: none }
+  .masthead { margin-bottom: 16px; padding: 0 }
+}

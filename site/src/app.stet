@@ -1,8 +1,12 @@
 import icons { Icon }
 import widgets/dialog
+import widgets/tabs
 import widgets/tooltips
 import ./committee
+import ./drawing/cathedral { Textures }
 import ./meeting/meeting { Meeting }
+import ./program/program { Program }
+import ./screens { Screen }
 
 view Page() {
   <div class="page">
@@ -11,6 +15,16 @@ view Page() {
         <h1>"While the Scaffold Stands"</h1>
         <p>"Wendmouth Cathedral · survey of the south side"</p>
       </hgroup>
+      <tabs.Tabs
+        id="screens"
+        class="screens"
+        aria-label="Screens"
+        items={Screen.all}
+        selected={screens.showing}
+        on.select={screens.show(value)}
+      >
+        view label(screen) { {screen.label} }
+      </tabs.Tabs>
       <div class="tools">
         <button
           class="ghost icon"
@@ -32,7 +46,15 @@ view Page() {
         </button>
       </div>
     </header>
-    <main><Meeting/></main>
+    <main>
+      <tabs.Panel id="screens" class="screen" key={screens.showing}>
+        match screens.showing {
+          :meeting => <Meeting/>
+          :program => <Program/>
+        }
+      </tabs.Panel>
+    </main>
+    <Textures/>
     <dialog.ConfirmDialog/>
     <tooltips.Tooltips/>
   </div>

@@ -6,7 +6,7 @@ import ./rules/advice
 import ./rules/defect { Defect }
 import ./rules/plan { Plan }
 import ./rules/queue { Entry, open_entries }
-import ./rules/years { Year, first_year }
+import ./rules/years { Budget, Year, first_year }
 import ./survey
 import ./wording
 
@@ -95,6 +95,11 @@ pub fn follow_advice() {
   change(it => advice.follow_advice(survey.defects, edit it))
   @minute = "The suggestions were followed for the rest of the queue. One Undo takes them all back."
   @picked = none
+}
+
+pub fn set_budget(year: Year, budget: Budget) {
+  change(it => it.set_budget(year, budget))
+  @minute = "The budget for {year} is now {wording.pounds(budget)}."
 }
 
 // Saves a change as one step of the history.

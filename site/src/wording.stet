@@ -66,3 +66,7 @@ pub fn minute_of(defect: Defect, quote: Quote, returned: Int) -> Text {
   if returned == 0 { return verdict }
   "{verdict} Its scaffold brings back {returned.with_noun("deferred repair", "deferred repairs")}."
 }
+
+pub fn risks(count: Int) -> Text {
+  "{count.with_noun("pressing repair isn't", "pressing repairs aren't")} planned in time"
+}

@@ -1,5 +1,6 @@
 /* An ink drawing with a light wash. The pieces come from masonry.stet, so they're matched globally. */
 .cathedral { stroke-width: .7; stroke-linejoin: round }
+.textures { position: absolute; width: 0; height: 0 }
 .joint { fill: none; stroke: var(--ink); stroke-width: .5; opacity: .16 }
 
 .cathedral :global(.stone) { fill: var(--stone); stroke: var(--ink) }

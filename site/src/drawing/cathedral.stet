@@ -6,15 +6,19 @@ import ./masonry {
 }
 import ./units { bay_width }
 
-pub view Cathedral() {
-  <defs>
+// The page draws these once, however many cathedrals it shows.
+pub view Textures() {
+  <svg class="textures" aria-hidden="true">
     <pattern id="ashlar" width="20" height="12" patternUnits="userSpaceOnUse">
       <path class="joint" d="M0 1 h20 M0 7 h20 M5 1 v6 M15 7 v6"/>
     </pattern>
     <pattern id="rolls" width="7" height="10" patternUnits="userSpaceOnUse">
       <path class="joint" d="M3 0 v10"/>
     </pattern>
-  </defs>
+  </svg>
+}
+
+pub view Cathedral() {
   <g class="cathedral">
     <LadyChapel/>
     <AisledRange left={150} bays={8}/>

@@ -1,4 +1,4 @@
-.case { display: grid; gap: 4px; padding: 14px 18px }
+.case { display: grid; gap: 4px; padding: 14px 18px; outline: none }
 
 header { display: flex; align-items: center; justify-content: space-between }
 h2 { margin: 0; font-family: var(--font-heading); font-size: 1.4rem; line-height: 1.2 }

@@ -13,7 +13,7 @@ pub view Case(entry: Entry) {
   live advice = advice_for(survey.defects, committee.plan, @defect)
   live dearest = @quotes.map(quote => quote.total).max() else 0
 
-  <article class="case" aria-label="On the table">
+  <article class="case" id="case" tabindex="-1" aria-label="On the table">
     <Particulars defect={@defect}/>
     <div class="verdicts" role="group" aria-label="Verdict">
       for quote in @quotes {

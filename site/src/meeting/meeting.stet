@@ -6,6 +6,7 @@ import ../rules/years { first_year }
 import ../wording
 import ./agenda { Agenda }
 import ./case { Case }
+import ./finished { Finished }
 import ./legend { Legend }
 import ./year_strip { YearStrip }
 
@@ -17,7 +18,7 @@ pub view Meeting() {
       <YearStrip/>
     </div>
     <aside aria-label="The queue">
-      if committee.current is some(entry) { <Case entry={entry}/> }
+      if committee.current is some(entry) { <Case entry={entry}/> } else { <Finished/> }
       if not committee.open.is_empty() { <Agenda/> }
     </aside>
   </div>

@@ -1,7 +1,7 @@
 // Small defects for the tests of the rules, with prices that are easy to work out by hand.
 import ./defect { Along, Defect, Estimate, Height, Urgency, Worsening }
 import ./plan { Plan }
-import ./years { Year }
+import ./years { Budget, Year }
 
 // Unless it's told otherwise, this needs three levels of the first bay, which cost £2,100.
 pub fn example(
@@ -27,7 +27,7 @@ pub fn example(
   }
 }
 
-pub fn empty_plan(budget: Size = 10_000) -> Plan { Plan { budgets: List.filled(5, budget) } }
+pub fn empty_plan(budget: Budget = 10_000) -> Plan { Plan { budgets: List.filled(5, budget) } }
 
 // A generated defect with the verdict that it gets. They're crowded into four bays, so they
 // overlap.
@@ -45,7 +45,7 @@ pub type Near = Int where 0 <= it <= 10
 pub type Width = Int where 1 <= it <= 10
 pub type Choice = undecided | defer | schedule(Year)
 
-pub fn sketched(sketches: [Sketch], budget: Size) -> (List<Defect>, Plan) {
+pub fn sketched(sketches: [Sketch], budget: Budget) -> (List<Defect>, Plan) {
   var survey = List<Defect>()
   for number, it in sketches {
     survey.push(

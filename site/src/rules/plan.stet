@@ -3,7 +3,7 @@ import json { Json }
 import ./bill { Bill }
 import ./defect { Defect }
 import ./quote { Quote }
-import ./years { ByYear, Year, first_year, years }
+import ./years { Budget, Budgets, ByYear, Year, first_year, years }
 
 // A deferral keeps what the repair's scaffold would have cost in each year at the time, so that
 // only scaffold that's new since then can bring it back.
@@ -11,12 +11,14 @@ pub type Verdict = scheduled(year: Year) | deferred(access_then: ByYear)
 pub Verdict is Json
 
 // The verdicts are by the defect's number, so a repair can't be in two years.
-pub data Plan { verdicts: Map<Int, Verdict> = Map(), budgets: ByYear }
+pub data Plan { verdicts: Map<Int, Verdict> = Map(), budgets: Budgets }
 pub Plan is Json
 
-pub fn Plan.budget(self, year: Year) -> Int { @budgets[year - first_year] }
+pub fn Plan.budget(self, year: Year) -> Budget { @budgets[year - first_year] }
 
-pub fn Plan.set_budget(edit self, year: Year, pounds: Size) { @budgets[year - first_year] = pounds }
+pub fn Plan.set_budget(edit self, year: Year, pounds: Budget) {
+  @budgets[year - first_year] = pounds
+}
 
 pub fn Plan.year_of(self, number: Int) -> Year? {
   if @verdicts.get(number) is some(:scheduled(year)) { year } else { none }

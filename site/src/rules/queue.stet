@@ -78,3 +78,12 @@ pub fn count_returned_since(earlier: [Entry], now: [Entry]) -> Int {
   deferred = Set.of(earlier.filter(it => it.status == :deferred).map(it => it.defect.number))
   now.count(entry => entry.status is :returned(_) and deferred.has(entry.defect.number))
 }
+
+// The dangerous and urgent repairs that have no year, or one that's too late.
+pub fn at_risk(all: [Entry]) -> List<Entry> {
+  all.filter(entry => entry.defect.is_pressing() and not is_in_time(entry))
+}
+
+fn is_in_time(entry: Entry) -> Bool {
+  entry.status is :scheduled(year) and year <= entry.defect.urgency.due
+}

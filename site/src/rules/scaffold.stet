@@ -98,3 +98,19 @@ fn price_to_raise(from: Level, to: Level) -> Int {
 
 // What the job's scaffold would cost if it shared with nobody.
 pub fn Reach.price_alone(self) -> Int { (@last - @first + 1) * bay_price(@level) }
+
+// The scaffold as a scaffolder would order it, in runs of neighboring bays of the same height.
+pub fn Scaffold.runs(self) -> List<Reach> {
+  var runs = List<Reach>()
+  for bay in 0..bay_count {
+    level = @heights[bay]
+    if level == 0 { continue }
+    if bay > 0 and @heights[bay - 1] == level {
+      runs[runs.size - 1].last = bay
+    } else {
+      runs.push(Reach { first: bay, last: bay, level })
+    }
+  }
+
+  runs
+}

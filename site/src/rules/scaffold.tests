@@ -31,3 +31,9 @@ test "the price is that of each level that any job needs, counted once" (reaches
 
   expect Scaffold.for_jobs(reaches).price() == expected
 }
+
+test "a scaffold's runs rebuild it, with no bay in two of them" (reaches: List<Reach>) {
+  scaffold = Scaffold.for_jobs(reaches)
+  expect Scaffold.for_jobs(scaffold.runs()) == scaffold
+  expect scaffold.runs().sum(run => run.price_alone()) == scaffold.price()
+}

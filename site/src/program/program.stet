@@ -1,0 +1,58 @@
+// The screen with the five years' program, which is also what gets printed.
+import icons { Icon }
+import ../committee
+import ../rules/queue { Entry, at_risk }
+import ../screens
+import ../wording { pounds }
+import ./year_sheet { YearSheet }
+
+pub view Program() {
+  live risks = at_risk(committee.entries)
+
+  <div class="program">
+    <header>
+      <h2>"Program of repairs"</h2>
+      <button on.click={Window.print()}><Icon name={icons.printer}/>"Print"</button>
+    </header>
+    <Totals/>
+    <p class="note">
+      "Each level of scaffold is split evenly between the jobs that use it that year. So a job that "
+      "added nothing to the scaffold still has a share here, and its neighbors' shares are less."
+    </p>
+    if not @risks.is_empty() { <Risks entries={@risks}/> }
+    for bill in committee.bills key bill.year { <YearSheet bill={bill}/> }
+  </div>
+}
+
+view Totals() {
+  bills = committee.bills
+
+  <dl class="totals">
+    <div>
+      <dt>"Repairs planned"</dt>
+      <dd>"{bills.sum(bill => bill.lines.size)} of {committee.entries.size}"</dd>
+    </div>
+    <div><dt>"Cost over five years"</dt><dd>{pounds(bills.sum(bill => bill.total))}</dd></div>
+    <div><dt>"Of which scaffold"</dt><dd>{pounds(bills.sum(bill => bill.access))}</dd></div>
+    <div>
+      <dt>"Saved by sharing it"</dt>
+      <dd class="saved">{pounds(bills.sum(bill => bill.saved_by_sharing()))}</dd>
+    </div>
+  </dl>
+}
+
+view Risks(entries: List<Entry>) {
+  <section class="risks">
+    <h3>{wording.risks(entries.size)}</h3>
+    <ul>
+      for entry in entries key entry.defect.number {
+        defect = entry.defect
+        <li>
+          <span class="urgency {defect.urgency.name}">{defect.urgency.label}</span>
+          <button class="link" on.click={screens.take_up(defect.number)}>{defect.title}</button>
+          <small>{wording.standing(entry.status)}</small>
+        </li>
+      }
+    </ul>
+  </section>
+}

@@ -1,0 +1,110 @@
+import test_tabs { BrowserTab, css, open_tab }
+import ../helpers { give_year, on_table, put_off, text_of }
+
+with test_tabs
+
+// The sums of money in some cells, as numbers.
+fn amounts(tab: BrowserTab, selector: Str) -> List<Int> {
+  tab.texts(css(selector))
+    .map(text => text.replace("£", "").replace(",", "").to_int() else panic("{text} isn't a sum"))
+}
+
+test "a year lists its jobs with their shares of one scaffold" {
+  tab = open_tab("/")
+  give_year(tab, 110, 2027)
+  give_year(tab, 112, 2027)
+  give_year(tab, 89, 2027)
+  give_year(tab, 130, 2028)
+  tab.click("Program")
+
+  // The porch has three bays to itself. The cross and the rose split five levels of two bays.
+  expect text_of(tab, "#sheet-2027 .repair")
+    == "Stone falling from the arch | Gable cross rocking in the wind | Rose window bowing inward"
+  expect amounts(tab, "#sheet-2027 td:nth-child(4)") == [9600, 12_400, 34_000]
+  expect amounts(tab, "#sheet-2027 td:nth-child(5)") == [3900, 11_200, 4000]
+  expect amounts(tab, "#sheet-2027 td:nth-child(6)") == [13_500, 23_600, 38_000]
+  expect text_of(tab, "#sheet-2027 .sum") == "£56,000 work + £19,100 scaffold = £75,100"
+  expect text_of(tab, "#sheet-2027 .runs span")
+    == "Bays 5–7, 2 levels | £3,900 | Bays 13–14, 8 levels | £15,200"
+  expect text_of(tab, "#sheet-2027 .balance") == "£224,900 left"
+  expect tab.count(css("#sheet-2027 .lift")) == 22 and tab.count(css("#sheet-2027 .pin")) == 3
+
+  expect text_of(tab, "#sheet-2028 .sum") == "£21,875 work + £24,200 scaffold = £46,075"
+  expect text_of(tab, "#sheet-2029 .nothing") == "No repair has been given this year yet."
+  expect text_of(tab, ".totals dd") == "4 of 200 | £121,175 | £43,300 | £8,000"
+}
+
+test "what's shown for a full program adds up, with more jobs in a year than a table's usual page" {
+  tab = open_tab("/")
+  tab.click("Program")
+  tab.type("Budget for 2027", "600000")
+  tab.press("enter")
+  tab.click("Decide")
+  tab.click("Follow all suggestions")
+  tab.click("See the program")
+
+  expect tab.count(css("#sheet-2027 .repair")) > 25
+  for year in 2027..=2031 {
+    work = amounts(tab, "#sheet-{year} td:nth-child(4)").sum()
+    access = amounts(tab, "#sheet-{year} td:nth-child(5)").sum()
+    expect amounts(tab, "#sheet-{year} .runs span:last-child").sum() == access
+    expect amounts(tab, "#sheet-{year} td:nth-child(6)").sum() == work + access
+    expect amounts(tab, "#sheet-{year} .sum strong") == [work + access]
+  }
+
+  expect tab.count(css(".risks")) == 0
+}
+
+test "pressing repairs are listed until they have a year that's in time" {
+  tab = open_tab("/")
+  give_year(tab, 110, 2027)
+  give_year(tab, 5, 2028)
+  put_off(tab, 112)
+  give_year(tab, 130, 2029)
+  tab.click("Program")
+
+  expect text_of(tab, ".risks h3") == "13 pressing repairs aren't planned in time"
+  expect tab.texts(css(".risks small")).filter(it => it != "Awaiting a verdict")
+    == ["Cheap now, in 2029", "Planned for 2029"]
+
+  tab.click(css(".risks button", text: "Rose window bowing inward"))
+  expect on_table(tab) == "Rose window bowing inward"
+}
+
+test "a budget can be changed, but not to something that isn't one" {
+  tab = open_tab("/")
+  give_year(tab, 112, 2028)
+  tab.click("Program")
+  tab.type("Budget for 2028", "45,000")
+  tab.press("enter")
+  expect text_of(tab, "#sheet-2028 .balance") == "£400 over"
+
+  for mistake in ["-5", "lots", "", "1000000000"] {
+    tab.type("Budget for 2028", mistake)
+    tab.press("tab")
+    expect text_of(tab, "#sheet-2028 .balance") == "£400 over"
+  }
+
+  tab.click("Undo")
+  expect tab.value("Budget for 2028") == "170000"
+}
+
+test "with no money, only the dangers are planned, and the end says what's wrong" {
+  tab = open_tab("/")
+  tab.click("Program")
+  for year in 2027..=2031 {
+    tab.type("Budget for {year}", "0")
+    tab.press("enter")
+  }
+
+  tab.click("Decide")
+  tab.click("Follow all suggestions")
+
+  // The work is £88,500. The scaffold is £12,100, £15,300, £3,900, £15,200 and £6,000, less the
+  // £1,300 for the two levels that the porch and the parapet share.
+  expect tab.texts(css(".finished p"))[..3] == [
+    "The program has 5 repairs for £139,700, and leaves 195 deferred. Sharing scaffold saves £1,300.",
+    "10 pressing repairs aren't planned in time.",
+    "1 year is over budget.",
+  ]
+}

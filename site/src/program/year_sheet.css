@@ -1,0 +1,29 @@
+.year-sheet { display: grid; grid-template-columns: minmax(0, 2fr) minmax(0, 3fr); gap: 12px 28px; align-items: start; padding-top: 14px; border-top: 2px solid var(--foreground) }
+
+header { display: flex; flex-wrap: wrap; grid-column: 1 / -1; align-items: center; gap: 6px 18px }
+h3 { margin: 0 auto 0 0; font-family: var(--font-heading); font-size: 1.8rem }
+label { display: flex; align-items: center; gap: 6px; color: var(--muted-foreground); font-weight: 400 }
+input { width: 7rem; text-align: end }
+.balance { min-width: 6.5rem; text-align: end }
+.over { color: var(--danger-ink) }
+
+figure { margin: 0; padding: 10px 14px; border-radius: var(--radius); background: var(--paper); break-inside: avoid }
+figcaption { margin-top: 8px; color: var(--foreground); font-size: .85rem; text-align: start }
+.runs { columns: 13rem; column-gap: 28px; margin: 4px 0 0; padding: 0; list-style: none; font-variant-numeric: tabular-nums }
+.runs li { display: flex; justify-content: space-between; margin: 0 }
+
+.nothing, .part { color: var(--muted-foreground) }
+.part { display: inline-block; margin-inline-start: 6px }
+.nothing { grid-column: 1 / -1; margin: 0 }
+.sum { margin: 10px 0 0; text-align: end }
+.sum strong { font-size: 1.15rem }
+
+@media (max-width: 68rem) {
+  .year-sheet { grid-template-columns: minmax(0, 1fr) }
+}
+
+@media print {
+  .year-sheet { display: block }
+  .year-sheet:has(figure) { break-before: page }
+  figure { margin: 10px 0 }
+}

@@ -1,0 +1,21 @@
+// Which of the page's screens is showing.
+import ./committee
+
+pub table Screen | label: Str {
+  meeting        | "Decide"
+  program        | "Program"
+}
+
+pub var showing = Screen.meeting
+
+pub fn show(screen: Screen) {
+  @showing = screen
+  committee.preview(none)
+}
+
+// Puts a repair on the table from another screen.
+pub fn take_up(number: Int) {
+  committee.pick(number)
+  show(:meeting)
+  Window.focus("case")
+}
