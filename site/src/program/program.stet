@@ -1,9 +1,11 @@
 // The screen with the five years' program, which is also what gets printed.
+import browser
 import icons { Icon }
 import ../committee
 import ../rules/queue { Entry, at_risk }
 import ../screens
 import ../wording { pounds }
+import ./spreadsheet { program_csv }
 import ./year_sheet { YearSheet }
 
 pub view Program() {
@@ -12,6 +14,12 @@ pub view Program() {
   <div class="program">
     <header>
       <h2>"Program of repairs"</h2>
+      <button
+        disabled={committee.bills.all(bill => bill.lines.is_empty())}
+        on.click={Files.download(File([program_csv(committee.bills)], "repair-program.csv"))}
+      >
+        <Icon name={icons.download}/>"Download CSV"
+      </button>
       <button on.click={Window.print()}><Icon name={icons.printer}/>"Print"</button>
     </header>
     <Totals/>

@@ -108,3 +108,24 @@ test "with no money, only the dangers are planned, and the end says what's wrong
     "1 year is over budget.",
   ]
 }
+
+test "the download has a row for each job, year by year" {
+  tab = open_tab("/")
+  tab.click("Program")
+  expect tab.is_disabled("Download CSV")
+
+  tab.click("Decide")
+  give_year(tab, 5, 2028)
+  give_year(tab, 110, 2027)
+  give_year(tab, 112, 2027)
+  tab.click("Program")
+  tab.click("Download CSV")
+
+  file = tab.downloads()[0]
+  expect file.name == "repair-program.csv"
+  expect file.text().lines()[1..] == [
+    `2027,110,South transept,Gable cross rocking in the wind,Dangerous,"Bays 13–14, 8 levels",12400,11200,23600`,
+    `2027,112,South transept,Rose window bowing inward,Urgent,"Bays 13–14, 5 levels",34000,4000,38000`,
+    `2028,5,West tower,Crack widening in the stair turret,Urgent,"Bay 1, 6 levels",12430,5100,17530`,
+  ]
+}
