@@ -6,6 +6,7 @@ import ./committee
 import ./drawing/cathedral { Textures }
 import ./meeting/meeting { Meeting }
 import ./program/program { Program }
+import ./register { Register }
 import ./screens { Screen }
 
 view Page() {
@@ -50,6 +51,7 @@ view Page() {
       <tabs.Panel id="screens" class="screen" key={screens.showing}>
         match screens.showing {
           :meeting => <Meeting/>
+          :register => <Register/>
           :program => <Program/>
         }
       </tabs.Panel>

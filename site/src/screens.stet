@@ -3,6 +3,7 @@ import ./committee
 
 pub table Screen | label: Str {
   meeting        | "Decide"
+  register       | "Register"
   program        | "Program"
 }
 

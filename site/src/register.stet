@@ -1,0 +1,81 @@
+// The whole survey as a table, to search, filter and sort.
+import fields
+import extra/data_table { DataTable, FilterOption }
+import ./committee
+import ./rules/defect { Part, Urgency, Worsening }
+import ./rules/queue { Entry }
+import ./screens
+import ./wording { pounds }
+
+data Row {
+  number: Int,
+  title: Text,
+  part: Text,
+  height: Int,
+  urgency: Urgency,
+  worsening: Worsening,
+  estimate: Int,
+  scaffold_alone: Int,
+  verdict: Text,
+}
+
+Row is fields.Fields
+
+fn row_for(entry: Entry) -> Row {
+  defect = entry.defect
+  Row {
+    number: defect.number,
+    title: defect.title,
+    part: defect.part.label,
+    height: defect.height,
+    urgency: defect.urgency,
+    worsening: defect.worsening,
+    estimate: defect.estimate,
+    scaffold_alone: defect.reach().price_alone(),
+    verdict: wording.standing(entry.status),
+  }
+}
+
+// This is kept here so that a search outlasts a trip to another screen.
+var query = data_table.Query {}
+
+pub view Register() {
+  live urgencies = Urgency.all.map(it => FilterOption { value: it.name, label: it.label })
+  live columns = [
+    data_table.column("number", "No."),
+    data_table.column("title", "Defect"),
+    data_table.column("part", "Part", filter: true),
+    data_table.column("height", "Height", searchable: false),
+    data_table.column("urgency", "Urgency", options: @urgencies),
+    data_table.column("worsening", "Worsening"),
+    data_table.column("estimate", "Estimate", searchable: false),
+    data_table.column("scaffold_alone", "Scaffold, if alone", searchable: false),
+    data_table.column("verdict", "Verdict", filter: true),
+  ]
+  live table = data_table.table(
+    committee.entries.map(row_for),
+    row => "{row.number}",
+    @columns,
+    @query,
+    on.query: @query = value,
+  )
+
+  <div class="register">
+    <h2>"Register of defects"</h2>
+    <DataTable table={@table} label="Defects">
+      view cell(row, field) {
+        match field {
+          "title" => <button class="plain repair" on.click={screens.take_up(row.number)}>
+            {row.title}
+          </button>
+          "height" => "{row.height} m"
+          "urgency" => <span class="urgency {row.urgency.name}">{row.urgency.label}</span>
+          "worsening" => "{wording.rate_of(row.worsening)}"
+          "estimate" => "{pounds(row.estimate)}"
+          "scaffold_alone" => "{pounds(row.scaffold_alone)}"
+          else => "{@table.cell_text(row, field)}"
+        }
+      }
+    </DataTable>
+  </div>
+}

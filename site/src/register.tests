@@ -1,0 +1,26 @@
+import test_tabs { css, open_tab, wait }
+import ./helpers { give_year, on_table, text_of }
+
+with test_tabs
+
+test "a defect can be looked up, decided, and found again with its verdict" {
+  tab = open_tab("/")
+  tab.click("Register")
+  tab.type(css("input[type=search]"), "rose window")
+  wait(1s)
+  expect text_of(tab, "tbody td")
+    == "112 | Rose window bowing inward | South transept | 19 m | Urgent | +10% a year | £34,000 | £8,000 | Awaiting a verdict"
+
+  tab.click("Rose window bowing inward")
+  expect on_table(tab) == "Rose window bowing inward" and tab.is_focused(css("#case"))
+  tab.click(css("#verdict-2028"))
+  tab.click("Register")
+  expect text_of(tab, "tbody td:last-child") == "Planned for 2028"
+}
+
+test "sorting by urgency puts the dangers first" {
+  tab = open_tab("/")
+  tab.click("Register")
+  tab.click(css("th button", text: "Urgency"))
+  expect tab.texts(css("tbody .urgency"))[4..6] == ["Dangerous", "Urgent"]
+}
