@@ -1,52 +1,23 @@
 import icons { Icon }
+import site
 import widgets/dialog
 import widgets/tabs
 import widgets/tooltips
+import ./commands
 import ./committee
 import ./drawing/cathedral { Textures }
+import ./help { Help }
 import ./meeting/meeting { Meeting }
 import ./program/program { Program }
 import ./register { Register }
 import ./screens { Screen }
 
+// The built page works from any folder of a site.
+const config = site.Config { base: "./" }
+
 view Page() {
-  <div class="page">
-    <header class="masthead">
-      <hgroup>
-        <h1>"While the Scaffold Stands"</h1>
-        <p>"Wendmouth Cathedral · survey of the south side"</p>
-      </hgroup>
-      <tabs.Tabs
-        id="screens"
-        class="screens"
-        aria-label="Screens"
-        items={Screen.all}
-        selected={screens.showing}
-        on.select={screens.show(value)}
-      >
-        view label(screen) { {screen.label} }
-      </tabs.Tabs>
-      <div class="tools">
-        <button
-          class="ghost icon"
-          aria-label="Undo"
-          data-tip="Undo"
-          disabled={not committee.can_undo}
-          on.click={committee.undo()}
-        >
-          <Icon name={icons.undo_2}/>
-        </button>
-        <button
-          class="ghost icon"
-          aria-label="Redo"
-          data-tip="Redo"
-          disabled={not committee.can_redo}
-          on.click={committee.redo()}
-        >
-          <Icon name={icons.redo_2}/>
-        </button>
-      </div>
-    </header>
+  <div class="page" on.keydown={commands.press(event)}>
+    <Masthead/>
     <main>
       <tabs.Panel id="screens" class="screen" key={screens.showing}>
         match screens.showing {
@@ -56,8 +27,46 @@ view Page() {
         }
       </tabs.Panel>
     </main>
+    if screens.is_help_open { <Help on.close={screens.show_help(false)}/> }
     <Textures/>
     <dialog.ConfirmDialog/>
     <tooltips.Tooltips/>
   </div>
+}
+
+view Masthead() {
+  <header class="masthead">
+    <hgroup>
+      <h1>"While the Scaffold Stands"</h1>
+      <p>"Wendmouth Cathedral · survey of the south side"</p>
+    </hgroup>
+    <tabs.Tabs
+      id="screens"
+      class="screens"
+      aria-label="Screens"
+      items={Screen.all}
+      selected={screens.showing}
+      on.select={screens.show(value)}
+    >
+      view label(screen) { {screen.label} }
+    </tabs.Tabs>
+    <div class="tools">
+      <Tool label="Undo" disabled={not committee.can_undo} on.click={committee.undo()}>
+        <Icon name={icons.undo_2}/>
+      </Tool>
+      <Tool label="Redo" disabled={not committee.can_redo} on.click={committee.redo()}>
+        <Icon name={icons.redo_2}/>
+      </Tool>
+      <Tool label="Start over" disabled={committee.is_untouched} on.click={committee.start_over()}>
+        <Icon name={icons.eraser}/>
+      </Tool>
+      <Tool label="How it works" on.click={screens.show_help(true)}>
+        <Icon name={icons.circle_question_mark}/>
+      </Tool>
+    </div>
+  </header>
+}
+
+view Tool(label: Str, children: view(), ...button) {
+  <button class="ghost icon" aria-label={label} data-tip={label} ...>children()</button>
 }

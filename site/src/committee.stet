@@ -2,7 +2,7 @@
 import storage
 import extra/undo
 import widgets/dialog
-import ./rules/advice
+import ./rules/advice { Advice, advice_for }
 import ./rules/defect { Defect }
 import ./rules/plan { Plan }
 import ./rules/queue { Entry, open_entries }
@@ -13,6 +13,7 @@ import ./wording
 live saved = storage.slot("plan", survey.opening_plan, on.outside_change: forget_history())
 
 pub live plan = @saved.value
+pub live is_untouched = @plan == survey.opening_plan
 pub live bills = @plan.bills(survey.defects)
 pub live entries = queue.entries(survey.defects, @plan)
 pub live open = open_entries(@entries)
@@ -34,6 +35,8 @@ pub live current: Entry? = if @picked is some(number) {
 } else {
   @open.first()
 }
+
+pub live suggestion: Advice? = @current.map(it => advice_for(survey.defects, @plan, it.defect))
 
 var chosen_year: Year = first_year
 
@@ -100,6 +103,24 @@ pub fn follow_advice() {
 pub fn set_budget(year: Year, budget: Budget) {
   change(it => it.set_budget(year, budget))
   @minute = "The budget for {year} is now {wording.pounds(budget)}."
+}
+
+pub action start_over() {
+  skip if running
+
+  detail = "Every verdict and budget goes back to how the survey left it."
+  if not await dialog.confirm(
+    "Start over?",
+    detail: detail,
+    accept: "Clear the plan",
+    is_destructive: true,
+  ) {
+    return
+  }
+
+  change(it => it = survey.opening_plan)
+  (@minute, @picked) = ("", none)
+  show_year(first_year)
 }
 
 // Saves a change as one step of the history.

@@ -8,6 +8,9 @@ pub table Screen | label: Str {
 }
 
 pub var showing = Screen.meeting
+pub var is_help_open = false
+
+pub fn show_help(is_open: Bool) { @is_help_open = is_open }
 
 pub fn show(screen: Screen) {
   @showing = screen

@@ -1,26 +1,25 @@
 // The repair that's on the table, with its price in each year and a button for each verdict.
 import ../committee
-import ../rules/advice { advice_for }
+import ../rules/advice { Advice }
 import ../rules/defect { Defect }
 import ../rules/queue { Entry }
 import ../rules/quote { Quote }
 import ../survey
 import ../wording { pounds }
 
-pub view Case(entry: Entry) {
+pub view Case(entry: Entry, advice: Advice) {
   live defect = entry.defect
   live quotes = committee.plan.quotes(survey.defects, @defect)
-  live advice = advice_for(survey.defects, committee.plan, @defect)
   live dearest = @quotes.map(quote => quote.total).max() else 0
 
   <article class="case" id="case" tabindex="-1" aria-label="On the table">
     <Particulars defect={@defect}/>
-    <div class="verdicts" role="group" aria-label="Verdict">
+    <div class="verdicts" role="group" aria-label="Verdict" on.keydown={ignore_held_enter(event)}>
       for quote in @quotes {
         <button
           class="plain verdict"
           id="verdict-{quote.year}"
-          class.suggested={@advice.year() == quote.year}
+          class.suggested={advice.year() == quote.year}
           aria-current={entry.status == :scheduled(quote.year)}
           on.click={if is_single(event) { committee.decide(@defect, quote.year) }}
           on.pointerenter={committee.preview(quote.year)}
@@ -30,28 +29,33 @@ pub view Case(entry: Entry) {
         >
           <strong class="when">"{quote.year}"</strong>
           <Price defect={@defect} quote={quote} dearest={@dearest}/>
-          if @advice.year() == quote.year { <Suggested/> }
+          if advice.year() == quote.year { <Suggested/> }
         </button>
       }
       <button
         class="plain verdict deferral"
         id="verdict-defer"
-        class.suggested={@advice.year() is none}
+        class.suggested={advice.year() is none}
         aria-current={entry.status == :deferred}
         on.click={if is_single(event) { committee.decide(@defect, none) }}
       >
         <strong class="when">"Defer"</strong>
         <small class="split-up">"Leave it out of the program for now"</small>
-        if @advice.year() is none { <Suggested/> }
+        if advice.year() is none { <Suggested/> }
       </button>
     </div>
-    <p class="advice">{wording.reason_for(@advice, @defect)}</p>
+    <p class="advice">{wording.reason_for(advice, @defect)}</p>
     <Standing entry={entry}/>
   </article>
 }
 
 // The second half of a double click would land on the next repair, which nobody has read yet.
 fn is_single(click: PointerEvent) -> Bool { click.click_count <= 1 }
+
+// So would the repeats of a key that's held down.
+fn ignore_held_enter(key: KeyEvent) {
+  if key.repeat and key.key == "Enter" { key.prevent_default() }
+}
 
 view Standing(entry: Entry) {
   match entry.status {

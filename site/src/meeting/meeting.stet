@@ -18,7 +18,11 @@ pub view Meeting() {
       <YearStrip/>
     </div>
     <aside aria-label="The queue">
-      if committee.current is some(entry) { <Case entry={entry}/> } else { <Finished/> }
+      if committee.current is some(entry) and committee.suggestion is some(advice) {
+        <Case entry={entry} advice={advice}/>
+      } else {
+        <Finished/>
+      }
       if not committee.open.is_empty() { <Agenda/> }
     </aside>
   </div>
