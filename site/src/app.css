@@ -13,6 +13,11 @@ hgroup p { margin: 0; font-size: .8rem; color: var(--muted-foreground) }
   .screen { position: relative; height: 100%; overflow-y: auto }
 }
 
+@media (max-width: 46rem) {
+  .masthead { gap: 0; padding: 0 8px 0 16px }
+  hgroup { width: 100%; padding-bottom: 0 }
+}
+
 @media print {
   .screens, .tools { display: none }
   .masthead { margin-bottom: 16px; padding: 0 }

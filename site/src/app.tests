@@ -11,3 +11,21 @@ test "each defect is pinned at its place and height, in the shape of its urgency
   expect tab.attribute(css(".pin[data-number='110']"), "transform") == "translate(650 -320)"
   expect tab.attribute(css(".pin[data-number='110'] .streak"), "d") == "M-3 0 L0 27 L3 0 Z"
 }
+
+test "every screen fits a phone" {
+  set_time_limit(120s)
+
+  tab = open_tab("/")
+  tab.resize(360, 740)
+  tab.press("1")
+  for screen in ["Register", "Program", "Decide"] {
+    tab.click(screen)
+    expect not tab.overflows_horizontally(css("html"))
+  }
+}
+
+test "clicking and typing at random breaks nothing" {
+  set_time_limit(120s)
+
+  open_tab("/").run_random_steps(60)
+}

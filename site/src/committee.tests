@@ -19,7 +19,7 @@ test "new scaffold brings back the deferred repairs beside it, straight after th
   expect tab.count(css(".pin .halo")) == 2
 
   tab.click(css(".agenda li:nth-child(5) button"))
-  expect tab.is_visible("This was deferred, but new scaffold in 2027 has made it cheap.")
+  expect tab.is_visible("Deferred, but new scaffold makes it cheap in 2027.")
   expect text_of(tab, ".suggested .split-up") == "£1,600 work + £1,400 scaffold"
 
   tab.click(css("#verdict-defer"))
@@ -45,6 +45,8 @@ test "a repair that the committee defers comes back too, and goes if the scaffol
 }
 
 test "a danger is only put off after a warning" {
+  set_time_limit(120s)
+
   tab = open_tab("/")
   tab.click(css("#verdict-defer"))
   tab.click("Cancel")

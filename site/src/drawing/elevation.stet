@@ -1,28 +1,28 @@
 // The drawing: the cathedral and its scales, a year's scaffold, and a pin on each defect.
+import ../rules/bill { Bill }
 import ../rules/defect { Defect }
 import ../rules/queue { Entry }
-import ../rules/scaffold { Scaffold, bay_count, level_meters, top_level }
+import ../rules/scaffold { bay_count, level_meters, top_level }
 import ./cathedral { Cathedral }
 import ./pins { Pin, Spotlight }
 import ./scaffolding { Scaffolding }
 import ./units { bay_width, level_height }
 
 // `considered` is the repair that's on the table, and `on.pick` gets a defect's number.
-pub view Elevation(
-  label: Str,
-  entries: List<Entry>,
-  scaffold: Scaffold,
-  considered: Defect? = none,
-  on.pick: Int,
-) {
-  <svg class="elevation" viewBox="-56 -664 1276 698" role="group" aria-label={label}>
+pub view Elevation(bill: Bill, entries: List<Entry>, considered: Defect? = none, on.pick: Int) {
+  <svg
+    class="elevation"
+    viewBox="-56 -664 1276 698"
+    role="group"
+    aria-label="The south side in {bill.year}"
+  >
     <Scales/>
     <g transform="scale(1 -1)">
       <Cathedral/>
-      <Scaffolding standing={scaffold} wanted={considered?.reach()}/>
+      <Scaffolding standing={bill.scaffold} wanted={considered?.reach()}/>
     </g>
     for entry in entries key entry.defect.number {
-      <Pin entry={entry} on.pick={on.pick(entry.defect.number)}/>
+      <Pin entry={entry} drawn_year={bill.year} on.pick={on.pick(entry.defect.number)}/>
     }
     if considered is some(defect) { <Spotlight key={defect.number} defect={defect}/> }
   </svg>

@@ -6,6 +6,8 @@
 .halo { fill: color-mix(in srgb, var(--returned) 35%, var(--paper)); stroke: var(--returned); stroke-width: 3 }
 .seal { fill: var(--scheduled); stroke: var(--paper); stroke-width: 1.2 }
 .year { fill: var(--paper); font-size: 12px; font-weight: 700 }
+.other-year .seal { fill: var(--paper); stroke: var(--scheduled) }
+.other-year .year { fill: var(--scheduled) }
 
 .pin { cursor: pointer; outline: none }
 .target { fill: transparent }

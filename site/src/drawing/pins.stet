@@ -2,6 +2,7 @@
 // fast it's worsening.
 import ../rules/defect { Defect, Urgency, Worsening }
 import ../rules/queue { Entry, Status }
+import ../rules/years { Year }
 import ../wording
 import ./units { meter }
 
@@ -19,13 +20,14 @@ table streak_length(worsening: Worsening) -> Int {
   :rapid  => 27
 }
 
-pub view Pin(entry: Entry, on.pick) {
+pub view Pin(entry: Entry, drawn_year: Year, on.pick) {
   defect = entry.defect
   summary = wording.summary(entry)
 
   // The queue and the register lead to the same repairs, so Tab needn't stop at two hundred pins.
   <g
     class="pin"
+    class.other-year={entry.status is :scheduled(year) and year != drawn_year}
     role="button"
     tabindex="-1"
     aria-label={summary}

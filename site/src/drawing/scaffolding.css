@@ -6,7 +6,7 @@
 .poles { stroke: currentColor; stroke-width: 1.8 }
 .boards { stroke: currentColor; stroke-width: 3 }
 
-.missing { fill: var(--paper); fill-opacity: .45; stroke: currentColor; stroke-width: 2; stroke-dasharray: 5 5 }
+.missing { fill: var(--paper); fill-opacity: .45; stroke: currentColor; stroke-width: 1.5; stroke-dasharray: 4 4 }
 
 @media screen and (prefers-reduced-motion: no-preference) {
   .lift { animation: go-up .2s both }

@@ -2,6 +2,9 @@
 import ../rules/scaffold { Bay, Reach, Scaffold, bay_count }
 import ./units { bay_width, level_height }
 
+// Without this, the dashes of neighboring levels would run together and look like poles.
+const gap = 2
+
 // `wanted` is the reach of a repair that's being considered. Its missing levels are drawn dashed.
 pub view Scaffolding(standing: Scaffold, wanted: Reach? = none) {
   <g class="scaffolding">
@@ -16,10 +19,10 @@ pub view Scaffolding(standing: Scaffold, wanted: Reach? = none) {
           <rect
             class="missing"
             data-cell="{bay + 1}/{level}"
-            x={bay * bay_width}
-            y={(level - 1) * level_height}
-            width={bay_width}
-            height={level_height}
+            x={bay * bay_width + gap}
+            y={(level - 1) * level_height + gap}
+            width={bay_width - 2 * gap}
+            height={level_height - 2 * gap}
           />
         }
       }

@@ -61,7 +61,7 @@ view Standing(entry: Entry) {
   match entry.status {
     :waiting => {}
     :returned(year) => <p class="standing returned">
-      "This was deferred, but new scaffold in {year} has made it cheap."
+      "Deferred, but new scaffold makes it cheap in {year}."
     </p>
     :scheduled(_) | :deferred => <p class="standing">
       <span>{wording.standing(entry.status)}</span>

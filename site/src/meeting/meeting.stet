@@ -43,9 +43,8 @@ view Sheet() {
   <div class="sheet">
     <Zoomable label="Drawing" fills={true} most={5.0}>
       <Elevation
-        label="The south side in {@bill.year}"
+        bill={@bill}
         entries={committee.entries}
-        scaffold={@bill.scaffold}
         considered={committee.current?.defect}
         on.pick={committee.pick(value)}
       />

@@ -29,7 +29,7 @@ test "the drawing follows the year that's chosen, or the verdict that's pointed 
   tab = open_tab("/")
   give_year(tab, 112, 2028)
   tab.click(css("#year-2027"))
-  expect tab.count(css(".lift")) == 0
+  expect tab.count(css(".lift")) == 0 and tab.count(css(".pin.other-year")) == 1
 
   tab.hover(css("#verdict-2028"))
   expect tab.count(css(".lift")) == 10

@@ -16,6 +16,12 @@ li { display: flex; flex-wrap: wrap; align-items: baseline; gap: 0 8px; margin: 
 li .urgency { width: 6rem }
 small { color: var(--muted-foreground) }
 
+@media (max-width: 36rem) {
+  li { display: grid; grid-template-columns: auto 1fr; padding: 5px 0 }
+  li .urgency { width: auto }
+  li button { grid-area: 1 / 1 / 2 / -1; justify-self: start; text-align: start }
+}
+
 @media print {
   .program { display: block; padding: 0 }
   .program > * { margin-bottom: 20px }

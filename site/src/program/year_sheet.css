@@ -4,7 +4,7 @@ header { display: flex; flex-wrap: wrap; grid-column: 1 / -1; align-items: cente
 h3 { margin: 0 auto 0 0; font-family: var(--font-heading); font-size: 1.8rem }
 label { display: flex; align-items: center; gap: 6px; color: var(--muted-foreground); font-weight: 400 }
 input { width: 7rem; text-align: end }
-.balance { min-width: 6.5rem; text-align: end }
+.balance {  text-align: end }
 .over { color: var(--danger-ink) }
 
 figure { margin: 0; padding: 10px 14px; border-radius: var(--radius); background: var(--paper); break-inside: avoid }
@@ -22,8 +22,13 @@ figcaption { margin-top: 8px; color: var(--foreground); font-size: .85rem; text-
   .year-sheet { grid-template-columns: minmax(0, 1fr) }
 }
 
+@media (max-width: 36rem) {
+  header { justify-content: space-between }
+  h3 { width: 100% }
+}
+
 @media print {
-  .year-sheet { display: block }
+  .year-sheet { display: block; padding-bottom: 16px }
   .year-sheet:has(figure) { break-before: page }
   figure { margin: 10px 0 }
 }

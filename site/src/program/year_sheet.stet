@@ -47,9 +47,8 @@ pub view YearSheet(bill: Bill) {
 view ScaffoldOrder(bill: Bill) {
   <figure>
     <Elevation
-      label="The scaffold in {bill.year}"
+      bill={bill}
       entries={committee.entries.filter(entry => entry.status == :scheduled(bill.year))}
-      scaffold={bill.scaffold}
       on.pick={screens.take_up(value)}
     />
     <figcaption>

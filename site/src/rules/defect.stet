@@ -15,11 +15,11 @@ pub table Urgency | label: Str  | due: Year {
 }
 
 // Each year of waiting adds `percent` of the estimate to the price of the repair.
-pub table Worsening | label: Str | percent: Int {
-  stable            | "Stable"   | 0
-  slow              | "Slow"     | 4
-  steady            | "Steady"   | 10
-  rapid             | "Rapid"    | 25
+pub table Worsening | percent: Int {
+  stable            | 0
+  slow              | 4
+  steady            | 10
+  rapid             | 25
 }
 
 pub table Part   | label: Str {
