@@ -12,6 +12,7 @@ pub type Advice =
   | in_time(year: Year)
   | late(year: Year)
   | await_scaffold
+  | year_is_full(year: Year)
   | money_is_needed
   | no_money
 
@@ -20,7 +21,7 @@ pub fn Advice.year(self) -> Year? {
   match self {
     :make_safe => first_year
     :in_time(year) | :late(year) => year
-    :await_scaffold | :money_is_needed | :no_money => none
+    :await_scaffold | :year_is_full(_) | :money_is_needed | :no_money => none
   }
 }
 
@@ -42,13 +43,18 @@ fn choose(defect: Defect, quotes: [Quote], harmless: [Year]) -> Advice {
   if defect.is_dangerous() { return :make_safe }
 
   if not quotes.any(quote => quote.left >= 0) { return :no_money }
-  worthwhile = quotes.filter(quote => quote.left >= 0 and is_worthwhile(defect, quote))
-  if worthwhile.is_empty() { return :await_scaffold }
 
-  allowed = worthwhile.filter(quote => harmless.has(quote.year))
+  worthwhile = quotes.filter(quote => is_worthwhile(defect, quote))
+  best = worthwhile.min_by(quote => quote.total) else return :await_scaffold
+  if not worthwhile.any(quote => quote.left >= 0) { return :year_is_full(best.year) }
+
+  allowed = quotes.filter(quote => quote.left >= 0 and harmless.has(quote.year))
+  if not allowed.any(quote => is_worthwhile(defect, quote)) { return :money_is_needed }
+
+  // Once it's worth doing at all, the price decides, even if that means hiring new scaffold.
   in_time = allowed.filter(quote => quote.year <= defect.urgency.due)
   if in_time.min_by(quote => quote.total) is some(cheapest) { return :in_time(cheapest.year) }
-  if allowed.first() is some(soonest) { :late(soonest.year) } else { :money_is_needed }
+  :late(allowed[0].year)
 }
 
 // The less a repair matters, the less scaffold it justifies.

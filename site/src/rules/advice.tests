@@ -43,6 +43,22 @@ test "a desirable repair waits for somebody else's scaffold" {
   expect advice_on_first(survey, plan) == :in_time(2030)
 }
 
+test "free scaffold isn't worth waiting for if the defect worsens by more" {
+  survey = [example(1, urgency: :desirable, worsening: :rapid, estimate: 3000), example(2)]
+  var plan = empty_plan()
+  plan.schedule(2, 2031)
+
+  // It would cost £5,100 now, and £6,000 then.
+  expect advice_on_first(survey, plan) == :in_time(2027)
+}
+
+test "a repair whose only cheap year is full is told so" {
+  survey = [example(1, urgency: :desirable), example(2, estimate: 7000)]
+  var plan = empty_plan()
+  plan.schedule(2, 2029)
+  expect advice_on_first(survey, plan) == :year_is_full(2029)
+}
+
 test "money is kept for a danger that hasn't had its verdict" {
   survey = [example(1, height: 0, estimate: 7000), example(2, urgency: :dangerous)]
   var plan = empty_plan(budget: 0)
