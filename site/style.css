@@ -36,3 +36,6 @@
 /* A repair's title in a table, which leads to the repair. */
 .repair { text-align: start }
 .repair:hover { text-decoration: underline }
+
+/* A pin's tooltip covers its neighbors, which have to stay within reach. */
+[role=tooltip] { pointer-events: none }

@@ -36,7 +36,8 @@ pub fn reason_for(advice: Advice, defect: Defect) -> Text {
     :late(year) => "There's no money to spare by {defect.urgency.due}, and {year} is the first year that has any."
     :await_scaffold =>
       "It isn't worth its own scaffold. Defer it, and it returns if another job brings one."
-    :year_is_full(year) => "It's worth doing in {year}, but that year hasn't enough left. Defer it, or raise the budget."
+    :year_is_full(year) =>
+      "It's worth doing in {year}, but that year hasn't enough left. Defer it, or raise the budget."
     :money_is_needed =>
       "Defer it. The money is needed for dangerous or urgent repairs that are still to come."
     :no_money => "No year has enough left for it. Defer it, or raise a budget."

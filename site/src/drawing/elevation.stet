@@ -8,11 +8,22 @@ import ./pins { Pin, Spotlight }
 import ./scaffolding { Scaffolding }
 import ./units { bay_width, level_height }
 
+const left = -56
+const top = -664
+const width = 1276
+const height = 698
+
+// How far across and down the drawing a defect is, each from 0 to 1.
+pub fn fractions_of(defect: Defect) -> (F64, F64) {
+  (x, y) = pins.point_of(defect)
+  (F64(x - left) / F64(width), F64(y - top) / F64(height))
+}
+
 // `considered` is the repair that's on the table, and `on.pick` gets a defect's number.
 pub view Elevation(bill: Bill, entries: List<Entry>, considered: Defect? = none, on.pick: Int) {
   <svg
     class="elevation"
-    viewBox="-56 -664 1276 698"
+    viewBox="{left} {top} {width} {height}"
     role="group"
     aria-label="The south side in {bill.year}"
   >

@@ -42,8 +42,13 @@ pub view Pin(entry: Entry, drawn_year: Year, on.pick) {
   </g>
 }
 
+pub fn point_of(defect: Defect) -> (Int, Int) {
+  ((defect.from + defect.to) * meter / 2, -defect.height * meter)
+}
+
 fn position_of(defect: Defect) -> Text {
-  "translate({(defect.from + defect.to) * meter / 2} {-defect.height * meter})"
+  (x, y) = point_of(defect)
+  "translate({x} {y})"
 }
 
 // Picks out the repair that's on the table, and shows how far along the wall it runs.

@@ -2,6 +2,7 @@
 import ../committee
 import ../drawing/pins { Symbol }
 import ../rules/queue { Entry }
+import ./presses { is_single }
 
 pub view Agenda() {
   live returned = committee.open.count(entry => entry.status is :returned(_))
@@ -12,7 +13,9 @@ pub view Agenda() {
       if @returned > 0 {
         <span class="returned tally">"{@returned} brought back"</span>
       }
-      <button class="small" on.click={committee.follow_advice()}>"Follow all suggestions"</button>
+      <button class="small" on.click={if is_single(event) { committee.follow_advice() }}>
+        "Follow all suggestions"
+      </button>
     </header>
     <ol tabindex="-1">
       for entry in committee.open key entry.defect.number { <Item entry={entry}/> }

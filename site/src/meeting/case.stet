@@ -6,6 +6,7 @@ import ../rules/queue { Entry }
 import ../rules/quote { Quote }
 import ../survey
 import ../wording { pounds }
+import ./presses { ignore_held_enter, is_single }
 
 pub view Case(entry: Entry, advice: Advice) {
   live defect = entry.defect
@@ -47,14 +48,6 @@ pub view Case(entry: Entry, advice: Advice) {
     <p class="advice">{wording.reason_for(advice, @defect)}</p>
     <Standing entry={entry}/>
   </article>
-}
-
-// The second half of a double click would land on the next repair, which nobody has read yet.
-fn is_single(click: PointerEvent) -> Bool { click.click_count <= 1 }
-
-// So would the repeats of a key that's held down.
-fn ignore_held_enter(key: KeyEvent) {
-  if key.repeat and key.key == "Enter" { key.prevent_default() }
 }
 
 view Standing(entry: Entry) {

@@ -3,7 +3,7 @@
 .board { display: grid; grid-template-rows: auto minmax(0, 1fr) auto auto; grid-template-columns: minmax(0, 1fr); min-height: 0; background: var(--paper) }
 .sheet { position: relative; min-height: 0; margin: 0 12px 4px }
 
-header { display: flex; justify-content: space-between; gap: 24px; padding: 12px 20px 0 }
+header { display: flex; justify-content: space-between; gap: 24px; padding: 10px 20px 4px }
 .sheet :global(.zoomable-buttons) { inset: 8px 8px auto auto }
 
 .minute { max-width: 44rem; margin: 0; font-family: var(--font-heading); font-size: 1.08rem; line-height: 1.35 }

@@ -1,7 +1,7 @@
 // The screen on which verdicts are given.
-import extra/zoomable { Zoomable }
+import extra/zoomable { Zoom, Zoomable }
 import ../committee
-import ../drawing/elevation { Elevation }
+import ../drawing/elevation { Elevation, fractions_of }
 import ../rules/years { first_year }
 import ../wording
 import ./agenda { Agenda }
@@ -30,6 +30,17 @@ pub view Meeting() {
 
 view Sheet() {
   live bill = committee.bills[committee.drawn_year - first_year]
+  live considered = committee.current?.defect
+  var zoom = Zoom.new()
+
+  // While the drawing is zoomed in, the next repair would often be out of sight.
+  task follow_repair {
+    restart on @considered
+
+    (x, y) = fractions_of(@considered else return)
+    edge = 0.5 / @zoom.scale
+    @zoom = Zoom.new(@zoom.scale, x.clamp(edge, 1.0 - edge), y.clamp(edge, 1.0 - edge))
+  }
 
   <header>
     <p class="minute" role="status">
@@ -41,11 +52,11 @@ view Sheet() {
     </p>
   </header>
   <div class="sheet">
-    <Zoomable label="Drawing" fills={true} most={5.0}>
+    <Zoomable label="Drawing" zoom={edit @zoom} fills={true} most={5.0}>
       <Elevation
         bill={@bill}
         entries={committee.entries}
-        considered={committee.current?.defect}
+        considered={@considered}
         on.pick={committee.pick(value)}
       />
     </Zoomable>

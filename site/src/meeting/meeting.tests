@@ -63,3 +63,12 @@ test "a pin can be picked before and after zooming" {
   tab.click(pin(110))
   expect on_table(tab) == "Gable cross rocking in the wind"
 }
+
+test "a zoomed drawing moves to the next repair" {
+  tab = open_tab("/")
+  for _ in 0..2 { tab.click("Zoom in") }
+  tab.click(css("#verdict-2027"))
+  wait(1s)
+  expect tab.bounding_box(pin(89)).overlaps(tab.bounding_box(css(".sheet")))
+  expect not tab.bounding_box(pin(200)).overlaps(tab.bounding_box(css(".sheet")))
+}
