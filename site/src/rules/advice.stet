@@ -29,13 +29,17 @@ pub fn advice_for(survey: [Defect], plan: Plan, defect: Defect) -> Advice {
   // A dangerous defect is never suggested for deferral, or even for a later year.
   claim if defect.urgency == :dangerous { result.year() == first_year }
 
+  // Nothing but a danger is ever a reason to overspend.
+  claim if defect.urgency != :dangerous and result.year() is some(year) {
+    plan.quote(survey, defect, year).left >= 0
+  }
+
   choose(defect, plan.quotes(survey, defect), harmless_years(survey, plan, defect))
 }
 
 fn choose(defect: Defect, quotes: [Quote], harmless: [Year]) -> Advice {
   claim if defect.urgency == :dangerous { result.year() == first_year }
 
-  // Nothing but a danger is ever a reason to overspend.
   claim if defect.urgency != :dangerous and result.year() is some(year) {
     quotes.any(quote => quote.year == year and quote.left >= 0)
   }

@@ -28,6 +28,8 @@ pub fn Bill.new(year: Year, jobs: [Defect]) -> Bill {
     line.defect == jobs[at] and line.work == jobs[at].work_in(year)
   }
 
+  claim every at, line in result.lines { 0 <= line.access <= jobs[at].reach().price_alone() }
+
   reaches = jobs.map(job => job.reach())
   shares = access_shares(reaches)
   var lines = List<Line>()

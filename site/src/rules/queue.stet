@@ -19,6 +19,11 @@ pub fn entries(survey: [Defect], plan: Plan) -> List<Entry> {
 }
 
 fn status_of(defect: Defect, plan: Plan, bills: [Bill]) -> Status {
+  // A deferred repair returns exactly when some year's new scaffold has made it cheap.
+  claim (result is :returned(_))
+    == (plan.verdicts.get(defect.number) is some(:deferred(then))
+      and bills.any(bill => has_made_cheap(bill, defect, then)))
+
   verdict = plan.verdicts.get(defect.number) else return :waiting
   match verdict {
     :scheduled(year) => :scheduled(year)
