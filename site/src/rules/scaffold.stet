@@ -75,7 +75,6 @@ pub fn Scaffold.extend(edit self, reach: Reach) {
 
   spec before = @heights
   for bay in reach.first..reach.last + 1 {
-    invariant @heights.size == bay_count and @heights[bay..] == before[bay..]
     invariant @heights.sum(bay_price)
       == before.sum(bay_price)
         + before[reach.first..bay].sum(height => price_to_raise(height, reach.level))

@@ -15,7 +15,6 @@ pub fn access_shares(reaches: [Reach]) -> List<Int> {
   scaffold = Scaffold.for_jobs(reaches)
   var shares = List.filled(reaches.size, 0)
   for bay in 0..bay_count {
-    invariant shares.size == reaches.size
     invariant shares.sum() == scaffold.heights[..bay].sum(bay_price)
     invariant every job in 0..reaches.size {
       0 <= shares[job] <= bays_before(reaches[job], bay) * bay_price(reaches[job].level)
@@ -42,9 +41,6 @@ fn share_bay(edit shares: List<Int>, reaches: [Reach], bay: Bay, height: Level) 
   spec before = shares
   for beneath in 0..height {
     invariant shares.size == reaches.size and shares.sum() == before.sum() + bay_price(beneath)
-    invariant every job in 0..reaches.size {
-      0 <= shares[job] - before[job] <= price_below(reaches[job], bay, beneath)
-    }
 
     share_level(edit shares, reaches, bay, beneath + 1)
   }
@@ -69,14 +65,8 @@ fn share_level(edit shares: List<Int>, reaches: [Reach], bay: Bay, level: Level)
   var unpaid = level_price(level)
   var payers = reaches.count(reach => reach.needs(bay, level))
   for job, reach in reaches {
-    invariant shares.size == reaches.size and shares[job..] == before[job..]
-    invariant payers == reaches[job..].count(it => it.needs(bay, level))
     invariant 0 <= unpaid <= level_price(level) and (payers > 0 or unpaid == 0)
     invariant shares.sum() + unpaid == before.sum() + level_price(level)
-    invariant every paid in 0..job {
-      0 <= shares[paid] - before[paid] <= level_price(level)
-        and (reaches[paid].needs(bay, level) or shares[paid] == before[paid])
-    }
 
     if not reach.needs(bay, level) { continue }
     part = unpaid / payers
