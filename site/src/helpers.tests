@@ -23,3 +23,11 @@ pub fn put_off(tab: BrowserTab, number: Int) {
   tab.click(pin(number))
   tab.click(css("#verdict-defer"))
 }
+
+// The width that a bar's style gives it, to the nearest percent.
+pub fn percent_wide(tab: BrowserTab, selector: Str) -> Int? {
+  style = try tab.attribute(css(selector), "style")
+  (_, width) = style.cut(':')
+  (percent, _) = (try width).cut('%')
+  (try percent.trim().to_float()).round().to_int()
+}

@@ -1,5 +1,5 @@
 import test_tabs { css, open_tab }
-import ../helpers { give_year, on_table, pin, text_of }
+import ../helpers { give_year, on_table, percent_wide, pin, text_of }
 
 with test_tabs
 
@@ -52,4 +52,30 @@ test "a year that can't pay for a repair says by how much" {
   // 2029 has £70,000 less £48,800. This needs £26,250 and £16,200.
   expect text_of(tab, "#verdict-2029 .caution") == "£21,250 over"
   expect tab.count(css("#verdict-2028 .caution")) == 0
+}
+
+test "the bars are drawn to the scale of the dearest year" {
+  tab = open_tab("/")
+  expect percent_wide(tab, "#verdict-2027 .work") == 31
+  expect percent_wide(tab, "#verdict-2031 .work") == 62
+  expect percent_wide(tab, "#verdict-2031 .access") == 38
+}
+
+test "each suggestion comes with its reason" {
+  tab = open_tab("/")
+  expect text_of(tab, ".advice") == "It could hurt someone, so do it this year, whatever it costs."
+
+  tab.click(pin(111))
+  expect text_of(tab, ".suggested .when") == "Defer"
+  expect text_of(tab, ".advice").starts_with("It isn't worth its own scaffold.")
+
+  // The bell frame brings the coping's scaffold to 2029. With the rose, that year is overspent.
+  give_year(tab, 130, 2029)
+  tab.click(pin(111))
+  expect text_of(tab, ".advice")
+    == "2029 is the cheapest year that's in time and has money to spare."
+  give_year(tab, 112, 2029)
+  tab.click(pin(111))
+  expect text_of(tab, ".advice")
+    .starts_with("It's worth doing in 2029, but that year hasn't enough")
 }

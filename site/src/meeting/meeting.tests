@@ -1,5 +1,5 @@
 import test_tabs { BrowserTab, css, open_tab, wait }
-import ../helpers { give_year, on_table, pin, text_of }
+import ../helpers { give_year, on_table, percent_wide, pin, text_of }
 
 with test_tabs
 
@@ -50,6 +50,11 @@ test "each year shows what it has spent and has left" {
     == "1 job, £27,600 | 0 jobs, £0 | 2 jobs, £91,250 | 0 jobs, £0 | 0 jobs, £0"
   expect text_of(tab, ".years .balance")
     == "£272,400 left | £170,000 left | £21,250 over | £70,000 left | £70,000 left"
+
+  // A gauge is out of the budget, unless the year has spent more than that.
+  expect percent_wide(tab, "#year-2027 .work") == 4 and percent_wide(tab, "#year-2027 .access") == 5
+  expect percent_wide(tab, "#year-2029 .work") == 73
+  expect tab.attribute(css("#year-2029 .skyline rect:nth-child(13)"), "height") == "11"
 }
 
 test "a pin can be picked before and after zooming" {
