@@ -12,6 +12,12 @@ test "each defect is pinned at its place and height, in the shape of its urgency
   expect tab.attribute(css(".pin[data-number='110'] .streak"), "d") == "M-3 0 L0 27 L3 0 Z"
 }
 
+test "the scales agree with where the pins are" {
+  tab = open_tab("/")
+  expect tab.texts(css(".scales text[y='-316']")) == ["32 m"]
+  expect tab.texts(css(".scales text[x='625']")) == ["13"]
+}
+
 test "every screen fits a phone" {
   set_time_limit(120s)
 

@@ -21,6 +21,8 @@ test "the drawing has the scaffold that stands, and dashes what the next repair 
 
   expect tab.count(css(".lift")) == 10 and tab.count(css("svg .missing")) == 6
   expect tab.attribute(css(".lift[data-cell='14/5']"), "transform") == "translate(650 160)"
+  expect tab.attribute(css(".missing[data-cell='14/6']"), "x") == "652"
+  expect tab.attribute(css(".missing[data-cell='14/6']"), "y") == "202"
   expect text_of(tab, ".caption > *") == "2028 | 2 bays of scaffold, £8,000"
   expect text_of(tab, ".pin[data-number='112'] text") == "28"
 }
