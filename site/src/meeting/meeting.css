@@ -1,4 +1,4 @@
-.meeting { display: grid; grid-template-columns: minmax(0, 1fr) 27rem; height: 100% }
+.meeting { display: grid; grid-template-columns: minmax(0, 1fr) clamp(24rem, 33vw, 27rem); height: 100% }
 
 .board { display: grid; grid-template-rows: auto minmax(0, 1fr) auto auto; grid-template-columns: minmax(0, 1fr); min-height: 0; background: var(--paper) }
 .sheet { position: relative; min-height: 0; margin: 0 12px 4px }

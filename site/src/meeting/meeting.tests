@@ -79,3 +79,9 @@ test "a zoomed drawing moves to the next repair" {
   expect tab.bounding_box(pin(89)).overlaps(tab.bounding_box(css(".sheet")))
   expect not tab.bounding_box(pin(200)).overlaps(tab.bounding_box(css(".sheet")))
 }
+
+test "all five years are in sight on a small laptop" {
+  tab = open_tab("/")
+  tab.resize(1024, 700)
+  expect not tab.overflows_horizontally(css(".years"))
+}

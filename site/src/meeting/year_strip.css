@@ -1,11 +1,11 @@
-.years { display: grid; grid-template-columns: repeat(5, minmax(7.6rem, 1fr)); gap: 8px; padding: 2px 16px 14px; overflow-x: auto }
+.years { display: grid; grid-template-columns: repeat(5, minmax(7rem, 1fr)); gap: 8px; padding: 2px 16px 14px; overflow-x: auto }
 
 .year {
   display: grid;
   grid-template-columns: auto 1fr;
   gap: 0 8px;
   align-items: end;
-  padding: 8px 12px;
+  padding: 8px 10px;
   border: 1px solid var(--border);
   border-radius: var(--radius);
   background: var(--card);
