@@ -3,7 +3,7 @@ import json { Json }
 import ./bill { Bill }
 import ./defect { Defect }
 import ./quote { Quote }
-import ./years { Budget, Budgets, ByYear, Year, first_year, years }
+import ./years { Budget, Budgets, ByYear, Year, first_year, year_count, years }
 
 // A deferral keeps what the repair's scaffold would have cost in each year at the time, so that
 // only scaffold that's new since then can bring it back.
@@ -17,10 +17,20 @@ pub Plan is Json
 pub fn Plan.budget(self, year: Year) -> Budget { @budgets[year - first_year] }
 
 pub fn Plan.set_budget(edit self, year: Year, pounds: Budget) {
+  claim every it: Year {
+    @budget(it) == if it == year { pounds } else { old @budget(it) }
+  }
+
+  claim identical(@verdicts, old @verdicts)
+
   @budgets[year - first_year] = pounds
 }
 
 pub fn Plan.year_of(self, number: Int) -> Year? {
+  claim every year: Year {
+    (result == year) == (@verdicts.get(number) == some(:scheduled(year)))
+  }
+
   if @verdicts.get(number) is some(:scheduled(year)) { year } else { none }
 }
 
@@ -32,23 +42,61 @@ pub fn Plan.bill(self, survey: [Defect], year: Year) -> Bill {
   Bill(year, survey.filter(defect => @year_of(defect.number) == year))
 }
 
-pub fn Plan.bills(self, survey: [Defect]) -> List<Bill> { years.map(year => @bill(survey, year)) }
+pub fn Plan.bills(self, survey: [Defect]) -> List<Bill> {
+  // Every year has its bill, once and in order.
+  claim result.size == year_count
+  claim every year: Year { identical(result[year - first_year], @bill(survey, year)) }
+
+  years.map(year => @bill(survey, year))
+}
 
 // If the repair has a year already, it's priced as if it hadn't, or it would seem to get its own
 // scaffold for nothing.
 pub fn Plan.quote(self, survey: [Defect], defect: Defect, year: Year) -> Quote {
+  spec rest =
+    Bill(year, survey.filter(it => it.number != defect.number and @year_of(it.number) == year))
+  claim result.year == year and result.work == defect.work_in(year)
+  claim result.access == rest.scaffold.extra_for(defect.reach())
+  claim result.total == result.work + result.access
+  claim result.left == @budget(year) - rest.total - result.total
+
   others = survey.filter(it => it.number != defect.number and @year_of(it.number) == year)
   Quote(defect, Bill(year, others), @budget(year))
 }
 
 pub fn Plan.quotes(self, survey: [Defect], defect: Defect) -> List<Quote> {
+  claim result.size == year_count
+  claim every year: Year { result[year - first_year] == @quote(survey, defect, year) }
+
   years.map(year => @quote(survey, defect, year))
 }
 
-pub fn Plan.schedule(edit self, number: Int, year: Year) { @verdicts[number] = :scheduled(year) }
+pub fn Plan.schedule(edit self, number: Int, year: Year) {
+  claim @year_of(number) == year and differ_only_at(number, old self, self)
+
+  @verdicts[number] = :scheduled(year)
+}
 
 pub fn Plan.defer(edit self, survey: [Defect], defect: Defect) {
+  claim differ_only_at(defect.number, old self, self)
+
+  // It records what the repair is quoted for scaffold in each year.
+  claim @verdicts.get(defect.number) is some(:deferred(then)) and every year: Year {
+    then[year - first_year] == (old self).quote(survey, defect, year).access
+  }
+
   @verdicts[defect.number] = :deferred(@quotes(survey, defect).map(quote => quote.access))
 }
 
-pub fn Plan.reopen(edit self, number: Int) { _ = @verdicts.swap_remove(number) }
+pub fn Plan.reopen(edit self, number: Int) {
+  claim not @verdicts.has(number) and differ_only_at(number, old self, self)
+
+  _ = @verdicts.swap_remove(number)
+}
+
+// The two plans have the same budgets, and the same verdict on every repair but this one.
+pub spec fn differ_only_at(number: Int, before: Plan, after: Plan) -> Bool {
+  after.budgets == before.budgets and every other: Int {
+    other == number or after.verdicts.get(other) == before.verdicts.get(other)
+  }
+}

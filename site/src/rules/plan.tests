@@ -10,6 +10,32 @@ test "scaffold is shared within a year, and hired again in the next" {
   expect plan.bills(survey).map(bill => bill.total) == [4100, 3100, 0, 0, 0]
 }
 
+test "each of the five years has its own bill, budget and quote" {
+  survey = List.filled_by(6, number => example(number, worsening: :steady))
+  var plan = empty_plan()
+  for number, year in years {
+    plan.schedule(number, year)
+    plan.set_budget(year, 10_000 * (number + 1))
+  }
+
+  expect plan.bills(survey).map(bill => (bill.year, bill.total))
+    == [(2027, 3100), (2028, 3200), (2029, 3300), (2030, 3400), (2031, 3500)]
+  expect plan.quotes(survey, survey[5]).map(quote => (quote.total, quote.left))
+    == [(1000, 5900), (1100, 15_700), (1200, 25_500), (1300, 35_300), (1400, 45_100)]
+}
+
+test "a deferral records what each year's scaffold left to pay, without the repair's own" {
+  survey = [example(1), example(2, height: 4), example(3, height: 8), example(4)]
+  var plan = empty_plan()
+  plan.schedule(1, 2027)
+  plan.schedule(2, 2028)
+  plan.schedule(3, 2030)
+  plan.schedule(4, 2031)
+  plan.defer(survey, survey[0])
+
+  expect plan.verdicts.get(1) == some(:deferred([2100, 1500, 2100, 800, 0]))
+}
+
 test "a quote depends on the earlier verdicts" {
   survey = [example(1, height: 8), example(2, worsening: :steady)]
   var plan = empty_plan()
