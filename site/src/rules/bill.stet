@@ -1,4 +1,5 @@
 // What one year's jobs cost.
+import ./costs { cost_of }
 import ./defect { Defect }
 import ./scaffold { Scaffold }
 import ./sharing { access_shares }
@@ -23,6 +24,7 @@ pub type Bill {
 
 pub fn Bill.new(year: Year, jobs: [Defect]) -> Bill {
   claim result.year == year and result.lines.size == jobs.size
+  claim result.total == cost_of(jobs, year)
   claim identical(result.scaffold, Scaffold.for_jobs(jobs.map(job => job.reach())))
   claim every at, line in result.lines {
     line.defect == jobs[at] and line.work == jobs[at].work_in(year)

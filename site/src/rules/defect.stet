@@ -1,5 +1,6 @@
 // A defect as the surveyor recorded it, and what follows from that alone.
 import csv
+import ./costs { work_of }
 import ./scaffold { Reach, bay_count, bay_meters, level_meters, top_level }
 import ./years { Year, first_year, last_year }
 
@@ -79,6 +80,7 @@ pub fn Defect.reach(self) -> Reach {
 
 // The price of the repair itself, without its scaffold. It's rounded down to a pound.
 pub fn Defect.work_in(self, year: Year) -> Int {
+  claim result == work_of(self, year)
   claim result >= @estimate
   claim if year == first_year { result == @estimate }
 

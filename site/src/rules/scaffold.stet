@@ -1,5 +1,6 @@
 // The wall is divided into bays, and the scaffold in each bay rises from the ground in levels.
 // All prices are in whole pounds, for one year's hire.
+import ./costs { hire_alone, hire_of, price_is_hire }
 
 pub const bay_count = 24
 pub const top_level = 16
@@ -16,6 +17,11 @@ pub data Reach { first: Bay, last: Bay, level: Level } where first <= last
 
 pub fn Reach.needs(self, bay: Int, level: Int) -> Bool {
   @first <= bay <= @last and 1 <= level <= @level
+}
+
+// How many of a job's bays come before this one.
+pub spec fn bays_before(reach: Reach, bay: Int) -> Int {
+  max(0, min(bay, reach.last + 1) - reach.first)
 }
 
 // The price of one level in one bay. Each is dearer than the last, since it's hoisted further.
@@ -46,16 +52,23 @@ pub fn Scaffold.new() -> Scaffold {
 }
 
 pub fn Scaffold.for_jobs(reaches: [Reach]) -> Scaffold {
-  // A level stands exactly where some job needs it.
-  claim every bay: Bay {
-    every level: Level {
-      result.has(bay, level) == reaches.any(reach => reach.needs(bay, level))
-    }
-  }
+  claim result.serves_exactly(reaches)
+
+  // Each of those levels is charged once.
+  claim result.price() == hire_of(reaches) by { price_is_hire(result, reaches) }
 
   var scaffold = Scaffold()
   for reach in reaches { scaffold.extend(reach) }
   scaffold
+}
+
+// A level stands exactly where some job needs it.
+pub spec fn Scaffold.serves_exactly(self, reaches: [Reach]) -> Bool {
+  every bay: Bay {
+    every level: Level {
+      @has(bay, level) == reaches.any(reach => reach.needs(bay, level))
+    }
+  }
 }
 
 pub fn Scaffold.has(self, bay: Bay, level: Int) -> Bool { 1 <= level <= @heights[bay] }
@@ -91,12 +104,16 @@ pub fn Scaffold.extra_for(self, reach: Reach) -> Int {
   @heights[reach.first..reach.last + 1].sum(height => price_to_raise(height, reach.level))
 }
 
-fn price_to_raise(from: Level, to: Level) -> Int {
+pub fn price_to_raise(from: Level, to: Level) -> Int {
   if from < to { bay_price(to) - bay_price(from) } else { 0 }
 }
 
 // What the job's scaffold would cost if it shared with nobody.
-pub fn Reach.price_alone(self) -> Int { (@last - @first + 1) * bay_price(@level) }
+pub fn Reach.price_alone(self) -> Int {
+  claim result == hire_of([self]) by { hire_alone(self) }
+
+  (@last - @first + 1) * bay_price(@level)
+}
 
 // The scaffold as a scaffolder would order it, in runs of neighboring bays of the same height.
 pub fn Scaffold.runs(self) -> List<Reach> {

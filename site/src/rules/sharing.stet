@@ -1,6 +1,6 @@
 // Divides the price of a year's scaffold among its jobs. Each level of each bay is split evenly
 // between the jobs that need it, so a job never pays toward a level that's above or beside it.
-import ./scaffold { Bay, Level, Reach, Scaffold, bay_count, bay_price, level_price }
+import ./scaffold { Bay, Level, Reach, Scaffold, bay_count, bay_price, bays_before, level_price }
 
 // Returns what each job pays, in the order that they were given.
 pub fn access_shares(reaches: [Reach]) -> List<Int> {
@@ -24,10 +24,6 @@ pub fn access_shares(reaches: [Reach]) -> List<Int> {
   }
 
   shares
-}
-
-spec fn bays_before(reach: Reach, bay: Int) -> Int {
-  max(0, min(bay, reach.last + 1) - reach.first)
 }
 
 fn share_bay(edit shares: List<Int>, reaches: [Reach], bay: Bay, height: Level) {
