@@ -10,8 +10,10 @@ part proofs/costs
 
 // The work and the scaffold, if these jobs are all done in this year.
 pub spec fn cost_of(jobs: [Defect], year: Year) -> Int {
-  jobs.sum(job => work_of(job, year)) + hire_of(jobs.map(job => job.reach()))
+  jobs.sum(job => work_of(job, year)) + hire_of(reaches_of(jobs))
 }
+
+pub spec fn reaches_of(jobs: [Defect]) -> [Reach] { jobs.map(job => job.reach()) }
 
 // Each year of waiting adds the same share of the estimate, and the sum is rounded down.
 pub spec fn work_of(job: Defect, year: Year) -> Int {

@@ -55,6 +55,11 @@ pub data Defect {
 
 pub Defect is csv.Csv
 
+// A verdict is kept under its defect's number, so no two in a survey may share one.
+pub spec fn are_numbered_apart(survey: [Defect]) -> Bool {
+  survey.all_distinct(defect => defect.number)
+}
+
 pub fn Defect.is_dangerous(self) -> Bool { @urgency == :dangerous }
 
 pub fn Defect.is_pressing(self) -> Bool { @urgency is :dangerous | :urgent }

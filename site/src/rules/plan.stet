@@ -1,9 +1,12 @@
 // The committee's verdicts and budgets. This is all that's saved, and the rest is worked out.
 import json { Json }
 import ./bill { Bill }
-import ./defect { Defect }
+import ./costs { cost_of, extra_is_hire_added, hire_added, hire_grows, reaches_of, work_of }
+import ./defect { Defect, are_numbered_apart }
 import ./quote { Quote }
 import ./years { Budget, Budgets, ByYear, Year, first_year, year_count, years }
+
+part proofs/plan
 
 // A deferral keeps what the repair's scaffold would have cost in each year at the time, so that
 // only scaffold that's new since then can bring it back.
@@ -37,7 +40,9 @@ pub fn Plan.year_of(self, number: Int) -> Year? {
 pub fn Plan.bill(self, survey: [Defect], year: Year) -> Bill {
   // It has the repairs that were given this year, and no others.
   claim result.year == year
-  claim result.lines.map(line => line.defect) == survey.filter(it => @year_of(it.number) == year)
+  claim result.lines.map(line => line.defect) == @jobs_in(survey, year)
+  claim result.scaffold.serves_exactly(reaches_of(@jobs_in(survey, year)))
+  claim result.total == @cost_in(survey, year)
 
   Bill(year, survey.filter(defect => @year_of(defect.number) == year))
 }
@@ -53,15 +58,15 @@ pub fn Plan.bills(self, survey: [Defect]) -> List<Bill> {
 // If the repair has a year already, it's priced as if it hadn't, or it would seem to get its own
 // scaffold for nothing.
 pub fn Plan.quote(self, survey: [Defect], defect: Defect, year: Year) -> Quote {
-  spec rest =
-    Bill(year, survey.filter(it => it.number != defect.number and @year_of(it.number) == year))
-  claim result.year == year and result.work == defect.work_in(year)
-  claim result.access == rest.scaffold.extra_for(defect.reach())
+  claim result.year == year and result.work == work_of(defect, year)
+  claim result.access == @left_to_hire(survey, defect, year)
   claim result.total == result.work + result.access
-  claim result.left == @budget(year) - rest.total - result.total
+  claim result.left == @left_after(survey, defect, year)
 
   others = survey.filter(it => it.number != defect.number and @year_of(it.number) == year)
-  Quote(defect, Bill(year, others), @budget(year))
+  bill = Bill(year, others)
+  proof extra_is_hire_added(bill.scaffold, reaches_of(others), defect.reach())
+  Quote(defect, bill, @budget(year))
 }
 
 pub fn Plan.quotes(self, survey: [Defect], defect: Defect) -> List<Quote> {
@@ -82,7 +87,7 @@ pub fn Plan.defer(edit self, survey: [Defect], defect: Defect) {
 
   // It records what the repair is quoted for scaffold in each year.
   claim @verdicts.get(defect.number) is some(:deferred(then)) and every year: Year {
-    then[year - first_year] == (old self).quote(survey, defect, year).access
+    then[year - first_year] == (old self).left_to_hire(survey, defect, year)
   }
 
   @verdicts[defect.number] = :deferred(@quotes(survey, defect).map(quote => quote.access))
@@ -99,4 +104,50 @@ pub spec fn differ_only_at(number: Int, before: Plan, after: Plan) -> Bool {
   after.budgets == before.budgets and every other: Int {
     other == number or after.verdicts.get(other) == before.verdicts.get(other)
   }
+}
+
+// A quote is kept to the pound. The year's cost rises by its total, and leaves what it said.
+pub proof fn quote_is_kept(
+  survey: [Defect],
+  before: Plan,
+  after: Plan,
+  defect: Defect,
+  year: Year,
+) {
+  require are_numbered_apart(survey) and survey.has(defect)
+  require differ_only_at(defect.number, before, after) and after.year_of(defect.number) == year
+
+  spec quote = before.quote(survey, defect, year)
+  claim after.cost_in(survey, year) == after.budget(year) - quote.left
+  claim if before.year_of(defect.number) != year {
+    after.cost_in(survey, year) == before.cost_in(survey, year) + quote.total
+  }
+
+  cost_with_one_more(survey, before, after, defect, year)
+}
+
+pub spec fn Plan.jobs_in(self, survey: [Defect], year: Year) -> [Defect] {
+  survey.filter(it => @year_of(it.number) == year)
+}
+
+pub spec fn Plan.cost_in(self, survey: [Defect], year: Year) -> Int {
+  cost_of(@jobs_in(survey, year), year)
+}
+
+// The year's jobs, apart from this repair.
+pub spec fn Plan.others_in(self, survey: [Defect], defect: Defect, year: Year) -> [Defect] {
+  survey.filter(it => it.number != defect.number and @year_of(it.number) == year)
+}
+
+// The price of the levels that this repair needs, and that none of the year's other jobs does.
+pub spec fn Plan.left_to_hire(self, survey: [Defect], defect: Defect, year: Year) -> Int {
+  hire_added(reaches_of(@others_in(survey, defect, year)), defect.reach())
+}
+
+// What the year's budget would have left, with this repair among its jobs.
+pub spec fn Plan.left_after(self, survey: [Defect], defect: Defect, year: Year) -> Int {
+  @budget(year)
+    - cost_of(@others_in(survey, defect, year), year)
+    - work_of(defect, year)
+    - @left_to_hire(survey, defect, year)
 }

@@ -52,6 +52,14 @@ pub proof fn hire_alone(reach: Reach) {
   }
 }
 
+// More jobs never need less scaffold.
+pub proof fn hire_grows(fewer: [Reach], more: [Reach]) {
+  require every reach in fewer { more.has(reach) }
+  claim hire_of(fewer) <= hire_of(more)
+
+  prove every bay in 0..bay_count { hire_in_bay(fewer, bay) <= hire_in_bay(more, bay) }
+}
+
 spec fn raised(height: Level, bay: Int, reach: Reach) -> Level {
   if reach.first <= bay <= reach.last { max(height, reach.level) } else { height }
 }

@@ -1,0 +1,40 @@
+// How a year's cost changes when one verdict does.
+part of plan
+
+pub proof fn cost_with_one_more(
+  survey: [Defect],
+  before: Plan,
+  after: Plan,
+  defect: Defect,
+  year: Year,
+) {
+  require are_numbered_apart(survey) and survey.has(defect)
+  require differ_only_at(defect.number, before, after) and after.year_of(defect.number) == year
+  claim after.cost_in(survey, year) == after.budget(year) - before.left_after(survey, defect, year)
+
+  jobs = after.jobs_in(survey, year)
+  others = before.others_in(survey, defect, year)
+  prove every job in jobs { job == defect or others.has(job) }
+  prove jobs.has(defect) and every job in others { jobs.has(job) }
+  hire_grows(reaches_of(jobs), reaches_of(others) + [defect.reach()])
+  hire_grows(reaches_of(others) + [defect.reach()], reaches_of(jobs))
+
+  filter_sum(survey, it => after.year_of(it.number) == year, it => work_of(it, year))
+  filter_sum(
+    survey,
+    it => it.number != defect.number and before.year_of(it.number) == year,
+    it => work_of(it, year),
+  )
+  sum_differs_at(
+    survey,
+    survey.find(defect) else 0,
+    it => if after.year_of(it.number) == year { work_of(it, year) } else { 0 },
+    it => if it.number != defect.number and before.year_of(it.number) == year {
+      work_of(it, year)
+    } else {
+      0
+    },
+  )
+  prove jobs.sum(job => work_of(job, year))
+    == others.sum(job => work_of(job, year)) + work_of(defect, year)
+}
