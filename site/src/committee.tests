@@ -44,6 +44,21 @@ test "a repair that the committee defers comes back too, and goes if the scaffol
   expect tab.name_of(pin(112)).ends_with("Deferred.") and spent_in(tab, 2028) == "0 jobs, £0"
 }
 
+test "the last year's scaffold brings repairs back too, and the first year that's cheap is named" {
+  tab = open_tab("/")
+
+  // The bell frame's scaffold reaches the coping and the netting, and nearly three repairs above.
+  give_year(tab, 130, 2031)
+  expect tab.name_of(pin(111)).ends_with("Cheap now, in 2031.")
+  expect tab.texts(css(".agenda li .returned")) == List.filled(5, "Cheap in 2031")
+
+  // The cross's is lower, and makes only the coping and the netting cheap.
+  give_year(tab, 110, 2027)
+  expect tab.name_of(pin(111)).ends_with("Cheap now, in 2027.")
+  expect text_of(tab, ".agenda li .returned")
+    == "Cheap in 2031 | Cheap in 2031 | Cheap in 2027 | Cheap in 2027 | Cheap in 2031"
+}
+
 test "a danger is only put off after a warning" {
   set_time_limit(120s)
 

@@ -1,9 +1,12 @@
 // Where each repair stands, and the order in which the committee takes those that are open.
 import ./bill { Bill }
+import ./costs { extra_is_hire_added, hire_of, reaches_of }
 import ./defect { Defect }
 import ./plan { Plan }
 import ./quote { is_cheap }
-import ./years { ByYear, Year, first_year }
+import ./years { ByYear, Year, first_year, year_count }
+
+part proofs/queue
 
 // A repair that has `returned` was deferred, and has since become cheap to reach in that year.
 pub type Status = waiting | returned(year: Year) | scheduled(year: Year) | deferred
@@ -14,8 +17,40 @@ pub data Entry { defect: Defect, status: Status }
 
 // Every defect in the survey, with where it stands.
 pub fn entries(survey: [Defect], plan: Plan) -> List<Entry> {
+  claim result.map(entry => entry.defect) == survey
+  claim every entry in result { stands_as(survey, plan, entry.defect, entry.status) }
+
   bills = plan.bills(survey)
+  proof bills_give_statuses(survey, plan, bills)
   survey.map(defect => Entry { defect, status: status_of(defect, plan, bills) })
+}
+
+// A deferred repair returns exactly when some year has made it cheap, and names the first that has.
+pub spec fn stands_as(survey: [Defect], plan: Plan, defect: Defect, status: Status) -> Bool {
+  verdict = plan.verdicts.get(defect.number) else return status == :waiting
+  match (verdict, status) {
+    (:scheduled(year), _) => status == :scheduled(year)
+    (:deferred(then), :deferred) => every year: Year {
+      not is_newly_cheap(survey, plan, defect, then, year)
+    }
+    (:deferred(then), :returned(year)) => is_newly_cheap(survey, plan, defect, then, year)
+      and every earlier: Year {
+        earlier >= year or not is_newly_cheap(survey, plan, defect, then, earlier)
+      }
+    else => false
+  }
+}
+
+// A quarter or less of its scaffold is left to pay for, and that's less than when it was deferred.
+pub spec fn is_newly_cheap(
+  survey: [Defect],
+  plan: Plan,
+  defect: Defect,
+  then: ByYear,
+  year: Year,
+) -> Bool {
+  left = plan.left_to_hire(survey, defect, year)
+  left * 4 <= hire_of([defect.reach()]) and left < then[year - first_year]
 }
 
 fn status_of(defect: Defect, plan: Plan, bills: [Bill]) -> Status {
@@ -59,11 +94,11 @@ fn has_made_cheap(bill: Bill, defect: Defect, access_then: ByYear) -> Bool {
 
 // The repairs that need a verdict, in the order that they're put to the committee.
 pub fn open_entries(all: [Entry]) -> List<Entry> {
-  claim is_permutation(result, all.filter(entry => entry.status.is_open()))
+  claim is_permutation(result, all.filter(entry => entry.status is :waiting | :returned(_)))
 
   // Nothing is put ahead of a dangerous defect.
   claim every later in 1..result.size {
-    if result[later].defect.is_dangerous() { result[later - 1].defect.is_dangerous() }
+    if result[later].defect.urgency == :dangerous { result[later - 1].defect.urgency == :dangerous }
   }
 
   var open = all.filter(entry => entry.status.is_open())
@@ -86,6 +121,12 @@ pub fn count_returned_since(earlier: [Entry], now: [Entry]) -> Int {
 
 // The dangerous and urgent repairs that have no year, or one that's too late.
 pub fn at_risk(all: [Entry]) -> List<Entry> {
+  claim result == all.filter(entry => match entry.defect.urgency {
+    :dangerous => entry.status is not :scheduled(2027)
+    :urgent => entry.status is not :scheduled(2027 | 2028)
+    :necessary | :desirable => false
+  })
+
   all.filter(entry => entry.defect.is_pressing() and not is_in_time(entry))
 }
 

@@ -1,4 +1,5 @@
 import ./examples { Sketch, empty_plan, example, sketched }
+import ./years { years }
 
 // The first of these needs four levels, which cost £3,000 alone. The next three would leave it
 // £1,700, £900 and nothing to pay.
@@ -23,6 +24,26 @@ test "a deferred repair returns when new scaffold makes it cheap, and not before
 
   plan.reopen(4)
   expect status_of_first(stack, plan) == :deferred
+}
+
+test "any year's scaffold brings a repair back" {
+  year = each(years)
+  var plan = empty_plan()
+  plan.defer(stack, stack[0])
+  plan.schedule(4, year)
+  expect status_of_first(stack, plan) == :returned(year)
+}
+
+test "a repair that's cheap in two years names the earlier, even if the later is cheaper" {
+  // The first job leaves it one bay of four to pay for, and the second leaves it none.
+  survey = [example(1, to: 20), example(2, to: 15), example(3, to: 20)]
+  var plan = empty_plan()
+  plan.defer(survey, survey[0])
+  plan.schedule(3, 2030)
+  expect status_of_first(survey, plan) == :returned(2030)
+
+  plan.schedule(2, 2028)
+  expect status_of_first(survey, plan) == :returned(2028)
 }
 
 test "exactly a quarter of the scaffold left to pay for is cheap" {
