@@ -117,8 +117,33 @@ pub fn Reach.price_alone(self) -> Int {
 
 // The scaffold as a scaffolder would order it, in runs of neighboring bays of the same height.
 pub fn Scaffold.runs(self) -> List<Reach> {
+  // The order is for just the scaffold that stands, and its lines add up to that scaffold's price.
+  claim @serves_exactly(result)
+  claim result.sum(run => run.price_alone()) == @price()
+
+  // No line is empty, no bay is in two, and no two could have been one.
+  claim every run in result { run.level > 0 }
+  claim every at in 1..result.size { comes_after(result[at - 1], result[at]) }
+
   var runs = List<Reach>()
   for bay in 0..bay_count {
+    invariant every run in runs {
+      run.level > 0
+        and run.last < bay
+        and every it in run.first..=run.last { @heights[it] == run.level }
+    }
+
+    invariant every it in 0..bay {
+      @heights[it] == 0 or runs.any(run => run.first <= it <= run.last)
+    }
+
+    invariant if bay > 0 and @heights[bay - 1] > 0 {
+      runs.size > 0 and runs[runs.size - 1].last == bay - 1
+    }
+
+    invariant every at in 1..runs.size { comes_after(runs[at - 1], runs[at]) }
+    invariant runs.sum(run => run.price_alone()) == @heights[..bay].sum(bay_price)
+
     level = @heights[bay]
     if level == 0 { continue }
     if bay > 0 and @heights[bay - 1] == level {
@@ -129,4 +154,8 @@ pub fn Scaffold.runs(self) -> List<Reach> {
   }
 
   runs
+}
+
+pub spec fn comes_after(earlier: Reach, later: Reach) -> Bool {
+  earlier.last < later.first and (earlier.last + 1 < later.first or earlier.level != later.level)
 }

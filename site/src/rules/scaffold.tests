@@ -32,6 +32,18 @@ test "the price is that of each level that any job needs, counted once" (reaches
   expect Scaffold.for_jobs(reaches).price() == expected
 }
 
+test "runs break at a gap or a change of height, and reach both ends of the wall" {
+  jobs = [
+    Reach { first: 23, last: 23, level: 16 },
+    Reach { first: 0, last: 1, level: 2 },
+    Reach { first: 2, last: 4, level: 2 },
+    Reach { first: 4, last: 4, level: 5 },
+    Reach { first: 6, last: 6, level: 5 },
+  ]
+  expect Scaffold.for_jobs(jobs).runs().map(run => (run.first, run.last, run.level))
+    == [(0, 3, 2), (4, 4, 5), (6, 6, 5), (23, 23, 16)]
+}
+
 test "a scaffold's runs rebuild it, with no bay in two of them" (reaches: List<Reach>) {
   scaffold = Scaffold.for_jobs(reaches)
   expect Scaffold.for_jobs(scaffold.runs()) == scaffold
