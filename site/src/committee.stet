@@ -6,6 +6,7 @@ import ./rules/advice { Advice, advice_for }
 import ./rules/defect { Defect }
 import ./rules/plan { Plan }
 import ./rules/queue { Entry, open_entries }
+import ./rules/totals { Totals }
 import ./rules/years { Budget, Year, first_year }
 import ./survey
 import ./wording
@@ -15,6 +16,7 @@ live saved = storage.slot("plan", survey.opening_plan, on.outside_change: forget
 pub live plan = @saved.value
 pub live is_untouched = @plan == survey.opening_plan
 pub live bills = @plan.bills(survey.defects)
+pub live totals = Totals(survey.defects, @plan)
 pub live entries = queue.entries(survey.defects, @plan)
 pub live open = open_entries(@entries)
 

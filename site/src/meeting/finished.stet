@@ -5,17 +5,16 @@ import ../screens
 import ../wording { pounds }
 
 pub view Finished() {
-  bills = committee.bills
-  planned = bills.sum(bill => bill.lines.size)
+  totals = committee.totals
   risks = at_risk(committee.entries).size
-  overspent = bills.count(bill => bill.total > committee.plan.budget(bill.year))
+  overspent = totals.years_over_budget
 
   <article class="finished">
     <h2>"Every defect has a verdict"</h2>
     <p>
-      "The program has {planned.with_noun("repair", "repairs")} for {pounds(bills.sum(bill => bill.total))}, "
-      "and leaves {committee.entries.size - planned} deferred. "
-      "Sharing scaffold saves {pounds(bills.sum(bill => bill.saved_by_sharing()))}."
+      "The program has {totals.repairs.with_noun("repair", "repairs")} for {pounds(totals.cost)}, "
+      "and leaves {committee.entries.size - totals.repairs} deferred. "
+      "Sharing scaffold saves {pounds(totals.saved)}."
     </p>
     if risks > 0 { <p class="caution">"{wording.risks(risks)}."</p> }
     if overspent > 0 {

@@ -33,18 +33,18 @@ pub view Program() {
 }
 
 view Totals() {
-  bills = committee.bills
+  totals = committee.totals
 
   <dl class="totals">
     <div>
       <dt>"Repairs planned"</dt>
-      <dd>"{bills.sum(bill => bill.lines.size)} of {committee.entries.size}"</dd>
+      <dd>"{totals.repairs} of {committee.entries.size}"</dd>
     </div>
-    <div><dt>"Cost over five years"</dt><dd>{pounds(bills.sum(bill => bill.total))}</dd></div>
-    <div><dt>"Of which scaffold"</dt><dd>{pounds(bills.sum(bill => bill.access))}</dd></div>
+    <div><dt>"Cost over five years"</dt><dd>{pounds(totals.cost)}</dd></div>
+    <div><dt>"Of which scaffold"</dt><dd>{pounds(totals.access)}</dd></div>
     <div>
       <dt>"Saved by sharing it"</dt>
-      <dd class="saved">{pounds(bills.sum(bill => bill.saved_by_sharing()))}</dd>
+      <dd class="saved">{pounds(totals.saved)}</dd>
     </div>
   </dl>
 }

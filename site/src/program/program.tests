@@ -34,6 +34,35 @@ test "a year lists its jobs with their shares of one scaffold" {
   expect text_of(tab, ".totals dd") == "4 of 200 | £121,175 | £43,300 | £8,000"
 }
 
+// One job in each of the first four years, and two that share a scaffold in the last.
+fn fill_every_year(tab: BrowserTab) {
+  give_year(tab, 89, 2027)
+  give_year(tab, 5, 2028)
+  give_year(tab, 171, 2029)
+  give_year(tab, 200, 2030)
+  give_year(tab, 130, 2031)
+  give_year(tab, 112, 2031)
+}
+
+test "every year has its sheet, and reaches the five-year totals" {
+  tab = open_tab("/")
+  fill_every_year(tab)
+  tab.click("Program")
+
+  expect tab.texts(css(".year-sheet .sum")) == [
+    "£9,600 work + £3,900 scaffold = £13,500",
+    "£12,430 work + £5,100 scaffold = £17,530",
+    "£18,840 work + £1,300 scaffold = £20,140",
+    "£16,640 work + £0 scaffold = £16,640",
+    "£82,600 work + £24,200 scaffold = £106,800",
+  ]
+  expect text_of(tab, ".year-sheet .balance")
+    == "£286,500 left | £152,470 left | £49,860 left | £53,360 left | £36,800 over"
+  expect text_of(tab, ".runs span:first-child")
+    == "Bays 5–7, 2 levels | Bay 1, 6 levels | Bay 19, 2 levels | Bays 13–14, 11 levels"
+  expect text_of(tab, ".totals dd") == "6 of 200 | £174,610 | £34,500 | £8,000"
+}
+
 test "what's shown for a full program adds up, with more jobs in a year than a table's usual page" {
   tab = open_tab("/")
   tab.click("Program")
@@ -53,6 +82,17 @@ test "what's shown for a full program adds up, with more jobs in a year than a t
   }
 
   expect tab.count(css(".risks")) == 0
+
+  // The five-year figures are those of the rows, here and at the end of the queue.
+  jobs = tab.count(css(".year-sheet .repair"))
+  cost = amounts(tab, ".year-sheet td:nth-child(6)").sum()
+  expect text_of(tab, ".totals div:first-child dd") == "{jobs} of 200"
+  expect amounts(tab, ".totals div:not(:first-child) dd")[..2]
+    == [cost, amounts(tab, ".year-sheet td:nth-child(5)").sum()]
+  saved = text_of(tab, ".totals .saved")
+  tab.click("Decide")
+  expect tab.texts(css(".finished p"))[0]
+    == "The program has {jobs} repairs for £{cost.with_commas()}, and leaves {200 - jobs} deferred. Sharing scaffold saves {saved}."
 }
 
 test "pressing repairs are listed until they have a year that's in time" {

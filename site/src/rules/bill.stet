@@ -1,5 +1,5 @@
 // What one year's jobs cost.
-import ./costs { cost_of }
+import ./costs { cost_of, hire_of }
 import ./defect { Defect }
 import ./scaffold { Scaffold }
 import ./sharing { access_shares }
@@ -51,5 +51,7 @@ pub fn Bill.new(year: Year, jobs: [Defect]) -> Bill {
 
 // How much more the scaffold would cost if each job hired its own.
 pub fn Bill.saved_by_sharing(self) -> Int {
+  claim result == @lines.sum(line => hire_of([line.defect.reach()])) - @access
+
   @lines.sum(line => line.defect.reach().price_alone()) - @access
 }

@@ -1,7 +1,9 @@
 // The committee's verdicts and budgets. This is all that's saved, and the rest is worked out.
 import json { Json }
 import ./bill { Bill }
-import ./costs { cost_of, extra_is_hire_added, hire_added, hire_grows, reaches_of, work_of }
+import ./costs {
+  cost_of, extra_is_hire_added, hire_added, hire_grows, hire_of, reaches_of, work_of,
+}
 import ./defect { Defect, are_numbered_apart }
 import ./quote { Quote }
 import ./years { Budget, Budgets, ByYear, Year, first_year, year_count, years }
@@ -40,8 +42,9 @@ pub fn Plan.year_of(self, number: Int) -> Year? {
 pub fn Plan.bill(self, survey: [Defect], year: Year) -> Bill {
   // It has the repairs that were given this year, and no others.
   claim result.year == year
-  claim result.lines.map(line => line.defect) == @jobs_in(survey, year)
+  claim identical(result.lines.map(line => line.defect), @jobs_in(survey, year))
   claim result.scaffold.serves_exactly(reaches_of(@jobs_in(survey, year)))
+  claim result.access == hire_of(reaches_of(@jobs_in(survey, year)))
   claim result.total == @cost_in(survey, year)
 
   Bill(year, survey.filter(defect => @year_of(defect.number) == year))
