@@ -1,3 +1,4 @@
+import csv
 import test_tabs { BrowserTab, css, open_tab }
 import ../helpers { give_year, on_table, put_off, text_of }
 
@@ -167,5 +168,18 @@ test "the download has a row for each job, year by year" {
     `2027,110,South transept,Gable cross rocking in the wind,Dangerous,"Bays 13–14, 8 levels",12400,11200,23600`,
     `2027,112,South transept,Rose window bowing inward,Urgent,"Bays 13–14, 5 levels",34000,4000,38000`,
     `2028,5,West tower,Crack widening in the stair turret,Urgent,"Bay 1, 6 levels",12430,5100,17530`,
+  ]
+}
+
+test "every year reaches the download" {
+  tab = open_tab("/")
+  fill_every_year(tab)
+  tab.click("Program")
+  tab.click("Download CSV")
+
+  rows = csv.rows(tab.downloads()[0].text(), ',')
+  expect rows[1..].map(row => "{row[0]}: No. {row[1]}, {row[8]}") == [
+    "2027: No. 89, 13500", "2028: No. 5, 17530", "2029: No. 171, 20140", "2030: No. 200, 16640",
+    "2031: No. 112, 51600", "2031: No. 130, 55200",
   ]
 }
