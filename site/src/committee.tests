@@ -109,6 +109,17 @@ test "following all the suggestions empties the queue, as one step" {
   expect text_of(tab, ".agenda h3") == "167 to decide"
 }
 
+test "following all the suggestions gives the same plan as taking them one by one" {
+  set_time_limit(120s)
+
+  at_once = open_tab("/")
+  at_once.click("Follow all suggestions")
+
+  by_hand = open_tab("/", browser: "another")
+  while by_hand.count(css(".agenda")) > 0 { by_hand.press("s") }
+  expect at_once.stored(:local, "plan") is some(plan) and by_hand.stored(:local, "plan") == plan
+}
+
 test "two tabs add to one plan, and neither can undo the other's work" {
   first = open_tab("/")
   second = open_tab("/")

@@ -1,10 +1,12 @@
 // The verdict that the page suggests for a repair. The committee is free to ignore it.
-import ./defect { Defect }
-import ./plan { Plan }
-import ./queue { entries, open_entries }
+import ./defect { Defect, are_numbered_apart }
+import ./plan { Plan, cost_with_one_more, differ_only_at, fewer_cost_less, same_jobs }
+import ./queue { entries, is_in_queue, open_entries }
 import ./quote { Quote, is_cheap }
 import ./reserve { harmless_years }
 import ./years { Year, first_year }
+
+part proofs/advice
 
 // The first three give the repair a year, and the others defer it.
 pub type Advice =
@@ -31,7 +33,7 @@ pub fn advice_for(survey: [Defect], plan: Plan, defect: Defect) -> Advice {
 
   // Nothing but a danger is ever a reason to overspend.
   claim if defect.urgency != :dangerous and result.year() is some(year) {
-    plan.quote(survey, defect, year).left >= 0
+    plan.left_after(survey, defect, year) >= 0
   }
 
   choose(defect, plan.quotes(survey, defect), harmless_years(survey, plan, defect))
@@ -70,16 +72,89 @@ fn is_worthwhile(defect: Defect, quote: Quote) -> Bool {
   }
 }
 
-// Takes the advice on each repair in turn, until the queue is empty. That happens in the end,
-// since a deferred repair can only return when another is given a year.
+// Takes the advice on each repair in turn, until the queue is empty.
 pub fn follow_advice(survey: [Defect], edit plan: Plan) {
+  proved require are_numbered_apart(survey)
+
+  // It ends, since a deferred repair can only return when another is given a year.
+  claim terminates
+  claim every defect in survey { not is_in_queue(survey, plan, defect) }
+
+  claim keeps_choices(survey, old plan, plan)
+  claim puts_off_no_danger(survey, old plan, plan)
+  claim overspends_only_for_dangers(survey, old plan, plan)
+
+  // It defers nothing that wasn't suggested for deferral.
+  claim before Plan.defer(current, _, defect) { advice_for(survey, current, defect).year() is none }
+
+  spec start = plan
   loop {
+    invariant is_sound_so_far(survey, start, plan)
+    decreases (
+      survey.count(it => plan.year_of(it.number) is none),
+      survey.count(it => is_in_queue(survey, plan, it)),
+    )
+
     queue = open_entries(entries(survey, plan))
+    prove every defect in survey {
+      if is_in_queue(survey, plan, defect) { queue.any(entry => entry.defect == defect) }
+    }
+
     next = queue.first() else return
+    prove survey.has(next.defect) and is_in_queue(survey, plan, next.defect)
+    prove every entry in queue {
+      if entry.defect.urgency == :dangerous { next.defect.urgency == :dangerous }
+    }
+
+    spec before = plan
     if advice_for(survey, plan, next.defect).year() is some(year) {
       plan.schedule(next.defect.number, year)
+      proof scheduling_is_sound(survey, start, before, plan, next.defect, year)
     } else {
       plan.defer(survey, next.defect)
+      proof deferring_is_sound(survey, start, before, plan, next.defect)
     }
   }
+}
+
+// The budgets are as they were, and so is each year that had been chosen.
+pub spec fn keeps_choices(survey: [Defect], before: Plan, after: Plan) -> Bool {
+  after.budgets == before.budgets and every defect in survey {
+    before.year_of(defect.number) is none
+      or after.year_of(defect.number) == before.year_of(defect.number)
+  }
+}
+
+// Each danger is in the first year, or else is just as the committee left it.
+pub spec fn puts_off_no_danger(survey: [Defect], before: Plan, after: Plan) -> Bool {
+  every defect in survey {
+    defect.urgency != :dangerous
+      or after.year_of(defect.number) == first_year
+      or after.verdicts.get(defect.number) == before.verdicts.get(defect.number)
+  }
+}
+
+// A year that has been given anything but a danger is within its budget. The one thing that can
+// take it over is a danger that the committee had deferred, which may return once the money's
+// spent.
+pub spec fn overspends_only_for_dangers(survey: [Defect], before: Plan, after: Plan) -> Bool {
+  every year: Year {
+    if gains_lesser_repair(survey, before, after, year) {
+      after.cost_in(without_deferred_dangers(survey, before), year) <= after.budget(year)
+    }
+  }
+}
+
+pub spec fn gains_lesser_repair(survey: [Defect], before: Plan, after: Plan, year: Year) -> Bool {
+  survey.any(
+    it => it.urgency != :dangerous
+      and before.year_of(it.number) is none
+      and after.year_of(it.number) == year
+  )
+}
+
+pub spec fn without_deferred_dangers(survey: [Defect], plan: Plan) -> [Defect] {
+  survey.filter(
+    it => not (it.urgency == :dangerous and plan.verdicts.get(it.number) is some(:deferred(_)))
+  )
 }

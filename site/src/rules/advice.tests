@@ -83,6 +83,22 @@ test "an urgent repair leaves room for a larger one that fits only one year" {
   expect advice_on_first(survey, plan) == :in_time(2028)
 }
 
+test "following the advice leaves a deferred danger alone, unless it comes back" {
+  survey = [
+    example(1, urgency: :dangerous),
+    example(2, urgency: :urgent),
+    example(3, from: 50, to: 55, urgency: :dangerous),
+  ]
+  var plan = empty_plan(budget: 3100)
+  plan.defer(survey, survey[0])
+  plan.defer(survey, survey[2])
+  follow_advice(survey, edit plan)
+
+  // The urgent repair spends all of 2027's money, and its scaffold then brings back the danger.
+  expect survey.map(defect => plan.year_of(defect.number)) == [some(2027), some(2027), none]
+  expect plan.bill(survey, 2027).total == 4100
+}
+
 // Each verdict tries every year against every other open repair, so long surveys are slow.
 type FewSketches = List<Sketch> where it.size <= 8
 
@@ -101,7 +117,10 @@ test "following the advice empties the queue, and keeps the years already chosen
     if entry.status.is_open() and entry.defect.is_dangerous() { expect year == 2027 }
   }
 
-  for year in 2028..=2031 {
+  // Only a danger can take 2027 over its budget.
+  has_new_danger =
+    survey.any(it => it.is_dangerous() and plan.year_of(it.number) != before.year_of(it.number))
+  for year in (if has_new_danger { 2028 } else { 2027 })..=2031 {
     expect plan.bill(survey, year).total <= max(Int(budget), before.bill(survey, year).total)
   }
 }

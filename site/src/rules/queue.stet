@@ -19,6 +19,9 @@ pub data Entry { defect: Defect, status: Status }
 pub fn entries(survey: [Defect], plan: Plan) -> List<Entry> {
   claim result.map(entry => entry.defect) == survey
   claim every entry in result { stands_as(survey, plan, entry.defect, entry.status) }
+  claim every entry in result {
+    entry.status.is_open() == is_in_queue(survey, plan, entry.defect)
+  }
 
   bills = plan.bills(survey)
   proof bills_give_statuses(survey, plan, bills)
@@ -39,6 +42,12 @@ pub spec fn stands_as(survey: [Defect], plan: Plan, defect: Defect, status: Stat
       }
     else => false
   }
+}
+
+// It needs a verdict, because it has had none or has returned.
+pub spec fn is_in_queue(survey: [Defect], plan: Plan, defect: Defect) -> Bool {
+  verdict = plan.verdicts.get(defect.number) else return true
+  verdict is :deferred(then) and any year: Year { is_newly_cheap(survey, plan, defect, then, year) }
 }
 
 // A quarter or less of its scaffold is left to pay for, and that's less than when it was deferred.
