@@ -1,4 +1,5 @@
 // The verdict that the page suggests for a repair. The committee is free to ignore it.
+import ./costs { hire_of, work_of }
 import ./defect { Defect, are_numbered_apart }
 import ./plan { Plan, cost_with_one_more, differ_only_at, fewer_cost_less, same_jobs }
 import ./queue { entries, is_in_queue, open_entries }
@@ -36,7 +37,75 @@ pub fn advice_for(survey: [Defect], plan: Plan, defect: Defect) -> Advice {
     plan.left_after(survey, defect, year) >= 0
   }
 
-  choose(defect, plan.quotes(survey, defect), harmless_years(survey, plan, defect))
+  // It's given a year exactly when it's worth doing in one that can spare the money.
+  spec harmless = harmless_years(survey, plan, defect)
+  claim if defect.urgency != :dangerous {
+    (result.year() is not none) == any year: Year {
+      can_spare(survey, plan, defect, harmless, year) and is_worth_doing(survey, plan, defect, year)
+    }
+  }
+
+  // The reason that's shown for that year is true.
+  claim if result is :in_time(chosen) {
+    chosen <= defect.urgency.due
+      and can_spare(survey, plan, defect, harmless, chosen)
+      and every year: Year {
+        if year <= defect.urgency.due and can_spare(survey, plan, defect, harmless, year) {
+          price_in(survey, plan, defect, chosen) <= price_in(survey, plan, defect, year)
+        }
+      }
+  }
+
+  claim if result is :late(chosen) {
+    chosen > defect.urgency.due
+      and can_spare(survey, plan, defect, harmless, chosen)
+      and every year: Year {
+        if can_spare(survey, plan, defect, harmless, year) { chosen <= year }
+      }
+  }
+
+  quotes = plan.quotes(survey, defect)
+  prove every at, quote in quotes { quote.year == first_year + at }
+  prove every quote in quotes {
+    quote.left == plan.left_after(survey, defect, quote.year)
+      and quote.total == price_in(survey, plan, defect, quote.year)
+      and is_worthwhile(defect, quote) == is_worth_doing(survey, plan, defect, quote.year)
+  }
+
+  spec spare = quotes.filter(quote => quote.left >= 0 and harmless.has(quote.year))
+  prove every quote in spare {
+    quotes.has(quote) and can_spare(survey, plan, defect, harmless, quote.year)
+  }
+
+  prove every year: Year {
+    if can_spare(survey, plan, defect, harmless, year) { spare.has(quotes[year - first_year]) }
+  }
+
+  prove every quote in spare { spare[0].year <= quote.year }
+  choose(defect, quotes, harmless_years(survey, plan, defect))
+}
+
+pub spec fn can_spare(
+  survey: [Defect],
+  plan: Plan,
+  defect: Defect,
+  harmless: [Year],
+  year: Year,
+) -> Bool {
+  plan.left_after(survey, defect, year) >= 0 and harmless.has(year)
+}
+
+// A necessary repair needs scaffold that's cheap or costs no more than the work, and a desirable
+// one needs it to be cheap.
+pub spec fn is_worth_doing(survey: [Defect], plan: Plan, defect: Defect, year: Year) -> Bool {
+  left = plan.left_to_hire(survey, defect, year)
+  defect.urgency is :dangerous | :urgent
+    or left * 4 <= hire_of([defect.reach()])
+    or (defect.urgency == :necessary and left <= work_of(defect, year))
+}
+
+pub spec fn price_in(survey: [Defect], plan: Plan, defect: Defect, year: Year) -> Int {
+  work_of(defect, year) + plan.left_to_hire(survey, defect, year)
 }
 
 fn choose(defect: Defect, quotes: [Quote], harmless: [Year]) -> Advice {
@@ -44,6 +113,23 @@ fn choose(defect: Defect, quotes: [Quote], harmless: [Year]) -> Advice {
 
   claim if defect.urgency != :dangerous and result.year() is some(year) {
     quotes.any(quote => quote.year == year and quote.left >= 0)
+  }
+
+  spec spare = quotes.filter(quote => quote.left >= 0 and harmless.has(quote.year))
+  claim if defect.urgency != :dangerous {
+    (result.year() is not none) == spare.any(quote => is_worthwhile(defect, quote))
+  }
+
+  claim if result is :in_time(year) {
+    year <= defect.urgency.due
+      and spare.any(
+        chosen => chosen.year == year
+          and spare.all(quote => quote.year > defect.urgency.due or chosen.total <= quote.total)
+      )
+  }
+
+  claim if result is :late(year) {
+    spare.size > 0 and spare[0].year == year and spare.all(quote => quote.year > defect.urgency.due)
   }
 
   if defect.is_dangerous() { return :make_safe }
