@@ -10,10 +10,28 @@ import ./help { Help }
 import ./meeting/meeting { Meeting }
 import ./program/program { Program }
 import ./register { Register }
+import ./rules/advice
+import ./rules/plan { Plan }
+import ./rules/years { first_year }
 import ./screens { Screen }
 
 // The built page works from any folder of a site.
 const config = site.Config { base: "./" }
+
+// Whichever button or key gives the verdict, a danger is only put off after a yes to the warning.
+claim before committee.schedule(defect, year) {
+  defect.urgency != :dangerous or year == first_year or dialog.confirm returned true
+}
+
+claim before committee.defer(defect) {
+  defect.urgency != :dangerous or dialog.confirm returned true
+}
+
+// The only other way to give a verdict is to follow the advice, which has claims of its own.
+claim never uses Plan.schedule except [committee.schedule, advice.follow_advice, advice.advice_for]
+claim never uses Plan.defer except [committee.defer, advice.follow_advice]
+
+claim before committee.clear_plan() { dialog.confirm returned true }
 
 view Page() {
   <div class="page" on.keydown={commands.press(event)}>

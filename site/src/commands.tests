@@ -1,5 +1,5 @@
-import test_tabs { css, open_tab }
-import ./helpers { on_table, text_of }
+import test_tabs { css, open_tab, wait }
+import ./helpers { on_table, pin, text_of }
 
 with test_tabs
 
@@ -16,6 +16,40 @@ test "the queue can be worked from the keyboard" {
   tab.press("d")
   expect text_of(tab, ".minute") == "No. 22 is deferred."
   expect text_of(tab, "#year-2028 .spent") == "0 jobs, £0"
+}
+
+test "each of the keys 1 to 5 gives its own year, and Redo has a key" {
+  tab = open_tab("/")
+  for key in 1..=5 {
+    // Without the pause, two clicks on one pin would be a double click, which zooms the drawing.
+    wait(1s)
+    tab.click(pin(112))
+    tab.press("{key}")
+    expect text_of(tab, ".minute").starts_with("No. 112 goes in {2026 + key},")
+  }
+
+  tab.press("ctrl+z")
+  expect text_of(tab, "#year-2031 .spent") == "0 jobs, £0"
+  tab.press("ctrl+shift+z")
+  expect text_of(tab, "#year-2031 .spent") == "1 job, £55,600"
+}
+
+test "a key puts off a danger only after the warning, and gives no verdict behind a question" {
+  tab = open_tab("/")
+  for key in ["d", "5"] {
+    tab.press(key)
+    expect tab.is_visible("Leave a dangerous defect?")
+    tab.press("1")
+    tab.click("Cancel")
+    expect tab.is_disabled("Undo")
+  }
+
+  tab.press("1")
+  tab.click("Start over")
+  tab.press("1")
+  tab.press("ctrl+z")
+  tab.click("Cancel")
+  expect text_of(tab, "#year-2027 .spent") == "1 job, £27,600"
 }
 
 test "a key that's held down gives one verdict" {

@@ -111,15 +111,17 @@ pub action start_over() {
   skip if running
 
   detail = "Every verdict and budget goes back to how the survey left it."
-  if not await dialog.confirm(
+  if await dialog.confirm(
     "Start over?",
     detail: detail,
     accept: "Clear the plan",
     is_destructive: true,
   ) {
-    return
+    clear_plan()
   }
+}
 
+fn clear_plan() {
   change(it => it = survey.opening_plan)
   (@minute, @picked) = ("", none)
   show_year(first_year)

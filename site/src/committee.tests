@@ -132,11 +132,32 @@ test "two tabs add to one plan, and neither can undo the other's work" {
   expect spent_in(first, 2027) == "1 job, £42,000"
 }
 
+test "a yes to the warning is for the danger that it named, whatever another tab did meanwhile" {
+  first = open_tab("/")
+  second = open_tab("/")
+  first.click(css("#verdict-2028"))
+  give_year(second, 110, 2027)
+  give_year(second, 112, 2027)
+  first.click("Leave it until 2028")
+
+  for tab in [first, second] {
+    expect (spent_in(tab, 2027), spent_in(tab, 2028)) == ("1 job, £42,000", "1 job, £30,700")
+    expect on_table(tab) == "Stone falling from the arch"
+  }
+}
+
 test "a saved plan that has been damaged gives way to a fresh one" {
   tab = open_tab("/")
   tab.store(:local, "plan", `{"verdicts":[[110,{"scheduled":1999}]],"budgets":[1]}`)
   tab.reload()
   expect text_of(tab, ".agenda h3") == "167 to decide"
+}
+
+test "the committee is told if its verdict couldn't be saved" {
+  tab = open_tab("/")
+  tab.set_storage_full(true)
+  tab.press("1")
+  expect tab.has_text(css("[role=alert]"), "Your changes couldn't be saved on this device.")
 }
 
 test "starting over asks first, and can be undone" {
