@@ -141,7 +141,6 @@ pub fn Scaffold.runs(self) -> List<Reach> {
       runs.size > 0 and runs[runs.size - 1].last == bay - 1
     }
 
-    invariant every at in 1..runs.size { comes_after(runs[at - 1], runs[at]) }
     invariant runs.sum(run => run.price_alone()) == @heights[..bay].sum(bay_price)
 
     level = @heights[bay]

@@ -36,6 +36,7 @@ fn share_bay(edit shares: List<Int>, reaches: [Reach], bay: Bay, height: Level) 
 
   spec before = shares
   for beneath in 0..height {
+    // The levels beneath this one have been paid for in full.
     invariant shares.size == reaches.size and shares.sum() == before.sum() + bay_price(beneath)
 
     share_level(edit shares, reaches, bay, beneath + 1)

@@ -45,7 +45,6 @@ proof fn scheduling_is_sound(
       identical(after.jobs_in(counted, year), before.jobs_in(counted, year))
     }
   } by {
-    prove every it in counted { survey.has(it) }
     same_jobs(counted, before, after, year)
   }
 

@@ -40,12 +40,6 @@ pub proof fn extra_is_hire_added(scaffold: Scaffold, reaches: [Reach], reach: Re
 pub proof fn hire_alone(reach: Reach) {
   claim hire_of([reach]) == (reach.last - reach.first + 1) * bay_price(reach.level)
 
-  prove every bay in 0..bay_count {
-    hire_in_bay([reach], bay) == bay_price(raised(0, bay, reach))
-  } by {
-    hire_of_height([reach], bay, raised(0, bay, reach))
-  }
-
   prove every end in 0..=bay_count {
     range_list(0, end).sum(bay => hire_in_bay([reach], bay))
       == bays_before(reach, end) * bay_price(reach.level)
@@ -70,10 +64,6 @@ proof fn hire_of_height(reaches: [Reach], bay: Int, height: Level) {
   }
 
   claim hire_in_bay(reaches, bay) == bay_price(height)
-
-  prove every level in 1..=top_level {
-    hire_of_level(reaches, bay, level) == if level <= height { 500 + 100 * level } else { 0 }
-  }
 
   prove every top in 0..=top_level {
     range_list(1, top + 1).sum(level => hire_of_level(reaches, bay, level))

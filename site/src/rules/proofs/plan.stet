@@ -52,8 +52,6 @@ pub proof fn fewer_cost_less(
   jobs = plan.jobs_in(survey, year)
   prove every job in fewer { jobs.has(job) }
   hire_grows(reaches_of(fewer), reaches_of(jobs))
-  prove every job in jobs { work_of(job, year) >= 0 }
-  prove fewer.sum(job => work_of(job, year)) <= jobs.sum(job => work_of(job, year))
 }
 
 // A year's jobs depend on nothing but which repairs have that year.

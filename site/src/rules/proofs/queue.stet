@@ -12,8 +12,6 @@ proof fn bills_give_statuses(survey: [Defect], plan: Plan, bills: [Bill]) {
     stands_as(survey, plan, defect, status_of(defect, plan, bills))
   }
 
-  prove every at, bill in bills { bill.year == first_year + at }
-
   // A repair that has no year isn't on any bill, so each bill has just the others' scaffold.
   prove every defect in survey {
     every then: ByYear {
