@@ -59,6 +59,20 @@ test "a repair whose only cheap year is full is told so" {
   expect advice_on_first(survey, plan) == :year_is_full(2029)
 }
 
+test "if every year that would do is full, the cheapest of them is named" {
+  survey = [
+    example(1, urgency: :necessary, estimate: 1500),
+    example(2, height: 4, estimate: 9000),
+    example(3, estimate: 7000),
+  ]
+  var plan = empty_plan()
+  plan.schedule(2, 2028)
+  plan.schedule(3, 2030)
+
+  // It would cost £3,000 in 2028, and £1,500 in 2030.
+  expect advice_on_first(survey, plan) == :year_is_full(2030)
+}
+
 test "money is kept for a danger that hasn't had its verdict" {
   survey = [example(1, height: 0, estimate: 7000), example(2, urgency: :dangerous)]
   var plan = empty_plan(budget: 0)

@@ -91,6 +91,11 @@ test "dangers come first, then what has returned, and then the rest by urgency a
   expect open_entries(entries(survey, plan)).map(entry => entry.defect.number) == [6, 5, 4, 3, 2, 1]
 }
 
+test "of repairs that are otherwise alike, the highest comes first, and then the survey's order" {
+  survey = [example(1, height: 4), example(2, height: 20), example(3, height: 4)]
+  expect open_entries(entries(survey, empty_plan())).map(entry => entry.defect.number) == [2, 1, 3]
+}
+
 test "no repair returns the moment that it's deferred" (sketches: List<Sketch>) {
   (survey, plan) = sketched(sketches, 50_000)
   for at, defect in survey {

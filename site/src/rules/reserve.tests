@@ -1,0 +1,60 @@
+import ./advice { advice_for }
+import ./defect { Urgency }
+import ./examples { Sketch, empty_plan, example, sketched }
+
+// The second of these costs £3,100 in any year, and shares no scaffold with the first.
+fn lesser_and(urgency: Urgency) -> List<Defect> {
+  [example(1, height: 0, estimate: 1000), example(2, urgency: urgency)]
+}
+
+test "a danger that's short of money already keeps its year, and holds up no other" {
+  survey = lesser_and(:dangerous)
+  var plan = empty_plan()
+  plan.set_budget(2027, 3000)
+  expect harmless_years(survey, plan, survey[0]) == [2028, 2029, 2030, 2031]
+}
+
+test "an urgent repair that fits its last year to the pound leaves the first free" {
+  survey = lesser_and(:urgent)
+  var plan = empty_plan(budget: 0)
+  plan.set_budget(2027, 3500)
+  plan.set_budget(2028, 3100)
+
+  // Whichever of the two years the lesser repair takes, the urgent one fits in the other.
+  expect harmless_years(survey, plan, survey[0]) == [2027, 2028]
+}
+
+test "a repair that has a year is judged as if it hadn't" {
+  survey = lesser_and(:dangerous)
+  var plan = empty_plan(budget: 4099)
+  plan.schedule(1, 2027)
+  expect harmless_years(survey, plan, survey[0]) == [2028, 2029, 2030, 2031]
+}
+
+// What 2027 would cost if these repairs were added to it.
+fn first_year_with(survey: [Defect], plan: Plan, repairs: [Defect]) -> Int {
+  var filled = copy plan
+  for repair in repairs { filled.schedule(repair.number, 2027) }
+  filled.bill(survey, 2027).total
+}
+
+type FewSketches = List<Sketch> where it.size <= 8
+
+test "no suggestion takes money that the dangers in the queue need, even out of turn" (
+  sketches: FewSketches,
+  spare: u16,
+) {
+  (survey, sketch) = sketched(sketches, 50_000)
+  open = open_entries(entries(survey, sketch)).map(entry => entry.defect)
+  dangers = open.filter(it => it.urgency == :dangerous)
+
+  // There's enough for the dangers, and little more.
+  var plan = copy sketch
+  plan.set_budget(2027, first_year_with(survey, plan, dangers) + Int(spare))
+
+  for defect in open.filter(it => it.urgency != :dangerous) {
+    if advice_for(survey, plan, defect).year() == 2027 {
+      expect first_year_with(survey, plan, dangers + [defect]) <= plan.budget(2027)
+    }
+  }
+}
