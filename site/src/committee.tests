@@ -52,6 +52,12 @@ test "the last year's scaffold brings repairs back too, and the first year that'
   expect tab.name_of(pin(111)).ends_with("Cheap now, in 2031.")
   expect tab.texts(css(".agenda li .returned")) == List.filled(5, "Cheap in 2031")
 
+  // Picking one of them draws the scaffold that it would use.
+  tab.click(css("#year-2028"))
+  tab.click(pin(111))
+  expect tab.is_visible("Deferred, but new scaffold makes it cheap in 2031.")
+  expect text_of(tab, ".caption strong") == "2031"
+
   // The cross's is lower, and makes only the coping and the netting cheap.
   give_year(tab, 110, 2027)
   expect tab.name_of(pin(111)).ends_with("Cheap now, in 2027.")

@@ -1,6 +1,6 @@
 import csv
 import test_tabs { BrowserTab, css, open_tab }
-import ../helpers { give_year, on_table, put_off, text_of }
+import ../helpers { give_year, on_table, pin, put_off, text_of }
 
 with test_tabs
 
@@ -61,6 +61,8 @@ test "every year has its sheet, and reaches the five-year totals" {
     == "£286,500 left | £152,470 left | £49,860 left | £53,360 left | £36,800 over"
   expect text_of(tab, ".runs span:first-child")
     == "Bays 5–7, 2 levels | Bay 1, 6 levels | Bay 19, 2 levels | Bays 13–14, 11 levels"
+  expect [2027, 2028, 2029, 2030, 2031].map(year => tab.count(css("#sheet-{year} .pin")))
+    == [1, 1, 1, 1, 2]
   expect text_of(tab, ".totals dd") == "6 of 200 | £174,610 | £34,500 | £8,000"
 }
 
@@ -128,6 +130,23 @@ test "a budget can be changed, but not to something that isn't one" {
 
   tab.click("Undo")
   expect tab.value("Budget for 2028") == "170000"
+}
+
+test "a year is marked as over on both screens at a pound over its budget, and not before" {
+  (budget, marks) = each((55_600, 0), (55_599, 1))
+  tab = open_tab("/")
+  give_year(tab, 112, 2031)
+  tab.click("Program")
+  tab.type("Budget for 2031", "{budget}")
+  tab.press("enter")
+  expect tab.count(css(".year-sheet .over")) == marks
+
+  tab.click("Decide")
+  expect text_of(tab, ".minute") == "The budget for 2031 is now £{budget.with_commas()}."
+  expect tab.count(css(".years .over")) == marks
+  tab.click(pin(112))
+  expect text_of(tab, ".verdict[aria-current=true] .when") == "2031"
+  expect text_of(tab, "#verdict-2031 .caution") == if marks == 0 { "Late" } else { "£1 over" }
 }
 
 test "with no money, only the dangers are planned, and the end says what's wrong" {
