@@ -23,28 +23,66 @@ another tab.
 
 ## The rules, and how they're checked
 
-These are proved, in site/src/rules:
+### Proved
+
+These hold for any survey and plan. Prices are proved against rules/costs.stet, which counts the
+levels one by one as the brief does, and which the page never runs.
 
 - **A bay is charged once a year, with the levels beneath it.** A year's scaffold has exactly the
-  levels that its jobs need, from the ground up, and its price counts each of them once.
-- **The costs add up exactly.** A year's bill has just the repairs that were given that year. Their
-  shares add up to the price of the scaffold, and work and shares add up to the year's total. No
-  share is more than the job's scaffold would cost alone.
+  levels that its jobs need, from the ground up, and its price counts each of them once. The
+  scaffold order is for those same levels, has no bay twice, and adds up to that price.
+- **The costs add up exactly.** Each of the five years has a bill, with just the repairs that were
+  given that year, at that year's price for the work. Their shares add up to the price of the
+  scaffold, and work and shares add up to the year's total. No share is more than the job's scaffold
+  would cost alone. The five-year totals take in every year, and each planned repair once.
+- **A quote is kept.** When a repair goes into a year, that year's total rises by exactly what was
+  quoted. A verdict changes no other verdict, and no budget.
 - **A dangerous defect is never suggested for deferral.** The suggestion is always 2027, whatever
   the budget, and nothing else is queued ahead of it.
-- **No other suggestion overspends.** The year that's suggested has enough left for the price that's
-  quoted.
+- **No other suggestion overspends.** A repair is suggested exactly when it's worth doing in some
+  year that can pay for it and spare the money. It gets the cheapest year that's in time and can do
+  so, or else the first that can. Which years can spare the money is only tested.
+- **Following all suggestions** ends, empties the queue, and keeps the budgets and the years already
+  chosen. It defers only what's suggested for deferral, and gives a danger no verdict but 2027. A
+  year that it gives any other repair ends within its budget, not counting dangers that the
+  committee had deferred (see below).
 - **A deferred repair returns** exactly when, in some year, it has a quarter or less of its scaffold
-  left to pay for, and that's less than the amount recorded when it was deferred.
+  left to pay for, and that's less than when it was deferred. The year that's named is the first
+  such year.
+- **The list of repairs at risk** has just the dangerous ones that aren't planned for 2027, and the
+  urgent ones that aren't by 2028.
+- **The page asks first.** No button or key gives a danger a later year or defers it, and Start over
+  doesn't clear the plan, until a dialog has been answered yes. Undo, Redo and another tab can bring
+  back such a verdict without asking again. The dialog's words are only tested.
 
-These are only tested:
+### Where the proofs stop
 
-- that a year's total rises by exactly what was quoted, that a level is split evenly among its jobs,
-  and that a deferral records the right amounts, each on generated plans
-- how prices rise with waiting, which year is suggested for a repair that isn't dangerous, and that
-  following every suggestion gets this survey's dangerous and urgent repairs done in time
-- all that the page shows and does, including the drawing, the five-year totals, the download,
-  saving and Undo. Page tests compare its figures with answers worked out by hand.
+- They're about the values that the views are given. That a view asks for the right value and shows
+  it is only tested.
+- They're about calls that return. A sum that overflowed, or an index out of range, is checked at
+  run time and stops that step.
+- The proofs about quotes being kept and following all suggestions need each defect to have its own
+  number. That's proved of this survey.
+- They take each year's budget, each rate of worsening and each urgency's due year as the code has
+  them. Tests pin those. The proof that the page asks first also relies on Stet's experimental model
+  of a page.
+
+### Checked at run time
+
+A budget that's typed in, and a plan that's read from the browser, have to fit their types. A plan
+that doesn't gives way to a fresh one. A bad row in the survey stops the build.
+
+### Only tested
+
+- that a level is split evenly among its jobs, on generated scaffolds
+- which years can spare the money, by examples, and on generated plans that no suggestion takes what
+  the dangers in the queue need
+- the reason that's given for a deferral, and the queue's order after the dangers
+- that following all suggestions gives the same plan as taking them one by one, and gets the
+  dangerous and urgent repairs done in time, both on this survey
+- that the download has each planned repair once and adds up to the bills, on generated plans
+- all that the page shows and does, including the drawing, saving and Undo. Page tests compare its
+  figures with answers worked out by hand.
 
 The printed layout has been looked at, and has no test. To check the rest, run
 `stet prove --thorough` and `stet test --thorough --scripts`.
@@ -58,17 +96,22 @@ The printed layout has been looked at, and has no test. To check the rest, run
   all the jobs that use it, so a job's share can differ from its quote, though the total can't.
 - The committee may overspend, and may put off a dangerous defect after a warning. The program lists
   each dangerous repair that isn't planned for 2027, and each urgent one that isn't by 2028.
-- A necessary repair is suggested if, in some year, its scaffold is cheap or costs no more than the
-  work. A desirable one needs cheap scaffold. Suggestions keep money back for pressing repairs, but
-  they take one repair at a time, and don't find the best possible program.
+- An urgent repair is always worth doing. A necessary one is in a year when its scaffold is cheap or
+  costs no more than the work, and a desirable one needs cheap scaffold. Suggestions keep money back
+  for the pressing repairs in the queue, but they take one repair at a time, and don't find the best
+  possible program.
+- No money is kept back for a danger that the committee has deferred, and following all suggestions
+  leaves it deferred unless it returns. If it does, it goes in 2027, even if lesser repairs have
+  spent that year's budget by then.
 - The plan opens with 33 repairs that the last committee deferred, so that the first scaffold has
   something to bring back.
 
 ## The code
 
-In site/src, rules/ has plain functions and their claims, and committee.stet has the state. drawing/
-draws the cathedral, and meeting/, register.stet and program/ are the three screens. The defects are
-in survey.csv. The page has no way to enter another survey, since the drawing is of this building.
+In site/src, rules/ has plain functions and their claims, with the longer proofs in rules/proofs/.
+committee.stet has the state, and app.stet has the claims about asking first. drawing/ draws the
+cathedral, and meeting/, register.stet and program/ are the three screens. The defects are in
+survey.csv. The page has no way to enter another survey, since the drawing is of this building.
 
 It uses Stet's look, data tables, zoomable, undo, tabs, dialogs, tooltips, shortcuts and icons. It
 leaves out toasts: verdicts come quickly, and their notices would pile up over the queue, so one line
