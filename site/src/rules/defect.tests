@@ -17,3 +17,7 @@ test "each year of waiting adds the same share of the estimate" {
   expect example(1, worsening: :slow, estimate: 990).work_in(2028) == 1029
   expect example(1, worsening: :stable).work_in(2031) == 1000
 }
+
+test "a danger is due at once, an urgent repair in a year, and the rest by the next survey" {
+  expect Urgency.all.map(urgency => urgency.due) == [2027, 2028, 2031, 2031]
+}
