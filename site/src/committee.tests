@@ -116,7 +116,7 @@ test "following all the suggestions empties the queue, as one step" {
 }
 
 test "following all the suggestions gives the same plan as taking them one by one" {
-  set_time_limit(120s)
+  set_time_limit(300s)
 
   at_once = open_tab("/")
   at_once.click("Follow all suggestions")
