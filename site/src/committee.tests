@@ -1,4 +1,4 @@
-import test_tabs { BrowserTab, css, open_tab }
+import test_tabs { BrowserTab, css, open_tab, wait }
 import ./helpers { give_year, on_table, pin, put_off, text_of }
 
 with test_tabs
@@ -42,6 +42,25 @@ test "a repair that the committee defers comes back too, and goes if the scaffol
   tab.click(pin(130))
   tab.click("Put it back in the queue")
   expect tab.name_of(pin(112)).ends_with("Deferred.") and spent_in(tab, 2028) == "0 jobs, £0"
+}
+
+test "a repair that was deferred beside one scaffold comes back when another replaces it" {
+  tab = open_tab("/")
+  give_year(tab, 110, 2027)
+  wait(1s)
+  put_off(tab, 111)
+  wait(1s)
+  tab.click(pin(110))
+  tab.click("Put it back in the queue")
+
+  // The coping's scaffold costs £12,600 again, until the bell frame's makes it free.
+  give_year(tab, 130, 2027)
+  expect tab.name_of(pin(111)).ends_with("Cheap now, in 2027.")
+  expect text_of(tab, ".minute").ends_with("brings back 5 deferred repairs.")
+
+  tab.click("Undo")
+  expect tab.name_of(pin(111)).ends_with("Deferred.")
+  expect on_table(tab) == "Water getting into the bell frame"
 }
 
 test "the last year's scaffold brings repairs back too, and the first year that's cheap is named" {
