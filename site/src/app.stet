@@ -28,8 +28,11 @@ claim before committee.defer(defect) {
 }
 
 // The only other way to give a verdict is to follow the advice, which has claims of its own.
-claim never uses Plan.schedule except [committee.schedule, advice.follow_advice, advice.advice_for]
+claim never uses Plan.give_year except [committee.schedule, advice.follow_advice]
 claim never uses Plan.defer except [committee.defer, advice.follow_advice]
+
+// A year is only penciled in to work out the advice, since that would bring no repair back.
+claim never uses Plan.schedule except [Plan.give_year, advice.advice_for]
 
 claim before committee.clear_plan() { dialog.confirm returned true }
 

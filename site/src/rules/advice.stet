@@ -194,7 +194,7 @@ pub fn follow_advice(survey: [Defect], edit plan: Plan) {
 
     spec before = plan
     if advice_for(survey, plan, next.defect).year() is some(year) {
-      plan.schedule(next.defect.number, year)
+      plan.give_year(survey, next.defect.number, year)
       proof scheduling_is_sound(survey, start, before, plan, next.defect, year)
     } else {
       plan.defer(survey, next.defect)

@@ -5,6 +5,7 @@ import ./costs {
   cost_of, extra_is_hire_added, hire_added, hire_grows, hire_of, reaches_of, work_of,
 }
 import ./defect { Defect, are_numbered_apart }
+import ./queue { is_in_queue }
 import ./quote { Quote }
 import ./years { Budget, Budgets, ByYear, Year, first_year, year_count, years }
 
@@ -83,6 +84,24 @@ pub fn Plan.schedule(edit self, number: Int, year: Year) {
   claim @year_of(number) == year and differ_only_at(number, old self, self)
 
   @verdicts[number] = :scheduled(year)
+}
+
+// The verdict that gives a repair a year.
+pub fn Plan.give_year(edit self, survey: [Defect], number: Int, year: Year) {
+  claim @year_of(number) == year and differ_only_at(number, old self, self)
+
+  // No chance is missed. Whatever happened before, each repair without a year that this scaffold
+  // makes cheaper, and leaves cheap, is then in the queue.
+  claim every other in survey {
+    left = @left_to_hire(survey, other, year)
+    if @year_of(other.number) is none
+        and left < (old self).left_to_hire(survey, other, year)
+        and left * 4 <= hire_of([other.reach()]) {
+      is_in_queue(survey, self, other)
+    }
+  }
+
+  @schedule(number, year)
 }
 
 pub fn Plan.defer(edit self, survey: [Defect], defect: Defect) {
