@@ -36,7 +36,7 @@ levels one by one as the brief does, and which the page never runs.
   scaffold, and work and shares add up to the year's total. No share is more than the job's scaffold
   would cost alone. The five-year totals take in every year, and each planned repair once.
 - **A quote is kept.** When a repair goes into a year, that year's total rises by exactly what was
-  quoted. A verdict changes no other verdict, and no budget.
+  quoted. A verdict changes no budget, and doesn't move, defer or reopen any other repair.
 - **A dangerous defect is never suggested for deferral.** The suggestion is always 2027, whatever
   the budget, and nothing else is queued ahead of it.
 - **No other suggestion overspends.** A repair is suggested exactly when it's worth doing in some
@@ -46,9 +46,10 @@ levels one by one as the brief does, and which the page never runs.
   chosen. It defers only what's suggested for deferral, and gives a danger no verdict but 2027. A
   year that it gives any other repair ends within its budget, not counting dangers that the
   committee had deferred (see below).
-- **A deferred repair returns** exactly when, in some year, it has a quarter or less of its scaffold
-  left to pay for, and that's less than when it was deferred. The year that's named is the first
-  such year.
+- **A deferred repair returns** whenever a verdict makes its scaffold cheaper and leaves it a quarter
+  or less to pay for. It's in the queue exactly while some year is that cheap, and cheaper than the
+  price that its deferral keeps, and the first such year is named. The price that's kept starts as
+  the quote at the deferral. That it only rises if scaffold has come down since is only tested.
 - **The list of repairs at risk** has just the dangerous ones that aren't planned for 2027, and the
   urgent ones that aren't by 2028.
 - **The page asks first.** No button or key gives a danger a later year or defers it, and Start over

@@ -146,8 +146,7 @@ pub fn redo() {
 
 // If just one verdict differs, its repair goes on the table, so that the change can be seen.
 fn restore(restored: Plan, minute: Str) {
-  changed =
-    survey.defects.filter(it => restored.verdicts.get(it.number) != @plan.verdicts.get(it.number))
+  changed = @plan.changed_in(restored, survey.defects)
   @saved.set(restored)
   @minute = minute
   if changed is [only] { pick(only.number) } else { @picked = none }

@@ -1,7 +1,9 @@
 // The verdict that the page suggests for a repair. The committee is free to ignore it.
 import ./costs { hire_of, work_of }
 import ./defect { Defect, are_numbered_apart }
-import ./plan { Plan, cost_with_one_more, differ_only_at, fewer_cost_less, same_jobs }
+import ./plan {
+  Plan, cost_with_one_more, decide_alike_but_for, differ_only_at, fewer_cost_less, same_jobs,
+}
 import ./queue { entries, is_in_queue, open_entries }
 import ./quote { Quote, is_cheap }
 import ./reserve { harmless_years }
@@ -216,7 +218,8 @@ pub spec fn puts_off_no_danger(survey: [Defect], before: Plan, after: Plan) -> B
   every defect in survey {
     defect.urgency != :dangerous
       or after.year_of(defect.number) == first_year
-      or after.verdicts.get(defect.number) == before.verdicts.get(defect.number)
+      or (after.year_of(defect.number) == before.year_of(defect.number)
+        and after.verdicts.has(defect.number) == before.verdicts.has(defect.number))
   }
 }
 

@@ -5,14 +5,16 @@ import ./costs {
   cost_of, extra_is_hire_added, hire_added, hire_grows, hire_of, reaches_of, work_of,
 }
 import ./defect { Defect, are_numbered_apart }
-import ./queue { is_in_queue }
+import ./queue { is_in_queue, is_newly_cheap }
 import ./quote { Quote }
+import ./scaffold { Scaffold }
 import ./years { Budget, Budgets, ByYear, Year, first_year, year_count, years }
 
 part proofs/plan
 
 // A deferral keeps what the repair's scaffold would have cost in each year at the time, so that
-// only scaffold that's new since then can bring it back.
+// only scaffold that's new since then can bring it back. `give_year` raises a price that
+// depended on scaffold that has come down.
 pub type Verdict = scheduled(year: Year) | deferred(access_then: ByYear)
 pub Verdict is Json
 
@@ -88,7 +90,8 @@ pub fn Plan.schedule(edit self, number: Int, year: Year) {
 
 // The verdict that gives a repair a year.
 pub fn Plan.give_year(edit self, survey: [Defect], number: Int, year: Year) {
-  claim @year_of(number) == year and differ_only_at(number, old self, self)
+  proved require are_numbered_apart(survey)
+  claim @year_of(number) == year and decide_alike_but_for(number, old self, self)
 
   // No chance is missed. Whatever happened before, each repair without a year that this scaffold
   // makes cheaper, and leaves cheap, is then in the queue.
@@ -101,7 +104,60 @@ pub fn Plan.give_year(edit self, survey: [Defect], number: Int, year: Year) {
     }
   }
 
+  // A deferral that it makes no cheaper is left just as it was.
+  claim every other in survey {
+    other.number == number
+      or @left_to_hire(survey, other, year) < (old self).left_to_hire(survey, other, year)
+      or @verdicts.get(other.number) == (old @verdicts).get(other.number)
+  }
+
+  spec start = self
+  before = @bill(survey, year).scaffold
   @schedule(number, year)
+  after = @bill(survey, year).scaffold
+  spec scheduled = self
+  @forget_lost_scaffold(survey, year, before, after)
+
+  proof same_jobs(survey, scheduled, self, year)
+  proof extras_are_left_to_hire(survey, start, year, before)
+  proof extras_are_left_to_hire(survey, self, year, after)
+  prove every other in survey {
+    if @year_of(other.number) is none
+        and after.extra_for(other.reach()) < before.extra_for(other.reach())
+        and @left_to_hire(survey, other, year) * 4 <= hire_of([other.reach()])
+        and @verdicts.get(other.number) is some(:deferred(then)) {
+      is_newly_cheap(survey, self, other, then, year)
+    }
+  }
+}
+
+// Scaffold that stood when a repair was deferred may have come down since, and the low price that
+// the deferral kept would then hide whatever replaces it.
+fn Plan.forget_lost_scaffold(
+  edit self,
+  survey: [Defect],
+  year: Year,
+  before: Scaffold,
+  after: Scaffold,
+) {
+  proved require are_numbered_apart(survey)
+  claim decide_alike(old self, self)
+  claim every other in survey { is_repriced(old self, self, other, year, before, after) }
+
+  spec start = self
+  for at, other in survey {
+    invariant decide_alike(start, self)
+    invariant every done in 0..at { is_repriced(start, self, survey[done], year, before, after) }
+    invariant every next in at..survey.size {
+      @verdicts.get(survey[next].number) == start.verdicts.get(survey[next].number)
+    }
+
+    was = before.extra_for(other.reach())
+    if after.extra_for(other.reach()) >= was { continue }
+    if edit @verdicts.get(other.number) is some(:deferred(then)) {
+      then[year - first_year] = max(then[year - first_year], was)
+    }
+  }
 }
 
 pub fn Plan.defer(edit self, survey: [Defect], defect: Defect) {
@@ -121,7 +177,27 @@ pub fn Plan.reopen(edit self, number: Int) {
   _ = @verdicts.swap_remove(number)
 }
 
-// The two plans have the same budgets, and the same verdict on every repair but this one.
+// The repairs that were given another verdict between two plans. Giving one a year can change the
+// prices that its neighbors' deferrals keep, so those only count if no repair's year has changed.
+pub fn Plan.changed_in(self, other: Plan, survey: [Defect]) -> List<Defect> {
+  changed = survey.filter(it => other.verdicts.get(it.number) != @verdicts.get(it.number))
+  if changed.all(it => other.year_of(it.number) == @year_of(it.number)) { return changed }
+  changed.filter(it => not (other.is_deferred(it.number) and @is_deferred(it.number)))
+}
+
+fn Plan.is_deferred(self, number: Int) -> Bool { @verdicts.get(number) is some(:deferred(_)) }
+
+// The two plans have the same budgets, and every other repair has the same year in both, or is
+// deferred in both, or has no verdict in either.
+pub spec fn decide_alike_but_for(number: Int, before: Plan, after: Plan) -> Bool {
+  after.budgets == before.budgets and every other: Int {
+    other == number
+      or (after.year_of(other) == before.year_of(other)
+        and after.verdicts.has(other) == before.verdicts.has(other))
+  }
+}
+
+// The same, and the other deferrals have the same prices too.
 pub spec fn differ_only_at(number: Int, before: Plan, after: Plan) -> Bool {
   after.budgets == before.budgets and every other: Int {
     other == number or after.verdicts.get(other) == before.verdicts.get(other)
@@ -137,7 +213,8 @@ pub proof fn quote_is_kept(
   year: Year,
 ) {
   require are_numbered_apart(survey) and survey.has(defect)
-  require differ_only_at(defect.number, before, after) and after.year_of(defect.number) == year
+  require decide_alike_but_for(defect.number, before, after)
+    and after.year_of(defect.number) == year
 
   spec quote = before.quote(survey, defect, year)
   claim after.cost_in(survey, year) == after.budget(year) - quote.left

@@ -64,6 +64,23 @@ test "a repair that's deferred again stays away until there's newer scaffold" {
   expect status_of_first(stack, plan) == :returned(2027)
 }
 
+test "a repair that was deferred beside free scaffold returns if that's lost and then replaced" {
+  var plan = empty_plan()
+  plan.give_year(stack, 4, 2029)
+  plan.defer(stack, stack[0])
+
+  // Giving the same verdict again makes no scaffold new.
+  plan.give_year(stack, 4, 2029)
+  expect status_of_first(stack, plan) == :deferred
+
+  plan.reopen(4)
+  plan.give_year(stack, 3, 2029)
+  expect status_of_first(stack, plan) == :deferred
+
+  plan.give_year(stack, 4, 2029)
+  expect status_of_first(stack, plan) == :returned(2029)
+}
+
 test "work on the ground never returns, since no scaffold helps it" {
   survey = [example(1, height: 1), example(2)]
   var plan = empty_plan()

@@ -26,7 +26,7 @@ proof fn scheduling_is_sound(
 ) {
   require are_numbered_apart(survey) and is_sound_so_far(survey, start, before)
   require survey.has(next) and before.year_of(next.number) is none
-  require differ_only_at(next.number, before, after) and after.year_of(next.number) == chosen
+  require decide_alike_but_for(next.number, before, after) and after.year_of(next.number) == chosen
   require if next.urgency == :dangerous {
     chosen == first_year
   } else {

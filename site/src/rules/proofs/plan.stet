@@ -9,7 +9,8 @@ pub proof fn cost_with_one_more(
   year: Year,
 ) {
   require are_numbered_apart(survey) and survey.has(defect)
-  require differ_only_at(defect.number, before, after) and after.year_of(defect.number) == year
+  require decide_alike_but_for(defect.number, before, after)
+    and after.year_of(defect.number) == year
   claim after.cost_in(survey, year) == after.budget(year) - before.left_after(survey, defect, year)
 
   jobs = after.jobs_in(survey, year)
@@ -61,4 +62,43 @@ pub proof fn same_jobs(survey: [Defect], before: Plan, after: Plan, year: Year) 
   }
 
   claim identical(after.jobs_in(survey, year), before.jobs_in(survey, year))
+}
+
+// A repair that has no year isn't on the bill, so the year's scaffold is just the others'.
+proof fn extras_are_left_to_hire(survey: [Defect], plan: Plan, year: Year, scaffold: Scaffold) {
+  require scaffold.serves_exactly(reaches_of(plan.jobs_in(survey, year)))
+  claim every defect in survey {
+    if plan.year_of(defect.number) is none {
+      scaffold.extra_for(defect.reach()) == plan.left_to_hire(survey, defect, year)
+    }
+  } by {
+    jobs = plan.jobs_in(survey, year)
+    prove identical(plan.others_in(survey, defect, year), jobs)
+    extra_is_hire_added(scaffold, reaches_of(jobs), defect.reach())
+  }
+}
+
+spec fn decide_alike(before: Plan, after: Plan) -> Bool {
+  after.budgets == before.budgets and every number: Int {
+    after.year_of(number) == before.year_of(number)
+      and after.verdicts.has(number) == before.verdicts.has(number)
+  }
+}
+
+// A deferral that the new scaffold makes cheaper keeps a higher price than it now has.
+spec fn is_repriced(
+  start: Plan,
+  plan: Plan,
+  defect: Defect,
+  year: Year,
+  before: Scaffold,
+  after: Scaffold,
+) -> Bool {
+  now = after.extra_for(defect.reach())
+  if now < before.extra_for(defect.reach())
+      and plan.verdicts.get(defect.number) is some(:deferred(then)) {
+    now < then[year - first_year]
+  } else {
+    plan.verdicts.get(defect.number) == start.verdicts.get(defect.number)
+  }
 }
