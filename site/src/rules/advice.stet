@@ -1,12 +1,12 @@
 // The verdict that the page suggests for a repair. The committee is free to ignore it.
-import ./costs { hire_of, work_of }
+import ./costs { cost_of, hire_of, work_of }
 import ./defect { Defect, are_numbered_apart }
 import ./plan {
   Plan, cost_with_one_more, decide_alike_but_for, differ_only_at, fewer_cost_less, same_jobs,
 }
 import ./queue { entries, is_in_queue, open_entries }
 import ./quote { Quote, is_cheap }
-import ./reserve { harmless_years }
+import ./reserve { harmless_years, with_dangers }
 import ./years { Year, first_year }
 
 part proofs/advice
@@ -37,6 +37,11 @@ pub fn advice_for(survey: [Defect], plan: Plan, defect: Defect) -> Advice {
   // Nothing but a danger is ever a reason to overspend.
   claim if defect.urgency != :dangerous and result.year() is some(year) {
     plan.left_after(survey, defect, year) >= 0
+  }
+
+  // Nor does it take the money for any danger that has no year yet, even one that's deferred.
+  claim if defect.urgency != :dangerous and result.year() == first_year {
+    cost_of(with_dangers(survey, plan, defect), first_year) <= plan.budget(first_year)
   }
 
   // It's given a year exactly when it's worth doing in one that can spare the money.
@@ -223,13 +228,11 @@ pub spec fn puts_off_no_danger(survey: [Defect], before: Plan, after: Plan) -> B
   }
 }
 
-// A year that has been given anything but a danger is within its budget. The one thing that can
-// take it over is a danger that the committee had deferred, which may return once the money's
-// spent.
+// A year that has been given anything but a danger is within its budget.
 pub spec fn overspends_only_for_dangers(survey: [Defect], before: Plan, after: Plan) -> Bool {
   every year: Year {
     if gains_lesser_repair(survey, before, after, year) {
-      after.cost_in(without_deferred_dangers(survey, before), year) <= after.budget(year)
+      after.cost_in(survey, year) <= after.budget(year)
     }
   }
 }
@@ -239,11 +242,5 @@ pub spec fn gains_lesser_repair(survey: [Defect], before: Plan, after: Plan, yea
     it => it.urgency != :dangerous
       and before.year_of(it.number) is none
       and after.year_of(it.number) == year
-  )
-}
-
-pub spec fn without_deferred_dangers(survey: [Defect], plan: Plan) -> [Defect] {
-  survey.filter(
-    it => not (it.urgency == :dangerous and plan.verdicts.get(it.number) is some(:deferred(_)))
   )
 }

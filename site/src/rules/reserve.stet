@@ -24,6 +24,15 @@ pub fn harmless_years(survey: [Defect], plan: Plan, defect: Defect) -> List<Year
   })
 }
 
+// The first year's jobs, with this repair and every danger that has no year.
+pub spec fn with_dangers(survey: [Defect], plan: Plan, defect: Defect) -> [Defect] {
+  survey.filter(
+    it => it.number == defect.number
+      or plan.year_of(it.number) == first_year
+      or (it.urgency == :dangerous and plan.year_of(it.number) is none)
+  )
+}
+
 // Pencils in those of these repairs that have no year, each as late as it can go and still be in
 // time. Returns how far over their budgets the years would then be.
 fn shortfall(survey: [Defect], plan: Plan, repairs: [Defect]) -> Int {

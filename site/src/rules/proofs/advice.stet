@@ -37,15 +37,14 @@ proof fn scheduling_is_sound(
   claim survey.count(it => after.year_of(it.number) is none)
     < survey.count(it => before.year_of(it.number) is none)
 
-  counted = without_deferred_dangers(survey, start)
   prove every defect in survey { defect == next or defect.number != next.number }
   prove keeps_choices(survey, start, after) and puts_off_no_danger(survey, start, after)
   prove every year: Year {
-    if year != chosen or not counted.has(next) {
-      identical(after.jobs_in(counted, year), before.jobs_in(counted, year))
+    if year != chosen {
+      identical(after.jobs_in(survey, year), before.jobs_in(survey, year))
     }
   } by {
-    same_jobs(counted, before, after, year)
+    same_jobs(survey, before, after, year)
   }
 
   prove every year: Year {
@@ -56,16 +55,9 @@ proof fn scheduling_is_sound(
   }
 
   if next.urgency == :dangerous {
-    prove if dangers_are_decided(survey, before) { not counted.has(next) }
     prove overspends_only_for_dangers(survey, start, after)
   } else {
     cost_with_one_more(survey, before, after, next, chosen)
-    fewer_cost_less(
-      survey,
-      it => not (it.urgency == :dangerous and start.verdicts.get(it.number) is some(:deferred(_))),
-      after,
-      chosen,
-    )
     prove overspends_only_for_dangers(survey, start, after)
   }
 }
@@ -90,13 +82,12 @@ proof fn deferring_is_sound(
   claim survey.count(it => is_in_queue(survey, after, it))
     < survey.count(it => is_in_queue(survey, before, it))
 
-  counted = without_deferred_dangers(survey, start)
   prove every defect in survey { defect == next or defect.number != next.number }
   prove every number: Int { after.year_of(number) == before.year_of(number) }
   prove every year: Year {
-    identical(after.jobs_in(counted, year), before.jobs_in(counted, year))
+    identical(after.jobs_in(survey, year), before.jobs_in(survey, year))
   } by {
-    same_jobs(counted, before, after, year)
+    same_jobs(survey, before, after, year)
   }
 
   prove every defect in survey {
