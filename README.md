@@ -39,13 +39,13 @@ levels one by one as the brief does, and which the page never runs.
   quoted. A verdict changes no budget, and doesn't move, defer or reopen any other repair.
 - **A dangerous defect is never suggested for deferral.** The suggestion is always 2027, whatever
   the budget, and nothing else is queued ahead of it.
-- **No other suggestion overspends.** A repair is suggested exactly when it's worth doing in some
-  year that can pay for it and spare the money. It gets the cheapest year that's in time and can do
-  so, or else the first that can. Which years can spare the money is only tested.
+- **No other suggestion overspends,** or takes what 2027 needs for a danger that has no year, even
+  a deferred one. A repair is suggested exactly when it's worth doing in some year that can pay for
+  it and spare the money. It gets the cheapest year that's in time and can do so, or else the first
+  that can. Apart from the dangers' money, which years can spare it is only tested.
 - **Following all suggestions** ends, empties the queue, and keeps the budgets and the years already
   chosen. It defers only what's suggested for deferral, and gives a danger no verdict but 2027. A
-  year that it gives any other repair ends within its budget, not counting dangers that the
-  committee had deferred (see below).
+  year that it gives any other repair ends within its budget.
 - **A deferred repair returns** whenever a verdict makes its scaffold cheaper and leaves it a quarter
   or less to pay for. It's in the queue exactly while some year is that cheap, and cheaper than the
   price that its deferral keeps, and the first such year is named. The price that's kept starts as
@@ -76,8 +76,7 @@ that doesn't gives way to a fresh one. A bad row in the survey stops the build.
 ### Only tested
 
 - that a level is split evenly among its jobs, on generated scaffolds
-- which years can spare the money, by examples, and on generated plans that no suggestion takes what
-  the dangers in the queue need
+- the money that's kept back for urgent repairs, by examples
 - the reason that's given for a deferral, and the queue's order after the dangers
 - that following all suggestions gives the same plan as taking them one by one, and gets the
   dangerous and urgent repairs done in time, both on this survey
@@ -101,9 +100,8 @@ The printed layout has been looked at, and has no test. To check the rest, run
   costs no more than the work, and a desirable one needs cheap scaffold. Suggestions keep money back
   for the pressing repairs in the queue, but they take one repair at a time, and don't find the best
   possible program.
-- No money is kept back for a danger that the committee has deferred, and following all suggestions
-  leaves it deferred unless it returns. If it does, it goes in 2027, even if lesser repairs have
-  spent that year's budget by then.
+- Money is kept back for a danger even if the committee has deferred it. Following all suggestions
+  leaves it deferred unless it returns, and then it goes in 2027.
 - The plan opens with 33 repairs that the last committee deferred, so that the first scaffold has
   something to bring back.
 

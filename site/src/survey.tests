@@ -15,12 +15,12 @@ test "the advice gets every pressing repair done in time, within the budgets" {
   for bill in plan.bills(defects) { expect bill.total <= plan.budget(bill.year) }
 }
 
-test "the advice doesn't spend a deferred danger's money, and then bring it back" {
+test "the advice doesn't spend the money for a danger that's deferred" {
   var plan = copy opening_plan
   plan.set_budget(2027, 500_000)
   plan.defer(defects, defects[89 - 1])
   follow_advice(defects, edit plan)
 
-  expect plan.year_of(89) == 2027
   expect plan.bill(defects, 2027).total <= 500_000
+  expect plan.quote(defects, defects[89 - 1], 2027).left >= 0
 }

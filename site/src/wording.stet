@@ -39,7 +39,7 @@ pub fn reason_for(advice: Advice, defect: Defect) -> Text {
     :year_is_full(year) =>
       "It's worth doing in {year}, but that year hasn't enough left. Defer it, or raise the budget."
     :money_is_needed =>
-      "Defer it. The money is needed for dangerous or urgent repairs that are still to come."
+      "Defer it. The money is needed for dangerous or urgent repairs that have no year yet."
     :no_money => "No year has enough left for it. Defer it, or raise a budget."
   }
 }

@@ -1,9 +1,7 @@
 // The verdict that the page suggests for a repair. The committee is free to ignore it.
-import ./costs { cost_of, hire_of, work_of }
+import ./costs { cost_of, hire_grows, hire_of, reaches_of, work_of }
 import ./defect { Defect, are_numbered_apart }
-import ./plan {
-  Plan, cost_with_one_more, decide_alike_but_for, differ_only_at, fewer_cost_less, same_jobs,
-}
+import ./plan { Plan, cost_with_one_more, decide_alike_but_for, differ_only_at }
 import ./queue { entries, is_in_queue, open_entries }
 import ./quote { Quote, is_cheap }
 import ./reserve { harmless_years, with_dangers }
@@ -193,11 +191,12 @@ pub fn follow_advice(survey: [Defect], edit plan: Plan) {
       if is_in_queue(survey, plan, defect) { queue.any(entry => entry.defect == defect) }
     }
 
+    prove overspends_only_for_dangers(survey, start, plan) by {
+      jobs_are_paid_for(survey, start, plan)
+    }
+
     next = queue.first() else return
     prove survey.has(next.defect) and is_in_queue(survey, plan, next.defect)
-    prove every entry in queue {
-      if entry.defect.urgency == :dangerous { next.defect.urgency == :dangerous }
-    }
 
     spec before = plan
     if advice_for(survey, plan, next.defect).year() is some(year) {

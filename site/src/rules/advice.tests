@@ -103,14 +103,20 @@ test "following the advice leaves a deferred danger alone, unless it comes back"
     example(2, urgency: :urgent),
     example(3, from: 50, to: 55, urgency: :dangerous),
   ]
-  var plan = empty_plan(budget: 3100)
+  var plan = empty_plan(budget: 7200)
   plan.defer(survey, survey[0])
   plan.defer(survey, survey[2])
+  var poorer = copy plan
   follow_advice(survey, edit plan)
 
-  // The urgent repair spends all of 2027's money, and its scaffold then brings back the danger.
+  // 2027 can just pay for all three, and the urgent repair's scaffold brings back the first danger.
   expect survey.map(defect => plan.year_of(defect.number)) == [some(2027), some(2027), none]
   expect plan.bill(survey, 2027).total == 4100
+
+  // With a pound less, the urgent repair has to wait. Its scaffold still brings the danger back.
+  poorer.set_budget(2027, 7199)
+  follow_advice(survey, edit poorer)
+  expect survey.map(defect => poorer.year_of(defect.number)) == [some(2027), some(2028), none]
 }
 
 // Each verdict tries every year against every other open repair, so long surveys are slow.

@@ -40,13 +40,13 @@ fn first_year_with(survey: [Defect], plan: Plan, repairs: [Defect]) -> Int {
 
 type FewSketches = List<Sketch> where it.size <= 8
 
-test "no suggestion takes money that the dangers in the queue need, even out of turn" (
+test "no suggestion takes money that the dangers need, even out of turn or once they're deferred" (
   sketches: FewSketches,
   spare: u16,
 ) {
   (survey, sketch) = sketched(sketches, 50_000)
   open = open_entries(entries(survey, sketch)).map(entry => entry.defect)
-  dangers = open.filter(it => it.urgency == :dangerous)
+  dangers = survey.filter(it => it.urgency == :dangerous and sketch.year_of(it.number) is none)
 
   // There's enough for the dangers, and little more.
   var plan = copy sketch

@@ -4,15 +4,48 @@ part of advice
 spec fn is_sound_so_far(survey: [Defect], start: Plan, plan: Plan) -> Bool {
   keeps_choices(survey, start, plan)
     and puts_off_no_danger(survey, start, plan)
-    and overspends_only_for_dangers(survey, start, plan)
     and every year: Year {
-      if gains_lesser_repair(survey, start, plan, year) { dangers_are_decided(survey, plan) }
+      if gains_lesser_repair(survey, start, plan, year) {
+        cost_of(bound_for(survey, plan, year), year) <= plan.budget(year)
+      }
     }
 }
 
-spec fn dangers_are_decided(survey: [Defect], plan: Plan) -> Bool {
-  every defect in survey {
-    defect.urgency != :dangerous or plan.verdicts.has(defect.number)
+// A year's jobs, and the dangers that are going to join them if they get a year at all.
+spec fn bound_for(survey: [Defect], plan: Plan, year: Year) -> [Defect] {
+  survey.filter(it => is_bound_for(plan, it, year))
+}
+
+spec fn is_bound_for(plan: Plan, defect: Defect, year: Year) -> Bool {
+  plan.year_of(defect.number) == year
+    or (year == first_year and defect.urgency == :dangerous and plan.year_of(defect.number) is none)
+}
+
+proof fn same_are_bound(survey: [Defect], before: Plan, after: Plan, year: Year) {
+  require every it in survey {
+    is_bound_for(after, it, year) == is_bound_for(before, it, year)
+  }
+
+  claim identical(bound_for(survey, after, year), bound_for(survey, before, year))
+}
+
+proof fn jobs_cost_no_more(survey: [Defect], plan: Plan, year: Year) {
+  claim plan.cost_in(survey, year) <= cost_of(bound_for(survey, plan, year), year)
+
+  jobs = plan.jobs_in(survey, year)
+  bound = bound_for(survey, plan, year)
+  prove every job in jobs { bound.has(job) }
+  hire_grows(reaches_of(jobs), reaches_of(bound))
+}
+
+proof fn jobs_are_paid_for(survey: [Defect], start: Plan, plan: Plan) {
+  require is_sound_so_far(survey, start, plan)
+  claim overspends_only_for_dangers(survey, start, plan)
+
+  prove every year: Year {
+    plan.cost_in(survey, year) <= cost_of(bound_for(survey, plan, year), year)
+  } by {
+    jobs_cost_no_more(survey, plan, year)
   }
 }
 
@@ -30,7 +63,9 @@ proof fn scheduling_is_sound(
   require if next.urgency == :dangerous {
     chosen == first_year
   } else {
-    before.left_after(survey, next, chosen) >= 0 and dangers_are_decided(survey, before)
+    before.left_after(survey, next, chosen) >= 0
+      and (chosen != first_year
+        or cost_of(with_dangers(survey, before, next), first_year) <= before.budget(first_year))
   }
 
   claim is_sound_so_far(survey, start, after)
@@ -40,11 +75,11 @@ proof fn scheduling_is_sound(
   prove every defect in survey { defect == next or defect.number != next.number }
   prove keeps_choices(survey, start, after) and puts_off_no_danger(survey, start, after)
   prove every year: Year {
-    if year != chosen {
-      identical(after.jobs_in(survey, year), before.jobs_in(survey, year))
+    if year != chosen or next.urgency == :dangerous {
+      identical(bound_for(survey, after, year), bound_for(survey, before, year))
     }
   } by {
-    same_jobs(survey, before, after, year)
+    same_are_bound(survey, before, after, year)
   }
 
   prove every year: Year {
@@ -54,11 +89,12 @@ proof fn scheduling_is_sound(
     }
   }
 
-  if next.urgency == :dangerous {
-    prove overspends_only_for_dangers(survey, start, after)
+  if next.urgency == :dangerous { return }
+  if chosen == first_year {
+    prove identical(bound_for(survey, after, chosen), with_dangers(survey, before, next))
   } else {
     cost_with_one_more(survey, before, after, next, chosen)
-    prove overspends_only_for_dangers(survey, start, after)
+    prove identical(bound_for(survey, after, chosen), after.jobs_in(survey, chosen))
   }
 }
 
@@ -85,9 +121,9 @@ proof fn deferring_is_sound(
   prove every defect in survey { defect == next or defect.number != next.number }
   prove every number: Int { after.year_of(number) == before.year_of(number) }
   prove every year: Year {
-    identical(after.jobs_in(survey, year), before.jobs_in(survey, year))
+    identical(bound_for(survey, after, year), bound_for(survey, before, year))
   } by {
-    same_jobs(survey, before, after, year)
+    same_are_bound(survey, before, after, year)
   }
 
   prove every defect in survey {

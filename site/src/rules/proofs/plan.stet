@@ -40,23 +40,8 @@ pub proof fn cost_with_one_more(
     == others.sum(job => work_of(job, year)) + work_of(defect, year)
 }
 
-// Leaving some repairs out never makes a year dearer.
-pub proof fn fewer_cost_less(
-  survey: [Defect],
-  is_kept: fn(Defect) -> Bool,
-  plan: Plan,
-  year: Year,
-) {
-  claim plan.cost_in(survey.filter(is_kept), year) <= plan.cost_in(survey, year)
-
-  fewer = plan.jobs_in(survey.filter(is_kept), year)
-  jobs = plan.jobs_in(survey, year)
-  prove every job in fewer { jobs.has(job) }
-  hire_grows(reaches_of(fewer), reaches_of(jobs))
-}
-
 // A year's jobs depend on nothing but which repairs have that year.
-pub proof fn same_jobs(survey: [Defect], before: Plan, after: Plan, year: Year) {
+proof fn same_jobs(survey: [Defect], before: Plan, after: Plan, year: Year) {
   require every it in survey {
     (after.year_of(it.number) == year) == (before.year_of(it.number) == year)
   }
