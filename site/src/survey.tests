@@ -24,3 +24,15 @@ test "the advice doesn't spend the money for a danger that's deferred" {
   expect plan.bill(defects, 2027).total <= 500_000
   expect plan.quote(defects, defects[89 - 1], 2027).left >= 0
 }
+
+test "with little money, lesser repairs don't take the later year that an urgent one needs" {
+  var plan = copy opening_plan
+  plan.budgets = [160_000, 70_000, 70_000, 70_000, 70_000]
+  var pressing_only = copy plan
+  follow_advice(defects, edit plan)
+  follow_advice(defects.filter(it => it.is_pressing()), edit pressing_only)
+
+  // The medieval glass can't be paid for in time, but it can be paid for.
+  expect pressing_only.year_of(171) is not none
+  expect plan.year_of(171) is not none
+}
