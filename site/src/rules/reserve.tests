@@ -31,11 +31,11 @@ test "a repair that has a year is judged as if it hadn't" {
   expect harmless_years(survey, plan, survey[0]) == [2028, 2029, 2030, 2031]
 }
 
-// What 2027 would cost if these repairs were added to it.
-fn first_year_with(survey: [Defect], plan: Plan, repairs: [Defect]) -> Int {
+// What a year would cost if these repairs were added to it.
+fn cost_with(survey: [Defect], plan: Plan, year: Year, repairs: [Defect]) -> Int {
   var filled = copy plan
-  for repair in repairs { filled.schedule(repair.number, 2027) }
-  filled.bill(survey, 2027).total
+  for repair in repairs { filled.schedule(repair.number, year) }
+  filled.bill(survey, year).total
 }
 
 type FewSketches = List<Sketch> where it.size <= 8
@@ -50,11 +50,33 @@ test "no suggestion takes money that the dangers need, even out of turn or once 
 
   // There's enough for the dangers, and little more.
   var plan = copy sketch
-  plan.set_budget(2027, first_year_with(survey, plan, dangers) + Int(spare))
+  plan.set_budget(2027, cost_with(survey, plan, 2027, dangers) + Int(spare))
 
   for defect in open.filter(it => it.urgency != :dangerous) {
     if advice_for(survey, plan, defect).year() == 2027 {
-      expect first_year_with(survey, plan, dangers + [defect]) <= plan.budget(2027)
+      expect cost_with(survey, plan, 2027, dangers + [defect]) <= plan.budget(2027)
+    }
+  }
+}
+
+test "no lesser repair takes money that the urgent ones in the queue need, whichever year has it" (
+  sketches: FewSketches,
+  year: Year,
+  spare: u16,
+) {
+  (survey, sketch) = sketched(sketches, 0)
+  open = open_entries(entries(survey, sketch)).map(entry => entry.defect)
+  urgent = open.filter(it => it.urgency == :urgent)
+  dangers = survey.filter(it => it.urgency == :dangerous and sketch.year_of(it.number) is none)
+  needy = if year == 2027 { dangers + urgent } else { urgent }
+
+  // Just this year has any money. There's enough for them, and little more.
+  var plan = copy sketch
+  plan.set_budget(year, cost_with(survey, plan, year, needy) + Int(spare))
+
+  for defect in open.filter(it => it.urgency is :necessary | :desirable) {
+    if advice_for(survey, plan, defect).year() == year {
+      expect cost_with(survey, plan, year, needy + [defect]) <= plan.budget(year)
     }
   }
 }
