@@ -76,7 +76,8 @@ that doesn't gives way to a fresh one. A bad row in the survey stops the build.
 ### Only tested
 
 - that a level is split evenly among its jobs, on generated scaffolds
-- the money that's kept back for urgent repairs, by examples
+- the money that's kept back for urgent repairs, by examples, and on generated plans where one year
+  has all the money
 - the reason that's given for a deferral, and the queue's order after the dangers
 - that following all suggestions gives the same plan as taking them one by one, and gets the
   dangerous and urgent repairs done in time, both on this survey
@@ -98,8 +99,8 @@ The printed layout has been looked at, and has no test. To check the rest, run
   each dangerous repair that isn't planned for 2027, and each urgent one that isn't by 2028.
 - An urgent repair is always worth doing. A necessary one is in a year when its scaffold is cheap or
   costs no more than the work, and a desirable one needs cheap scaffold. Suggestions keep money back
-  for the pressing repairs in the queue, but they take one repair at a time, and don't find the best
-  possible program.
+  for the pressing repairs in the queue, even those that can only be late. But they take one repair
+  at a time, and don't find the best possible program.
 - Money is kept back for a danger even if the committee has deferred it. Following all suggestions
   leaves it deferred unless it returns, and then it goes in 2027.
 - The plan opens with 33 repairs that the last committee deferred, so that the first scaffold has

@@ -1,7 +1,7 @@
 // Keeps lesser repairs from taking the money that dangerous and urgent ones are going to need.
 import ./bill { Bill }
 import ./costs { cost_of }
-import ./defect { Defect }
+import ./defect { Defect, Urgency }
 import ./plan { Plan }
 import ./queue { entries, open_entries }
 import ./years { Year, first_year, years }
@@ -26,7 +26,15 @@ fn years_beside_pressing(survey: [Defect], plan: Plan, defect: Defect) -> List<Y
   pressing = survey.filter(it => it.is_dangerous()) + open.filter(it => it.urgency == :urgent)
   short_now = shortfall(survey, without, pressing)
 
-  years.filter(year => {
+  // An urgent repair that can't be in time still comes before lesser ones in the years after.
+  with_overdue = pencil_in(survey, without, pressing, may_be_late: true)
+  unclaimed = years.filter(
+    year => defect.is_pressing()
+      or year <= Urgency.urgent.due
+      or with_overdue.quote(survey, defect, year).left >= 0
+  )
+
+  unclaimed.filter(year => {
     var trial = copy without
     trial.schedule(defect.number, year)
     shortfall(survey, trial, pressing) <= short_now
@@ -53,16 +61,25 @@ pub spec fn with_dangers(survey: [Defect], plan: Plan, defect: Defect) -> [Defec
   )
 }
 
-// Pencils in those of these repairs that have no year, each as late as it can go and still be in
-// time. Returns how far over their budgets the years would then be.
+// How far over their budgets the years would be, if all of these repairs were done in time.
 fn shortfall(survey: [Defect], plan: Plan, repairs: [Defect]) -> Int {
+  penciled = pencil_in(survey, plan, repairs)
+  penciled.bills(survey).sum(bill => max(0, bill.total - penciled.budget(bill.year)))
+}
+
+// Gives each of these repairs that has no year the last one that's in time and can pay for it.
+// Failing that, an urgent one that may be late gets the first that can pay. The rest overspend the
+// first year.
+fn pencil_in(survey: [Defect], plan: Plan, repairs: [Defect], may_be_late: Bool = false) -> Plan {
   var penciled = copy plan
   for repair in repairs {
     if penciled.year_of(repair.number) is not none { continue }
-    in_time = years.filter(year => year <= repair.urgency.due)
-    latest = in_time.last_where(year => penciled.quote(survey, repair, year).left >= 0)
-    penciled.schedule(repair.number, latest else first_year)
+    due = repair.urgency.due
+    var choices = years.filter(year => year <= due).reversed()
+    if may_be_late and not repair.is_dangerous() { choices += years.filter(year => year > due) }
+    chosen = choices.first_where(year => penciled.quote(survey, repair, year).left >= 0)
+    penciled.schedule(repair.number, chosen else first_year)
   }
 
-  penciled.bills(survey).sum(bill => max(0, bill.total - penciled.budget(bill.year)))
+  penciled
 }

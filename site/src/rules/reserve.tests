@@ -24,6 +24,16 @@ test "an urgent repair that fits its last year to the pound leaves the first fre
   expect harmless_years(survey, plan, survey[0]) == [2027, 2028]
 }
 
+test "an urgent repair that can't be in time keeps the first later year that can pay for it" {
+  survey = lesser_and(:urgent)
+  var plan = empty_plan()
+  plan.budgets = [0, 0, 3099, 4099, 4099]
+  expect harmless_years(survey, plan, survey[0]) == [2029, 2031]
+
+  plan.set_budget(2030, 4100)
+  expect harmless_years(survey, plan, survey[0]) == [2029, 2030, 2031]
+}
+
 test "a repair that has a year is judged as if it hadn't" {
   survey = lesser_and(:dangerous)
   var plan = empty_plan(budget: 4099)
