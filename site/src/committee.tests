@@ -124,6 +124,13 @@ test "Undo takes back a verdict and shows its repair, and Redo gives it again" {
   expect spent_in(tab, 2028) == "1 job, £45,400"
 }
 
+test "a verdict that's given again isn't said to add anything" {
+  tab = open_tab("/")
+  give_year(tab, 112, 2028)
+  give_year(tab, 112, 2028)
+  expect text_of(tab, ".minute") == "No. 112 stays in 2028."
+}
+
 test "following all the suggestions empties the queue, as one step" {
   tab = open_tab("/")
   tab.click("Follow all suggestions")
