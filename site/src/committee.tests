@@ -131,6 +131,28 @@ test "a verdict that's given again isn't said to add anything" {
   expect text_of(tab, ".minute") == "No. 112 stays in 2028."
 }
 
+// The first sum of money in some text, or 0 if it has none.
+fn pounds_in(text: Str) -> Int {
+  (_, some(rest)) = text.cut_text("£") else return 0
+  rest.cut('.').0.replace(",", "").to_int() else panic("{text} has no sum")
+}
+
+test "what a verdict is said to add is what its year rises by, whatever the repair had before" {
+  set_time_limit(120s)
+
+  earlier_key = each("none", "d", "1", "2")
+  year = each(2027, 2028)
+  tab = open_tab("/")
+  tab.press("1")
+  tab.click(pin(112))
+  if earlier_key != "none" { tab.press(earlier_key) }
+  wait(1s)
+
+  before = pounds_in(spent_in(tab, year))
+  give_year(tab, 112, year)
+  expect pounds_in(text_of(tab, ".minute")) == pounds_in(spent_in(tab, year)) - before
+}
+
 test "following all the suggestions empties the queue, as one step" {
   tab = open_tab("/")
   tab.click("Follow all suggestions")
