@@ -80,8 +80,14 @@ fn confirm_delay(defect: Defect, year: Year?) -> Bool {
 fn schedule(defect: Defect, year: Year) {
   quote = @plan.quote(survey.defects, defect, year)
   before = copy @entries
+  is_repeated = @plan.year_of(defect.number) == year
   change(it => it.give_year(survey.defects, defect.number, year))
-  @minute = wording.minute_of(defect, quote, queue.count_returned_since(before, @entries))
+  @minute = if is_repeated {
+    "No. {defect.number} stays in {year}."
+  } else {
+    wording.minute_of(defect, quote, queue.count_returned_since(before, @entries))
+  }
+
   show_year(year)
 }
 
