@@ -200,11 +200,12 @@ test "a yes to the warning is for the danger that it named, whatever another tab
   }
 }
 
-test "a saved plan that has been damaged gives way to a fresh one" {
+test "a saved plan that has been damaged gives way to a fresh one, and the page says so" {
   tab = open_tab("/")
   tab.store(:local, "plan", `{"verdicts":[[110,{"scheduled":1999}]],"budgets":[1]}`)
   tab.reload()
   expect text_of(tab, ".agenda h3") == "167 to decide"
+  expect text_of(tab, ".minute") == "Your saved plan couldn't be read, so this is a fresh one."
 }
 
 test "the committee is told if its verdict couldn't be saved" {
