@@ -208,6 +208,35 @@ test "a saved plan that has been damaged gives way to a fresh one, and the page 
   expect text_of(tab, ".minute") == "Your saved plan couldn't be read, so this is a fresh one."
 }
 
+test "however a plan is damaged, it's kept, and the committee is told if they've lost sight of it" {
+  set_time_limit(120s)
+
+  (good, bad) = each(
+    ("]}", ""),
+    (`"scheduled":2027`, `"scheduled":2032`),
+    (`"scheduled"`, `"postponed"`),
+    ("300000", "-1"),
+    ("300000,", ""),
+  )
+  tab = open_tab("/")
+  tab.press("1")
+  damaged = (tab.stored(:local, "plan") else panic("nothing was saved")).replace(good, bad)
+
+  // A page that's open already goes on with the plan that it has.
+  tab.reload()
+  tab.store(:local, "plan", damaged)
+  expect spent_in(tab, 2027) == "1 job, £27,600"
+  expect text_of(tab, ".minute").starts_with("Two hundred defects")
+
+  tab.reload()
+  expect spent_in(tab, 2027) == "0 jobs, £0"
+  expect text_of(tab, ".minute").starts_with("Your saved plan couldn't be read")
+
+  tab.press("1")
+  expect text_of(tab, ".minute").starts_with("No. 110 goes in 2027")
+  expect tab.stored(:local, "plan.unread") == damaged
+}
+
 test "the committee is told if its verdict couldn't be saved" {
   tab = open_tab("/")
   tab.set_storage_full(true)
