@@ -71,7 +71,8 @@ levels one by one as the brief does, and which the page never runs.
 ### Checked at run time
 
 A budget that's typed in, and a plan that's read from the browser, have to fit their types. A plan
-that doesn't gives way to a fresh one. A bad row in the survey stops the build.
+that doesn't gives way to a fresh one, and the page says so. Its text is kept in the browser's storage
+as `plan.unread`. A bad row in the survey stops the build.
 
 ### Only tested
 

@@ -14,6 +14,10 @@ import ./wording
 live saved = storage.slot("plan", survey.opening_plan, on.outside_change: forget_history())
 
 pub live plan = @saved.value
+
+// A plan was saved but can't be read, so the opening one stands in for it.
+pub live is_plan_lost = @saved.is_unreadable and @saved.found is none
+
 pub live is_untouched = @plan == survey.opening_plan
 pub live bills = @plan.bills(survey.defects)
 pub live totals = Totals(survey.defects, @plan)

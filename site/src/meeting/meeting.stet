@@ -44,7 +44,13 @@ view Sheet() {
 
   <header>
     <p class="minute" role="status">
-      if committee.minute.is_empty() { <Welcome/> } else { {committee.minute} }
+      if committee.is_plan_lost {
+        <strong>"Your saved plan couldn't be read, so this is a fresh one."</strong>
+      } else if committee.minute.is_empty() {
+        <Welcome/>
+      } else {
+        {committee.minute}
+      }
     </p>
     <p class="caption">
       <strong>"{@bill.year}"</strong>
