@@ -54,7 +54,8 @@ levels one by one as the brief does, and which the page never runs.
   urgent ones that aren't by 2028.
 - **The page asks first.** No button or key gives a danger a later year or defers it, and Start over
   doesn't clear the plan, until a dialog has been answered yes. Undo, Redo and another tab can bring
-  back such a verdict without asking again. The dialog's words are only tested.
+  back such a verdict without asking again. The dialog's words are only tested, and so is that
+  nothing else replaces the whole plan, and that the year that's saved is the one that was pressed.
 
 ### Where the proofs stop
 

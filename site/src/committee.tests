@@ -200,6 +200,15 @@ test "a yes to the warning is for the danger that it named, whatever another tab
   }
 }
 
+test "a plan that an earlier version saved is still read" {
+  tab = open_tab("/")
+  verdicts = `[[111,{"deferred":[12600,12600,12600,12600,12600]}],[110,{"scheduled":2027}]]`
+  tab.store(:local, "plan", `{"verdicts":` + verdicts + `,"budgets":[30000,0,0,0,0]}`)
+  tab.reload()
+  expect text_of(tab, "#year-2027 .balance") == "£2,400 left"
+  expect tab.name_of(pin(111)).ends_with("Cheap now, in 2027.")
+}
+
 test "a saved plan that has been damaged gives way to a fresh one, and the page says so" {
   tab = open_tab("/")
   tab.store(:local, "plan", `{"verdicts":[[110,{"scheduled":1999}]],"budgets":[1]}`)

@@ -18,7 +18,7 @@ fn read_survey() -> List<Defect> {
 pub const opening_plan: Plan = inherited_plan()
 
 fn inherited_plan() -> Plan {
-  var plan = Plan { budgets: [300_000, 170_000, 70_000, 70_000, 70_000] }
+  var plan = Plan([300_000, 170_000, 70_000, 70_000, 70_000])
   for defect in defects {
     if not defect.is_pressing() and defect.reach().price_alone() > 4 * defect.estimate {
       plan.defer(defects, defect)

@@ -27,7 +27,7 @@ pub fn example(
   }
 }
 
-pub fn empty_plan(budget: Budget = 10_000) -> Plan { Plan { budgets: List.filled(5, budget) } }
+pub fn empty_plan(budget: Budget = 10_000) -> Plan { Plan(List.filled(5, budget)) }
 
 // A generated defect with the verdict that it gets. They're crowded into four bays, so they
 // overlap.

@@ -18,9 +18,12 @@ part proofs/plan
 pub type Verdict = scheduled(year: Year) | deferred(access_then: ByYear)
 pub Verdict is Json
 
-// The verdicts are by the defect's number, so a repair can't be in two years.
-pub data Plan { verdicts: Map<Int, Verdict> = Map(), budgets: Budgets }
+// The verdicts are by the defect's number, so a repair can't be in two years. Only this file can
+// write them, so app.stet's claims about its functions cover every way to give one.
+pub type Plan { pub readonly verdicts: Map<Int, Verdict> = Map(), pub budgets: Budgets }
 pub Plan is Json
+
+pub fn Plan.new(budgets: Budgets) -> Plan { Plan { budgets } }
 
 pub fn Plan.budget(self, year: Year) -> Budget { @budgets[year - first_year] }
 
