@@ -24,3 +24,19 @@ test "sorting by urgency puts the dangers first" {
   tab.click(css("th button", text: "Urgency"))
   expect tab.texts(css("tbody .urgency"))[4..6] == ["Dangerous", "Urgent"]
 }
+
+test "a repair that has left the queue can be reached and changed with the keyboard alone" {
+  tab = open_tab("/")
+  tab.press("1")
+  tab.press_in("Decide", "right")
+  tab.type(css("input[type=search]"), "gable cross")
+  wait(1s)
+  tab.press_in("Gable cross rocking in the wind", "enter")
+
+  // Tab goes through the years, and draws each one's scaffold as pointing at it would.
+  for _ in 0..2 { tab.press("tab") }
+  expect text_of(tab, ".caption > *") == "2028 | No scaffold"
+  for _ in 0..5 { tab.press("tab") }
+  tab.press("enter")
+  expect text_of(tab, ".minute") == "No. 110 is back in the queue."
+}

@@ -98,6 +98,31 @@ test "what's shown for a full program adds up, with more jobs in a year than a t
     == "The program has {jobs} repairs for £{cost.with_commas()}, and leaves {200 - jobs} deferred. Sharing scaffold saves {saved}."
 }
 
+test "the printed program has every job and total on the paper, and no controls" {
+  set_time_limit(120s)
+
+  tab = open_tab("/")
+  tab.click("Follow all suggestions")
+  tab.click("Program")
+  figures = tab.texts(css(".year-sheet :is(td, .sum, .runs span)"))
+  expect tab.is_visible("Download CSV") and tab.is_visible("Register")
+
+  // These are the widths of A4 inside its margins, upright and on its side.
+  tab.set_printing(true)
+  for width in [718, 1046] {
+    tab.resize(width, 700)
+    expect tab.texts(css(".year-sheet :is(td, .sum, .runs span)")) == figures
+    expect not tab.is_visible("Download CSV") and not tab.is_visible("Register")
+
+    // On a screen this part scrolls, and paper would get only what's in sight.
+    sheet = tab.bounding_box(css(".screen"))
+    for box in tab.bounding_boxes(css(".year-sheet :is(td, .sum, figure)")) {
+      expect box.x >= 0.0 and box.x + box.width <= F64(width) + 0.5
+      expect box.y + box.height <= sheet.y + sheet.height
+    }
+  }
+}
+
 test "pressing repairs are listed until they have a year that's in time" {
   tab = open_tab("/")
   give_year(tab, 110, 2027)
