@@ -1,7 +1,7 @@
 // The verdict that the page suggests for a repair. The committee is free to ignore it.
 import ./costs { cost_of, hire_grows, hire_of, reaches_of, work_of }
 import ./defect { Defect, are_numbered_apart }
-import ./plan { Plan, cost_with_one_more, decide_alike_but_for, differ_only_at }
+import ./plan { Plan, cost_with_one_more, decide_alike_but_for, differ_only_at, same_others }
 import ./queue { entries, is_in_queue, open_entries }
 import ./quote { Quote, is_cheap }
 import ./reserve { harmless_years, with_dangers }

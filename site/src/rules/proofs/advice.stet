@@ -130,6 +130,8 @@ proof fn deferring_is_sound(
     every year: Year {
       identical(after.others_in(survey, defect, year), before.others_in(survey, defect, year))
     }
+  } by {
+    same_others(survey, before, after, defect, year)
   }
 
   prove not is_in_queue(survey, after, next)

@@ -49,6 +49,11 @@ proof fn same_jobs(survey: [Defect], before: Plan, after: Plan, year: Year) {
   claim identical(after.jobs_in(survey, year), before.jobs_in(survey, year))
 }
 
+pub proof fn same_others(survey: [Defect], before: Plan, after: Plan, defect: Defect, year: Year) {
+  require every it in survey { after.year_of(it.number) == before.year_of(it.number) }
+  claim identical(after.others_in(survey, defect, year), before.others_in(survey, defect, year))
+}
+
 // A repair that has no year isn't on the bill, so the year's scaffold is just the others'.
 proof fn extras_are_left_to_hire(survey: [Defect], plan: Plan, year: Year, scaffold: Scaffold) {
   require scaffold.serves_exactly(reaches_of(plan.jobs_in(survey, year)))
