@@ -180,6 +180,7 @@ pub fn follow_advice(survey: [Defect], edit plan: Plan) {
 
   spec start = plan
   loop {
+    // Each step keeps the rules above, and leaves room in the budget for the dangers to come.
     invariant is_sound_so_far(survey, start, plan)
     decreases (
       survey.count(it => plan.year_of(it.number) is none),
@@ -187,10 +188,6 @@ pub fn follow_advice(survey: [Defect], edit plan: Plan) {
     )
 
     queue = open_entries(entries(survey, plan))
-    prove every defect in survey {
-      if is_in_queue(survey, plan, defect) { queue.any(entry => entry.defect == defect) }
-    }
-
     prove overspends_only_for_dangers(survey, start, plan) by {
       jobs_are_paid_for(survey, start, plan)
     }

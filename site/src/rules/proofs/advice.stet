@@ -72,7 +72,6 @@ proof fn scheduling_is_sound(
   claim survey.count(it => after.year_of(it.number) is none)
     < survey.count(it => before.year_of(it.number) is none)
 
-  prove every defect in survey { defect == next or defect.number != next.number }
   prove keeps_choices(survey, start, after) and puts_off_no_danger(survey, start, after)
   prove every year: Year {
     if year != chosen or next.urgency == :dangerous {

@@ -24,7 +24,6 @@ proof fn bills_give_statuses(survey: [Defect], plan: Plan, bills: [Bill]) {
     }
   } by {
     jobs = plan.jobs_in(survey, year)
-    prove identical(plan.others_in(survey, defect, year), jobs)
     extra_is_hire_added(bills[year - first_year].scaffold, reaches_of(jobs), defect.reach())
   }
 }
