@@ -34,6 +34,18 @@ test "an urgent repair that can't be in time keeps the first later year that can
   expect harmless_years(survey, plan, survey[0]) == [2029, 2030, 2031]
 }
 
+test "an urgent repair keeps its money even if it would be free in a year that's overspent" {
+  survey = [
+    example(1, height: 0, estimate: 1),
+    example(2, urgency: :urgent, estimate: 0),
+    example(3, estimate: 0),
+  ]
+  var plan = empty_plan(budget: 0)
+  plan.schedule(3, 2027)
+  plan.set_budget(2028, 2100)
+  expect not harmless_years(survey, plan, survey[0]).has(2028)
+}
+
 test "a repair that has a year is judged as if it hadn't" {
   survey = lesser_and(:dangerous)
   var plan = empty_plan(budget: 4099)
