@@ -64,7 +64,11 @@ pub spec fn with_dangers(survey: [Defect], plan: Plan, defect: Defect) -> [Defec
 // How far over their budgets the years would be, if all of these repairs were done in time.
 fn shortfall(survey: [Defect], plan: Plan, repairs: [Defect]) -> Int {
   penciled = pencil_in(survey, plan, repairs)
-  penciled.bills(survey).sum(bill => max(0, bill.total - penciled.budget(bill.year)))
+  overspent = penciled.bills(survey).filter(bill => bill.total > penciled.budget(bill.year))
+
+  // Even a repair that adds nothing is never suggested for such a year, so each counts for a pound.
+  stranded = repairs.count(it => overspent.any(bill => penciled.year_of(it.number) == bill.year))
+  overspent.sum(bill => bill.total - penciled.budget(bill.year)) + stranded
 }
 
 // Gives each of these repairs that has no year the last one that's in time and can pay for it.
