@@ -10,6 +10,23 @@ tried only in Chromium. The cathedral, its survey and its prices are made up.
     stet run --watch    # serves it at http://127.0.0.1:8080
     stet release        # writes the site to site/dist
 
+## Questions for the owner
+
+1. **Should deferring a danger free its money?** Today the suggestions keep it back in 2027, so that
+   a danger that returns can be paid for. The price is that other repairs, even urgent ones, may be
+   suggested later or not at all. The committee can still spend the money by hand.
+2. **Should "Follow all suggestions" overrule a deferred danger?** Today it works through the queue
+   only, so the danger stays deferred unless it returns. The last screen counts it as not planned in
+   time, and the program lists it. It could put it in 2027 instead.
+3. **Should more money bring repairs back?** Today only new scaffold does, as in the brief. A repair
+   that was deferred for lack of money, even an urgent one, stays deferred when a budget is raised,
+   until someone picks it. So does work on the ground, which no scaffold helps.
+4. **Should the plan outlast a browser's crash?** It's saved at each change, but a browser that's
+   killed can lose the last minute. Stet has a storage area that survives that, and using it would
+   mean moving the plans that are already saved.
+5. **Should a double click on a pin zoom the drawing?** Today it picks the repair and zooms in, as it
+   would zoom anywhere else on the drawing. It could just pick.
+
 ## Using it
 
 - **Decide** has the drawing and the queue. Point at a year to see the scaffold that the repair would
@@ -18,8 +35,8 @@ tried only in Chromium. The cathedral, its survey and its prices are made up.
 - **Register** lists every defect, to search, filter and sort.
 - **Program** has each year's jobs, scaffold and budget. It can be printed, or downloaded as CSV.
 
-The plan is kept in your browser. Each change can be undone until you reload, or change the plan in
-another tab.
+The plan is kept in your browser, and a budget is saved when you press Enter or leave its field. Each
+change can be undone until you reload, or change the plan in another tab.
 
 ## The rules, and how they're checked
 
@@ -63,8 +80,8 @@ levels one by one as the brief does, and which the page never runs.
   it is only tested.
 - They're about calls that return. A sum that overflowed, or an index out of range, is checked at
   run time and stops that step.
-- The proofs about quotes being kept and following all suggestions need each defect to have its own
-  number. That's proved of this survey.
+- The proofs about quotes being kept, repairs returning and following all suggestions need each
+  defect to have its own number. That's proved of this survey.
 - They take each year's budget, each rate of worsening and each urgency's due year as the code has
   them. Tests pin those. The proof that the page asks first also relies on Stet's experimental model
   of a page.
@@ -72,8 +89,8 @@ levels one by one as the brief does, and which the page never runs.
 ### Checked at run time
 
 A budget that's typed in, and a plan that's read from the browser, have to fit their types. A plan
-that doesn't gives way to a fresh one, and the page says so. Its text is kept in the browser's storage
-as `plan.unread`. A bad row in the survey stops the build.
+that doesn't gives way to a fresh one, and the page says so. Its text is kept in the browser's
+storage as `plan.unread`. A bad row in the survey stops the build.
 
 ### Only tested
 
@@ -86,9 +103,10 @@ as `plan.unread`. A bad row in the survey stops the build.
 - that the download has each planned repair once and adds up to the bills, on generated plans
 - all that the page shows and does, including the drawing, saving and Undo. Page tests compare its
   figures with answers worked out by hand.
+- that the printed program has all its figures, within the width of A4
 
-The printed layout has been looked at, and has no test. To check the rest, run
-`stet prove --thorough` and `stet test --thorough --scripts`.
+Where the printed pages break has no test. To check the rest, run `stet prove --thorough` and
+`stet test --thorough --scripts`.
 
 ## Where the brief was silent
 

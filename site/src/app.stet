@@ -31,7 +31,7 @@ claim before committee.defer(defect) {
 claim never uses Plan.give_year except [committee.schedule, advice.follow_advice]
 claim never uses Plan.defer except [committee.defer, advice.follow_advice]
 
-// A year is only penciled in to work out the advice, since that would bring no repair back.
+// Only the advice's trial plans may skip give_year, or a deferred repair could miss its return.
 claim never uses Plan.schedule except [Plan.give_year, advice.advice_for]
 
 claim before committee.clear_plan() { dialog.confirm returned true }

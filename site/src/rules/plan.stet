@@ -85,13 +85,14 @@ pub fn Plan.quotes(self, survey: [Defect], defect: Defect) -> List<Quote> {
   years.map(year => @quote(survey, defect, year))
 }
 
+// Sets the year and nothing else, which suits a plan that's only being tried out.
 pub fn Plan.schedule(edit self, number: Int, year: Year) {
   claim @year_of(number) == year and differ_only_at(number, old self, self)
 
   @verdicts[number] = :scheduled(year)
 }
 
-// The verdict that gives a repair a year.
+// Gives a repair its year as a verdict, which may bring deferred repairs back.
 pub fn Plan.give_year(edit self, survey: [Defect], number: Int, year: Year) {
   proved require are_numbered_apart(survey)
   claim @year_of(number) == year and decide_alike_but_for(number, old self, self)
