@@ -1,13 +1,33 @@
-import test_tabs { css, open_tab, wait }
+import test_tabs { BrowserTab, css, open_tab, wait }
 import ./helpers { give_year, on_table, text_of }
 
 with test_tabs
 
+fn search(tab: BrowserTab, words: Str) {
+  tab.type(css("input[type=search]"), words)
+  wait(1s)
+}
+
+// Reads these cells from each page of the table in turn, and stops on the last.
+fn on_every_page(tab: BrowserTab, selector: Str) -> List<Text> {
+  var cells = tab.texts(css(selector))
+  while tab.is_visible("Next page") and tab.is_enabled("Next page") {
+    tab.click("Next page")
+    cells += tab.texts(css(selector))
+  }
+
+  cells
+}
+
+fn numbers_found(tab: BrowserTab, words: Str) -> List<Text> {
+  search(tab, words)
+  on_every_page(tab, "tbody tr:has(.repair) td:first-child")
+}
+
 test "a defect can be looked up, decided, and found again with its verdict" {
   tab = open_tab("/")
   tab.click("Register")
-  tab.type(css("input[type=search]"), "rose window")
-  wait(1s)
+  search(tab, "rose window")
   expect text_of(tab, "tbody td")
     == "112 | Rose window bowing inward | South transept | 19 m | Urgent | +10% a year | £34,000 | £8,000 | Awaiting a verdict"
 
@@ -16,6 +36,14 @@ test "a defect can be looked up, decided, and found again with its verdict" {
   tab.click(css("#verdict-2028"))
   tab.click("Register")
   expect text_of(tab, "tbody td:last-child") == "Planned for 2028"
+}
+
+test "worsening is found as it's shown, and not by the survey's word for it" {
+  tab = open_tab("/")
+  tab.click("Register")
+  found = numbers_found(tab, "25%")
+  expect found.size == 37 and found.has("9") and found.has("110")
+  expect numbers_found(tab, "rapid").is_empty()
 }
 
 test "sorting by urgency puts the dangers first" {
@@ -29,8 +57,7 @@ test "a repair that has left the queue can be reached and changed with the keybo
   tab = open_tab("/")
   tab.press("1")
   tab.press_in("Decide", "right")
-  tab.type(css("input[type=search]"), "gable cross")
-  wait(1s)
+  search(tab, "gable cross")
   tab.press_in("Gable cross rocking in the wind", "enter")
 
   // Tab goes through the years, and draws each one's scaffold as pointing at it would.
