@@ -46,6 +46,31 @@ test "worsening is found as it's shown, and not by the survey's word for it" {
   expect numbers_found(tab, "rapid").is_empty()
 }
 
+test "a search finds just the rows that show its word, whatever the survey calls things" {
+  set_time_limit(120s)
+
+  tab = open_tab("/")
+  give_year(tab, 110, 2027)
+  tab.click("Register")
+
+  // The search leaves out the height and the two prices.
+  cells = on_every_page(tab, "tbody td:not(:nth-child(4), :nth-child(7), :nth-child(8))")
+  rows = cells.chunks(6).map(row => (Text(row[0]), row.join(" ").lower_ascii()))
+  expect rows.size == 200
+
+  // It tries each word of the columns that have few values, and the code's own name for each value.
+  var words = Set<Text>.of(Urgency.all.map(it => it.name) + Worsening.all.map(it => it.name))
+  for part in Part.all { words.add(part.name) }
+  for row in cells.chunks(6) {
+    for word in row[2..].join(" ").lower_ascii().words() { words.add(word) }
+  }
+
+  for word in words {
+    showing = rows.filter(row => row.1.contains(word)).map(row => row.0)
+    expect (word, numbers_found(tab, word)) == (word, showing)
+  }
+}
+
 test "sorting by urgency puts the dangers first" {
   tab = open_tab("/")
   tab.click("Register")
