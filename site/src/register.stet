@@ -7,6 +7,7 @@ import ./rules/queue { Entry }
 import ./screens
 import ./wording { pounds }
 
+// The table sorts by `worsening`, and shows and searches `rate`, which is the same thing in words.
 data Row {
   number: Int,
   title: Text,
@@ -14,6 +15,7 @@ data Row {
   height: Int,
   urgency: Urgency,
   worsening: Worsening,
+  rate: Text,
   estimate: Int,
   scaffold_alone: Int,
   verdict: Text,
@@ -30,6 +32,7 @@ fn row_for(entry: Entry) -> Row {
     height: defect.height,
     urgency: defect.urgency,
     worsening: defect.worsening,
+    rate: wording.rate_of(defect.worsening),
     estimate: defect.estimate,
     scaffold_alone: defect.reach().price_alone(),
     verdict: wording.standing(entry.status),
@@ -47,7 +50,7 @@ pub view Register() {
     data_table.column("part", "Part", filter: true),
     data_table.column("height", "Height", searchable: false),
     data_table.column("urgency", "Urgency", options: @urgencies),
-    data_table.column("worsening", "Worsening"),
+    data_table.column("worsening", "Worsening", searchable: false, also_shows: ["rate"]),
     data_table.column("estimate", "Estimate", searchable: false),
     data_table.column("scaffold_alone", "Scaffold, if alone", searchable: false),
     data_table.column("verdict", "Verdict", filter: true),
@@ -70,7 +73,7 @@ pub view Register() {
           </button>
           "height" => "{row.height} m"
           "urgency" => <span class="urgency {row.urgency.name}">{row.urgency.label}</span>
-          "worsening" => "{wording.rate_of(row.worsening)}"
+          "worsening" => "{row.rate}"
           "estimate" => "{pounds(row.estimate)}"
           "scaffold_alone" => "{pounds(row.scaffold_alone)}"
           else => "{@table.cell_text(row, field)}"

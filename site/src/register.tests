@@ -78,6 +78,14 @@ test "sorting by urgency puts the dangers first" {
   expect tab.texts(css("tbody .urgency"))[4..6] == ["Dangerous", "Urgent"]
 }
 
+test "sorting by worsening goes by the rate, and not by its spelling" {
+  tab = open_tab("/")
+  tab.click("Register")
+  tab.click(css("th button", text: "Worsening"))
+  rates = Set.of(on_every_page(tab, "tbody td:nth-child(6)"))
+  expect rates.keys() == ["Stable", "+4% a year", "+10% a year", "+25% a year"]
+}
+
 test "a repair that has left the queue can be reached and changed with the keyboard alone" {
   tab = open_tab("/")
   tab.press("1")
