@@ -10,33 +10,30 @@ tried only in Chromium. The cathedral, its survey and its prices are made up.
     stet run --watch    # serves it at http://127.0.0.1:8080
     stet release        # writes the site to site/dist
 
-## Questions for the owner
-
-1. **Should deferring a danger free its money?** Today the suggestions keep it back in 2027, so that
-   a danger that returns can be paid for. The price is that other repairs, even urgent ones, may be
-   suggested later or not at all. The committee can still spend the money by hand.
-2. **Should "Follow all suggestions" overrule a deferred danger?** Today it works through the queue
-   only, so the danger stays deferred unless it returns. The last screen counts it as not planned in
-   time, and the program lists it. It could put it in 2027 instead.
-3. **Should more money bring repairs back?** Today only new scaffold does, as in the brief. A repair
-   that was deferred for lack of money, even an urgent one, stays deferred when a budget is raised,
-   until someone picks it. So does work on the ground, which no scaffold helps.
-4. **Should the plan outlast a browser's crash?** It's saved at each change, but a browser that's
-   killed can lose the last minute. Stet has a storage area that survives that, and using it would
-   mean moving the plans that are already saved.
-5. **Should a double click on a pin zoom the drawing?** Today it picks the repair and zooms in, as it
-   would zoom anywhere else on the drawing. It could just pick.
-
 ## Using it
 
 - **Decide** has the drawing and the queue. Point at a year to see the scaffold that the repair would
   need, and click to choose it. Pick any pin to take it out of turn or to change its verdict. The
   keys are 1 to 5 for the years, D to defer, and S to take the suggestion.
-- **Register** lists every defect, to search, filter and sort.
+- **Register** lists every defect, to search, filter and sort. The search matches what a row shows,
+  such as "25%", apart from its height and prices.
 - **Program** has each year's jobs, scaffold and budget. It can be printed, or downloaded as CSV.
 
-The plan is kept in your browser, and a budget is saved when you press Enter or leave its field. Each
-change can be undone until you reload, or change the plan in another tab.
+A budget is whole pounds from £0 to £999,999,999, with or without the £ and the commas. It's saved
+when you press Enter or leave its field. The plan is kept in your browser, and each change can be
+undone until you reload, or change the plan in another tab.
+
+### When a budget is raised
+
+Each deferred repair that isn't in the queue comes back if its suggestion was Defer just before the
+raise, and is a year just after. It then awaits a verdict in its usual place, as if it had never had
+one. The page says how many came back, and one Undo takes back the raise and its returns together.
+
+- Each is judged by itself, with only the budget changed, so the money may not cover them all.
+- A repair that's already suggested a year stays deferred, as a danger always does.
+- Lowering or repeating a budget changes no verdict.
+- Money that's freed by changing a verdict brings nothing back. A repair that it would pay for is
+  then suggested a year already, so a later raise leaves it deferred too. Pick it by hand.
 
 ## The rules, and how they're checked
 
@@ -121,10 +118,15 @@ Where the printed pages break has no test. To check the rest, run `stet prove --
   costs no more than the work, and a desirable one needs cheap scaffold. Suggestions keep money back
   for the pressing repairs in the queue, even those that can only be late. But they take one repair
   at a time, and don't find the best possible program.
-- Money is kept back for a danger even if the committee has deferred it. Following all suggestions
-  leaves it deferred unless it returns, and then it goes in 2027.
+- Money is kept back in 2027 for a danger even if the committee has deferred it, so other repairs,
+  even urgent ones, may be suggested later or not at all. The committee can still spend it by hand.
+  None is kept for an urgent repair that's deferred.
+- Following all suggestions works through the queue only. It leaves a deferred danger deferred unless
+  it returns, and then it goes in 2027.
 - The plan opens with 33 repairs that the last committee deferred, so that the first scaffold has
   something to bring back.
+- The plan is saved at each change, but a browser that's killed can lose the last minute.
+- A double click on a pin picks its repair and zooms in, as it would anywhere on the drawing.
 
 ## The code
 
