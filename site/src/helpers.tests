@@ -24,6 +24,13 @@ pub fn put_off(tab: BrowserTab, number: Int) {
   tab.click(css("#verdict-defer"))
 }
 
+// This leaves the Program screen showing.
+pub fn set_budget(tab: BrowserTab, year: Int, typed: Str) {
+  tab.click("Program")
+  tab.type("Budget for {year}", typed)
+  tab.press("enter")
+}
+
 // The width that a bar's style gives it, to the nearest percent.
 pub fn percent_wide(tab: BrowserTab, selector: Str) -> Int? {
   style = try tab.attribute(css(selector), "style")

@@ -1,5 +1,5 @@
 import test_tabs { css, open_tab }
-import ../helpers { give_year, on_table, percent_wide, pin, text_of }
+import ../helpers { give_year, on_table, percent_wide, pin, put_off, set_budget, text_of }
 
 with test_tabs
 
@@ -78,4 +78,22 @@ test "each suggestion comes with its reason" {
   tab.click(pin(111))
   expect text_of(tab, ".advice")
     .starts_with("It's worth doing in 2029, but that year hasn't enough")
+}
+
+test "an urgent repair that can't be in time may use the later money that's kept for it" {
+  tab = open_tab("/")
+  set_budget(tab, 2027, "140,000")
+  set_budget(tab, 2028, "0")
+  tab.click("Decide")
+  tab.click(pin(112))
+  expect text_of(tab, ".suggested :is(.when, .total)") == "2029 | £48,800"
+}
+
+test "no money is kept for an urgent repair that's deferred" {
+  tab = open_tab("/")
+  set_budget(tab, 2028, "100,000")
+  tab.click("Decide")
+  put_off(tab, 112)
+  tab.click(pin(30))
+  expect text_of(tab, ".suggested :is(.when, .total)") == "2027 | £2,200"
 }

@@ -102,3 +102,34 @@ test "no lesser repair takes money that the urgent ones in the queue need, which
     }
   }
 }
+
+test "an urgent repair that can't be in time is suggested if a later year can pay, whoever else waits" (
+  sketches: FewSketches,
+  year: Year,
+  spare: u16,
+) {
+  (survey, sketch) = sketched(sketches, 0)
+  late = max(year, 2029)
+  for defect in survey.filter(it => it.urgency == :urgent and sketch.year_of(it.number) is none) {
+    // Just this year has any money. There's enough for this repair, and little more.
+    var plan = copy sketch
+    plan.set_budget(late, cost_with(survey, plan, late, [defect]) + Int(spare))
+    expect advice_for(survey, plan, defect).year() is not none
+  }
+}
+
+test "a deferred repair that's no danger makes no difference to any other's suggestion" (
+  sketches: FewSketches,
+  budgets: [u16; 5],
+) {
+  (survey, sketch) = sketched(sketches, 0)
+  var plan = copy sketch
+  for at, year in years { plan.set_budget(year, Int(budgets[at])) }
+  others = entries(survey, plan)
+    .filter(entry => entry.status != :deferred or entry.defect.urgency == :dangerous)
+    .map(entry => entry.defect)
+
+  for defect in others {
+    expect advice_for(survey, plan, defect) == advice_for(others, plan, defect)
+  }
+}
