@@ -63,7 +63,8 @@ levels one by one as the brief does, and which the page never runs.
 - **A deferred repair returns** whenever a verdict makes its scaffold cheaper and leaves it a quarter
   or less to pay for. It's in the queue exactly while some year is that cheap, and cheaper than the
   price that its deferral keeps, and the first such year is named. The price that's kept starts as
-  the quote at the deferral. That it only rises if scaffold has come down since is only tested.
+  the quote at the deferral. A verdict only raises it if the repair had become dearer than that, as
+  it does when scaffold comes down, and then only to what it cost just before that verdict.
 - **The list of repairs at risk** has just the dangerous ones that aren't planned for 2027, and the
   urgent ones that aren't by 2028.
 - **The page asks first.** No button or key gives a danger a later year or defers it, and Start over
@@ -92,8 +93,9 @@ storage as `plan.unread`. A bad row in the survey stops the build.
 ### Only tested
 
 - that a level is split evenly among its jobs, on generated scaffolds
-- the money that's kept back for urgent repairs, by examples, and on generated plans where one year
-  has all the money
+- the money that's kept back for urgent repairs, and that an overdue one isn't held back by it, by
+  examples, and on generated plans where one year has all the money
+- that none is kept for an urgent repair that's deferred, on generated plans
 - the reason that's given for a deferral, and the queue's order after the dangers
 - that following all suggestions gives the same plan as taking them one by one, and gets the
   dangerous and urgent repairs done in time, both on this survey

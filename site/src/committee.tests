@@ -63,6 +63,20 @@ test "a repair that was deferred beside one scaffold comes back when another rep
   expect on_table(tab) == "Water getting into the bell frame"
 }
 
+test "a repair that came back is deferred again once only the scaffold that it turned down is left" {
+  tab = open_tab("/")
+  give_year(tab, 110, 2027)
+  put_off(tab, 133)
+  give_year(tab, 130, 2027)
+  expect tab.name_of(pin(133)).ends_with("Cheap now, in 2027.")
+
+  wait(1s)
+  tab.click(pin(130))
+  tab.click("Put it back in the queue")
+  expect tab.name_of(pin(133)).ends_with("Deferred.")
+  expect text_of(tab, ".agenda h3") == "167 to decide"
+}
+
 test "the last year's scaffold brings repairs back too, and the first year that's cheap is named" {
   tab = open_tab("/")
 

@@ -115,6 +115,15 @@ pub fn Plan.give_year(edit self, survey: [Defect], number: Int, year: Year) {
       or @verdicts.get(other.number) == (old @verdicts).get(other.number)
   }
 
+  // The price that a deferral keeps only changes if the repair had become dearer than that, which
+  // takes scaffold coming down. It then rises to what the repair cost just before this verdict.
+  claim every other in survey {
+    if (old @verdicts).get(other.number) is some(:deferred(then))
+        and @verdicts.get(other.number) is some(:deferred(kept)) {
+      only_catches_up(then, kept, year, (old self).left_to_hire(survey, other, year))
+    }
+  }
+
   spec start = self
   before = @bill(survey, year).scaffold
   @schedule(number, year)
@@ -132,6 +141,14 @@ pub fn Plan.give_year(edit self, survey: [Defect], number: Int, year: Year) {
         and @verdicts.get(other.number) is some(:deferred(then)) {
       is_newly_cheap(survey, self, other, then, year)
     }
+  }
+}
+
+// A deferral's prices are as they were, except that this year's may have risen to `price`.
+spec fn only_catches_up(then: ByYear, kept: ByYear, year: Year, price: Int) -> Bool {
+  every it: Year {
+    at = it - first_year
+    kept[at] == then[at] or (it == year and then[at] < price and kept[at] == price)
   }
 }
 

@@ -75,7 +75,8 @@ spec fn decide_alike(before: Plan, after: Plan) -> Bool {
   }
 }
 
-// A deferral that the new scaffold makes cheaper keeps a higher price than it now has.
+// A deferral that the new scaffold makes cheaper keeps a higher price than it now has, but isn't
+// raised past the one that it had before.
 spec fn is_repriced(
   start: Plan,
   plan: Plan,
@@ -88,6 +89,8 @@ spec fn is_repriced(
   if now < before.extra_for(defect.reach())
       and plan.verdicts.get(defect.number) is some(:deferred(then)) {
     now < then[year - first_year]
+      and start.verdicts.get(defect.number) is some(:deferred(earlier))
+      and only_catches_up(earlier, then, year, before.extra_for(defect.reach()))
   } else {
     plan.verdicts.get(defect.number) == start.verdicts.get(defect.number)
   }
