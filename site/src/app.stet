@@ -11,6 +11,7 @@ import ./meeting/meeting { Meeting }
 import ./program/program { Program }
 import ./register { Register }
 import ./rules/advice
+import ./rules/budgeting
 import ./rules/plan { Plan }
 import ./rules/years { first_year }
 import ./screens { Screen }
@@ -33,6 +34,9 @@ claim never uses Plan.defer except [committee.defer, advice.follow_advice]
 
 // Only the advice's trial plans may skip give_year, or a deferred repair could miss its return.
 claim never uses Plan.schedule except [Plan.give_year, advice.advice_for]
+
+// Nor may a budget be set without looking for the repairs that a raise brings back.
+claim never uses Plan.set_budget except [budgeting.change_budget]
 
 claim before committee.clear_plan() { dialog.confirm returned true }
 

@@ -70,6 +70,7 @@ test "keys give no verdict while the repair is out of sight" {
   tab = open_tab("/")
   tab.press("?")
   expect tab.has_text(css("dialog"), "The first level of a bay costs £600")
+  expect tab.has_text(css("dialog"), "Raising a budget brings back each deferred repair")
   tab.press("1")
   tab.click("Close")
   tab.click("Program")

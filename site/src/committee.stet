@@ -3,6 +3,7 @@ import storage
 import extra/undo
 import widgets/dialog
 import ./rules/advice { Advice, advice_for }
+import ./rules/budgeting { change_budget }
 import ./rules/defect { Defect }
 import ./rules/plan { Plan }
 import ./rules/queue { Entry, open_entries }
@@ -89,7 +90,7 @@ fn schedule(defect: Defect, year: Year) {
   @minute = if is_repeated {
     "No. {defect.number} stays in {year}."
   } else {
-    wording.minute_of(defect, quote, queue.count_returned_since(before, @entries))
+    wording.minute_of(defect, quote, queue.opened_since(before, @entries).size)
   }
 
   show_year(year)
@@ -113,8 +114,13 @@ pub fn follow_advice() {
 }
 
 pub fn set_budget(year: Year, budget: Budget) {
-  change(it => it.set_budget(year, budget))
+  is_raise = budget > @plan.budget(year)
+  before = copy @entries
+  change(it => change_budget(survey.defects, edit it, year, budget))
   @minute = "The budget for {year} is now {wording.pounds(budget)}."
+  if is_raise {
+    @minute += " {wording.came_back(queue.opened_since(before, @entries).size)}"
+  }
 }
 
 pub action start_over() {

@@ -69,6 +69,11 @@ pub fn minute_of(defect: Defect, quote: Quote, returned: Int) -> Text {
   "{verdict} Its scaffold brings back {returned.with_noun("deferred repair", "deferred repairs")}."
 }
 
+pub fn came_back(count: Int) -> Text {
+  if count == 0 { return "No deferred repair came back." }
+  "{count.with_noun("deferred repair", "deferred repairs")} came back."
+}
+
 pub fn risks(count: Int) -> Text {
   "{count.with_noun("pressing repair isn't", "pressing repairs aren't")} planned in time"
 }

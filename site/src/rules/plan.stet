@@ -37,6 +37,12 @@ pub fn Plan.set_budget(edit self, year: Year, pounds: Budget) {
   @budgets[year - first_year] = pounds
 }
 
+pub fn Plan.with_budget(self, year: Year, pounds: Budget) -> Plan {
+  var changed = copy self
+  changed.set_budget(year, pounds)
+  changed
+}
+
 pub fn Plan.year_of(self, number: Int) -> Year? {
   claim every year: Year {
     (result == year) == (@verdicts.get(number) == some(:scheduled(year)))

@@ -122,10 +122,11 @@ fn rank(entry: Entry) -> Int {
   1 + Int(entry.defect.urgency)
 }
 
-// How many repairs have returned that were still deferred in the earlier list of entries.
-pub fn count_returned_since(earlier: [Entry], now: [Entry]) -> Int {
+// The repairs in the queue that were still deferred in the earlier list of entries, in the queue's
+// order.
+pub fn opened_since(earlier: [Entry], now: [Entry]) -> List<Entry> {
   deferred = Set.of(earlier.filter(it => it.status == :deferred).map(it => it.defect.number))
-  now.count(entry => entry.status is :returned(_) and deferred.has(entry.defect.number))
+  open_entries(now).filter(entry => deferred.has(entry.defect.number))
 }
 
 // The dangerous and urgent repairs that have no year, or one that's too late.

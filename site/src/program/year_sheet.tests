@@ -1,0 +1,107 @@
+import test_tabs { BrowserTab, css, open_tab }
+import ../helpers { pin, put_off, set_budget, text_of }
+
+with test_tabs
+
+fn to_decide(tab: BrowserTab) -> Text { text_of(tab, ".agenda h3") }
+
+// The number and part of the repair that's on the table, and what's suggested for it.
+fn suggestion(tab: BrowserTab) -> Text { text_of(tab, ".case .place, .suggested .when") }
+
+fn suggestion_at(tab: BrowserTab, place_in_queue: Int) -> Text {
+  tab.click(css(".agenda li:nth-child({place_in_queue}) button"))
+  suggestion(tab)
+}
+
+test "a small raise brings back two repairs as one step, and lowering it again leaves them" {
+  set_time_limit(120s)
+
+  tab = open_tab("/")
+  tab.click("Follow all suggestions")
+  set_budget(tab, 2027, "301,000")
+  tab.click("Decide")
+  expect text_of(tab, ".minute")
+    == "The budget for 2027 is now £301,000. 2 deferred repairs came back."
+  expect to_decide(tab) == "2 to decide" and tab.count(css(".returned, .pin .halo")) == 0
+  expect suggestion_at(tab, 1) == "No. 154 · Choir | 2027"
+  expect suggestion_at(tab, 2) == "No. 87 · Nave | 2027"
+  expect [154, 87].all(number => tab.name_of(pin(number)).ends_with("Awaiting a verdict."))
+
+  tab.click("Undo")
+  expect tab.is_visible("Every defect has a verdict")
+  tab.click("Program")
+  expect tab.value("Budget for 2027") == "300000"
+
+  tab.click("Redo")
+  set_budget(tab, 2027, "300,000")
+  tab.click("Decide")
+  expect text_of(tab, ".minute") == "The budget for 2027 is now £300,000."
+  expect to_decide(tab) == "2 to decide"
+}
+
+test "a grant brings back 88 repairs, which outlast a reload and can then be planned" {
+  set_time_limit(120s)
+
+  tab = open_tab("/")
+  tab.click("Follow all suggestions")
+  set_budget(tab, 2027, "500,000")
+  expect tab.texts(css(".totals dd"))[..2] == ["52 of 200", "£679,219"]
+
+  tab.reload()
+  expect to_decide(tab) == "88 to decide" and suggestion(tab).starts_with("No. 78 ")
+  tab.click("Follow all suggestions")
+  tab.click("Program")
+  expect text_of(tab, "#sheet-2027 .sum strong") == "£499,950"
+  expect tab.texts(css(".totals dd"))[..2] == ["85 of 200", "£879,169"]
+}
+
+test "the first money brings back all that it could pay for, with the urgent repairs first" {
+  set_time_limit(120s)
+
+  tab = open_tab("/")
+  for year in 2027..=2031 { set_budget(tab, year, "0") }
+  tab.click("Decide")
+  tab.click("Follow all suggestions")
+  set_budget(tab, 2028, "20,000")
+  expect tab.texts(css(".totals dd"))[..2] == ["5 of 200", "£139,700"]
+
+  tab.click("Decide")
+  expect to_decide(tab) == "60 to decide" and tab.name_of(pin(112)).ends_with("Deferred.")
+  for at, number in [5, 171, 200] {
+    expect suggestion_at(tab, at + 1).starts_with("No. {number} ")
+  }
+
+  tab.click("Follow all suggestions")
+  tab.click("Program")
+  expect text_of(tab, "#sheet-2028 td:first-child") == "5 | 7"
+  expect text_of(tab, "#sheet-2028 .sum strong") == "£19,454"
+}
+
+test "a raise doesn't overrule a committee that deferred against the suggestion" {
+  set_time_limit(120s)
+
+  tab = open_tab("/")
+  put_off(tab, 89)
+  tab.click("Defer it anyway")
+  put_off(tab, 112)
+  set_budget(tab, 2028, "400,000")
+  tab.click("Decide")
+  expect text_of(tab, ".minute")
+    == "The budget for 2028 is now £400,000. No deferred repair came back."
+  expect to_decide(tab) == "165 to decide"
+}
+
+test "a saved plan loads as it was, though its budget was raised before that brought anything back" {
+  set_time_limit(120s)
+
+  tab = open_tab("/")
+  tab.click("Follow all suggestions")
+  raised = (tab.stored(:local, "plan") else panic("nothing was saved")).replace("300000", "500000")
+  tab.store(:local, "plan", raised)
+  tab.reload()
+  expect tab.is_visible("Every defect has a verdict")
+
+  // Repeating the budget changes nothing either.
+  set_budget(tab, 2027, "500,000")
+  expect tab.stored(:local, "plan") == raised and tab.is_disabled("Undo")
+}

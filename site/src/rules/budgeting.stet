@@ -1,0 +1,62 @@
+// Changing a year's budget, and the deferred repairs that a raise brings back.
+import ./advice { advice_for, price_in }
+import ./defect { Defect, are_numbered_apart }
+import ./plan { Plan }
+import ./queue { entries, is_in_queue }
+import ./years { Budget, Year }
+
+pub fn change_budget(survey: [Defect], edit plan: Plan, year: Year, pounds: Budget) {
+  proved require are_numbered_apart(survey)
+  claim every it: Year {
+    plan.budget(it) == if it == year { pounds } else { (old plan).budget(it) }
+  }
+
+  // A raise takes away the verdicts of just the deferred repairs whose suggestion it turns from
+  // Defer to a year. Every other verdict is as it was, down to the prices that a deferral keeps.
+  claim every defect in survey {
+    if pounds > (old plan).budget(year)
+        and is_put_away(survey, old plan, defect)
+        and advice_for(survey, old plan, defect).year() is none
+        and advice_for(survey, (old plan).with_budget(year, pounds), defect).year() is not none {
+      not plan.verdicts.has(defect.number)
+    } else {
+      plan.verdicts.get(defect.number) == (old plan).verdicts.get(defect.number)
+    }
+  }
+
+  // No repair's year changes, and no price or total.
+  claim every number: Int { plan.year_of(number) == (old plan).year_of(number) }
+  claim every it: Year { plan.cost_in(survey, it) == (old plan).cost_in(survey, it) }
+  claim every defect in survey {
+    every it: Year {
+      price_in(survey, plan, defect, it) == price_in(survey, old plan, defect, it)
+    }
+  }
+
+  // The committee is never asked again about a danger, or a repair that no year can pay for.
+  claim every defect in survey {
+    if is_in_queue(survey, plan, defect) and not is_in_queue(survey, old plan, defect) {
+      defect.urgency != :dangerous and any it: Year { plan.left_after(survey, defect, it) >= 0 }
+    }
+  }
+
+  changed = plan.with_budget(year, pounds)
+  returning = if pounds > plan.budget(year) { newly_suggested(survey, plan, changed) } else { [] }
+  plan = changed
+  for defect in returning { plan.reopen(defect.number) }
+}
+
+// It's deferred, and no scaffold has brought it back.
+spec fn is_put_away(survey: [Defect], plan: Plan, defect: Defect) -> Bool {
+  plan.year_of(defect.number) is none and not is_in_queue(survey, plan, defect)
+}
+
+// These are all found before any is reopened, since an urgent repair in the queue has money kept
+// for it, and would change the others' suggestions.
+fn newly_suggested(survey: [Defect], before: Plan, after: Plan) -> List<Defect> {
+  deferred = entries(survey, before).filter(it => it.status == :deferred).map(it => it.defect)
+  deferred.filter(
+    it => advice_for(survey, before, it).year() is none
+      and advice_for(survey, after, it).year() is not none
+  )
+}
