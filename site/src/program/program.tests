@@ -154,7 +154,7 @@ test "a budget can be changed, but not to something that isn't one" {
   }
 
   tab.click("Undo")
-  expect tab.value("Budget for 2028") == "170000"
+  expect tab.value("Budget for 2028") == "170,000"
 }
 
 test "a year is marked as over on both screens at a pound over its budget, and not before" {

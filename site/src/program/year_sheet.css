@@ -1,9 +1,7 @@
 .year-sheet { display: grid; grid-template-columns: minmax(0, 2fr) minmax(0, 3fr); gap: 12px 28px; align-items: start; padding-top: 14px; border-top: 2px solid var(--foreground) }
 
 header { display: flex; flex-wrap: wrap; grid-column: 1 / -1; align-items: center; gap: 6px 18px }
-h3 { margin: 0 auto 0 0; font-family: var(--font-heading); font-size: 1.8rem }
-label { display: flex; align-items: center; gap: 6px; color: var(--muted-foreground); font-weight: 400 }
-input { width: 7rem; text-align: end }
+h3 { order: -2; margin: 0 auto 0 0; font-family: var(--font-heading); font-size: 1.8rem }
 .balance {  text-align: end }
 .over { color: var(--danger-ink) }
 

@@ -9,6 +9,7 @@ import ../rules/years { Budget }
 import ../screens
 import ../survey
 import ../wording { pounds }
+import ./budget_field { BudgetField }
 
 pub view YearSheet(bill: Bill) {
   live budget: Budget = committee.plan.budget(bill.year)
@@ -16,15 +17,7 @@ pub view YearSheet(bill: Bill) {
   <section class="year-sheet" id="sheet-{bill.year}" aria-label="{bill.year}">
     <header>
       <h3>"{bill.year}"</h3>
-      <label>
-        "Budget £"
-        <input
-          aria-label="Budget for {bill.year}"
-          inputmode="numeric"
-          value={@budget}
-          on.change={committee.set_budget(bill.year, value)}
-        />
-      </label>
+      <BudgetField year={bill.year}/>
       <strong class="balance" class.over={bill.total > @budget}>
         {wording.balance(@budget, bill.total)}
       </strong>

@@ -1,7 +1,61 @@
-import test_tabs { BrowserTab, css, open_tab }
+import test_tabs { BrowserTab, css, open_tab, role }
 import ../helpers { pin, put_off, set_budget, text_of }
 
-with test_tabs
+test read_budget {
+  "£500,000"             => 500_000
+  " £ 500000 "           => 500_000
+  "0"                    => 0
+  "£999,999,999"         => 999_999_999
+  "£1,000,000,000"       => none
+  "99999999999999999999" => none
+  "£-5"                  => none
+  "£"                    => none
+  "££5"                  => none
+  "5£"                   => none
+  "£12.50"               => none
+  "500,00"               => none
+  ",500"                 => none
+}
+
+test "every budget reads back, with or without its £ and its commas" (budget: Budget) {
+  for typed in ["{budget}", "£{budget}", budget.with_commas(), "£{budget.with_commas()}"] {
+    expect read_budget(typed) == budget
+  }
+}
+
+test "a budget is shown with commas, however it was typed" with test_tabs {
+  tab = open_tab("/")
+  for typed in ["£1234567", "1234567", "£1,234,567"] {
+    set_budget(tab, 2031, typed)
+    expect tab.value("Budget for 2031") == "1,234,567"
+    expect text_of(tab, "#sheet-2031 .balance") == "£1,234,567 left"
+  }
+}
+
+test "a refusal says what's wanted, and the mistake stays only until the field is left"
+    with test_tabs {
+  mistake = each("lots", "", "-5", "£12.50", "1000000000")
+  refusal: List<Text> = ["A budget has to be whole pounds from £0 to £999,999,999."]
+  tab = open_tab("/")
+  set_budget(tab, 2028, mistake)
+  expect tab.texts(css("#sheet-2028 [role=alert]")) == refusal
+  expect tab.value("Budget for 2028") == mistake
+
+  tab.press("tab")
+  expect tab.texts(role(:alert)) == refusal
+  expect tab.value("Budget for 2028") == "170,000" and tab.is_disabled("Undo")
+
+  set_budget(tab, 2028, "170000")
+  expect tab.count(role(:alert)) == 0
+}
+
+test "a refused budget doesn't hide one that another tab sets" with test_tabs {
+  first = open_tab("/")
+  second = open_tab("/")
+  set_budget(first, 2028, "lots")
+  set_budget(second, 2028, "5000")
+  expect first.value("Budget for 2028") == "5,000" and first.count(role(:alert)) == 0
+}
 
 fn to_decide(tab: BrowserTab) -> Text { text_of(tab, ".agenda h3") }
 
@@ -13,7 +67,8 @@ fn suggestion_at(tab: BrowserTab, place_in_queue: Int) -> Text {
   suggestion(tab)
 }
 
-test "a small raise brings back two repairs as one step, and lowering it again leaves them" {
+test "a small raise brings back two repairs as one step, and lowering it again leaves them"
+    with test_tabs {
   set_time_limit(120s)
 
   tab = open_tab("/")
@@ -30,7 +85,7 @@ test "a small raise brings back two repairs as one step, and lowering it again l
   tab.click("Undo")
   expect tab.is_visible("Every defect has a verdict")
   tab.click("Program")
-  expect tab.value("Budget for 2027") == "300000"
+  expect tab.value("Budget for 2027") == "300,000"
 
   tab.click("Redo")
   set_budget(tab, 2027, "300,000")
@@ -39,12 +94,13 @@ test "a small raise brings back two repairs as one step, and lowering it again l
   expect to_decide(tab) == "2 to decide"
 }
 
-test "a grant brings back 88 repairs, which outlast a reload and can then be planned" {
+test "a grant brings back 88 repairs, which outlast a reload and can then be planned"
+    with test_tabs {
   set_time_limit(120s)
 
   tab = open_tab("/")
   tab.click("Follow all suggestions")
-  set_budget(tab, 2027, "500,000")
+  set_budget(tab, 2027, "£500,000")
   expect tab.texts(css(".totals dd"))[..2] == ["52 of 200", "£679,219"]
 
   tab.reload()
@@ -55,7 +111,8 @@ test "a grant brings back 88 repairs, which outlast a reload and can then be pla
   expect tab.texts(css(".totals dd"))[..2] == ["85 of 200", "£879,169"]
 }
 
-test "the first money brings back all that it could pay for, with the urgent repairs first" {
+test "the first money brings back all that it could pay for, with the urgent repairs first"
+    with test_tabs {
   set_time_limit(120s)
 
   tab = open_tab("/")
@@ -77,7 +134,7 @@ test "the first money brings back all that it could pay for, with the urgent rep
   expect text_of(tab, "#sheet-2028 .sum strong") == "£19,454"
 }
 
-test "a raise doesn't overrule a committee that deferred against the suggestion" {
+test "a raise doesn't overrule a committee that deferred against the suggestion" with test_tabs {
   set_time_limit(120s)
 
   tab = open_tab("/")
@@ -91,7 +148,8 @@ test "a raise doesn't overrule a committee that deferred against the suggestion"
   expect to_decide(tab) == "165 to decide"
 }
 
-test "a saved plan loads as it was, though its budget was raised before that brought anything back" {
+test "a saved plan loads as it was, though its budget was raised before that brought anything back"
+    with test_tabs {
   set_time_limit(120s)
 
   tab = open_tab("/")
