@@ -33,6 +33,12 @@ pub live can_redo = @history.can_redo()
 // Says what the last change did. It's empty until there's been one.
 pub var minute = ""
 
+// `returned` has the numbers of the repairs that it brought back, in the queue's order.
+pub data Raise { year: Year, returned: List<Int> }
+
+// It's none unless the last change raised a budget.
+pub var last_raise: Raise? = none
+
 // The number of a repair that has been taken out of turn.
 var picked: Int? = none
 
@@ -119,7 +125,9 @@ pub fn set_budget(year: Year, budget: Budget) {
   change(it => change_budget(survey.defects, edit it, year, budget))
   @minute = "The budget for {year} is now {wording.pounds(budget)}."
   if is_raise {
-    @minute += " {wording.came_back(queue.opened_since(before, @entries).size)}"
+    returned = queue.opened_since(before, @entries).map(entry => entry.defect.number)
+    @minute += " {wording.came_back(returned.size)}"
+    @last_raise = Raise { year, returned }
   }
 }
 
@@ -147,7 +155,10 @@ fn clear_plan() {
 fn change(make_change: pure fn(edit Plan)) {
   before = copy @plan
   @saved.change(make_change)
-  if @plan != before { @history.record(before) }
+  if @plan != before {
+    @history.record(before)
+    @last_raise = none
+  }
 }
 
 pub fn undo() {
@@ -164,12 +175,12 @@ pub fn redo() {
 fn restore(restored: Plan, minute: Str) {
   changed = @plan.changed_in(restored, survey.defects)
   @saved.set(restored)
-  @minute = minute
+  (@minute, @last_raise) = (minute, none)
   if changed is [only] { pick(only.number) } else { @picked = none }
 }
 
 // Undo would otherwise erase what was done in the other tab.
 fn forget_history() {
   @history.clear()
-  @minute = "The plan was changed in another tab."
+  (@minute, @last_raise) = ("The plan was changed in another tab.", none)
 }

@@ -1,6 +1,8 @@
-// The field in which a year's budget is typed.
+// The field in which a year's budget is typed, and what came of typing it.
 import ../committee
 import ../rules/years { Budget, Year }
+import ../screens
+import ../wording
 
 pub view BudgetField(year: Year) {
   live budget = committee.plan.budget(year)
@@ -33,10 +35,21 @@ pub view BudgetField(year: Year) {
       on.blur={@mistake = none}
     />
   </label>
-  if @is_refused {
-    <p class="notice refusal" role="alert">
-      "A budget has to be whole pounds from £0 to £999,999,999."
-    </p>
+  <div class="notice" role="status">
+    if @is_refused {
+      <p class="refusal" role="alert">"A budget has to be whole pounds from £0 to £999,999,999."</p>
+    } else if committee.last_raise is some(raise) and raise.year == year {
+      <Returns numbers={raise.returned}/>
+    }
+  </div>
+}
+
+view Returns(numbers: List<Int>) {
+  <p>{wording.came_back(numbers.size)}</p>
+  if numbers.first() is some(first) {
+    <button class="primary small" on.click={screens.take_up(first)}>
+      if numbers.size == 1 { "Decide it" } else { "Decide them" }
+    </button>
   }
 }
 

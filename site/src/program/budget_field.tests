@@ -57,6 +57,8 @@ test "a refused budget doesn't hide one that another tab sets" with test_tabs {
   expect first.value("Budget for 2028") == "5,000" and first.count(role(:alert)) == 0
 }
 
+fn notices(tab: BrowserTab) -> Text { text_of(tab, ".notice p") }
+
 fn to_decide(tab: BrowserTab) -> Text { text_of(tab, ".agenda h3") }
 
 // The number and part of the repair that's on the table, and what's suggested for it.
@@ -101,6 +103,7 @@ test "a grant brings back 88 repairs, which outlast a reload and can then be pla
   tab = open_tab("/")
   tab.click("Follow all suggestions")
   set_budget(tab, 2027, "£500,000")
+  expect notices(tab) == "88 deferred repairs came back."
   expect tab.texts(css(".totals dd"))[..2] == ["52 of 200", "£679,219"]
 
   tab.reload()
@@ -142,6 +145,7 @@ test "a raise doesn't overrule a committee that deferred against the suggestion"
   tab.click("Defer it anyway")
   put_off(tab, 112)
   set_budget(tab, 2028, "400,000")
+  expect text_of(tab, "#sheet-2028 .notice > *") == "No deferred repair came back."
   tab.click("Decide")
   expect text_of(tab, ".minute")
     == "The budget for 2028 is now £400,000. No deferred repair came back."
@@ -162,4 +166,45 @@ test "a saved plan loads as it was, though its budget was raised before that bro
   // Repeating the budget changes nothing either.
   set_budget(tab, 2027, "500,000")
   expect tab.stored(:local, "plan") == raised and tab.is_disabled("Undo")
+}
+
+test "a raise is reported by its field, with a way to the first repair that came back"
+    with test_tabs {
+  set_time_limit(120s)
+
+  // Another repair is left on the table.
+  tab = open_tab("/")
+  tab.click("Follow all suggestions")
+  put_off(tab, 112)
+  tab.click("Undo")
+  set_budget(tab, 2027, "301,000")
+  tab.press("tab")
+  expect text_of(tab, "#sheet-2027 .notice > *") == "2 deferred repairs came back. | Decide them"
+  expect notices(tab) == "2 deferred repairs came back."
+
+  tab.click("Decide them")
+  expect suggestion(tab) == "No. 154 · Choir | 2027" and tab.is_focused(css("#case"))
+  tab.press("s")
+  expect suggestion(tab).starts_with("No. 87 ")
+}
+
+test "a raise is reported only until the plan changes again" with test_tabs {
+  set_time_limit(120s)
+
+  next = each("undo", "lower", "verdict", "another tab")
+  tab = open_tab("/")
+  set_budget(tab, 2029, "80,000")
+  expect notices(tab) == "No deferred repair came back."
+  match next {
+    "undo" => tab.click("Undo")
+    "lower" => set_budget(tab, 2029, "75,000")
+    "verdict" => {
+      tab.click("Decide")
+      tab.press("1")
+      tab.click("Program")
+    }
+    else => open_tab("/").press("1")
+  }
+
+  expect notices(tab) == ""
 }
