@@ -31,11 +31,8 @@ view Item(entry: Entry) {
     <button class="plain" aria-current={is_current} on.click={committee.pick(defect.number)}>
       <Symbol urgency={defect.urgency} status={entry.status}/>
       <span class="title">{defect.title}</span>
-      if entry.status is :returned(year) {
-        <small class="returned">"Cheap in {year}"</small>
-      } else {
-        <small>"{defect.part.label}, {defect.height} m"</small>
-      }
+      <small class="where">"No. {defect.number} · {defect.part.label}, {defect.height} m"</small>
+      if entry.status is :returned(year) { <small class="returned">"Cheap in {year}"</small> }
     </button>
   </li>
 }
