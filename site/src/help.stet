@@ -28,6 +28,7 @@ pub view Help(on.close) {
           "A deferred repair comes back when new scaffold leaves it a quarter or less of its own to "
           "pay for. Some were deferred by the last committee, and come back in the same way."
         </p>
+        <h3>"More money"</h3>
         <p>
           "Raising a budget brings back each deferred repair whose suggestion it turns from Defer to "
           "a year. Money that's freed by changing a verdict brings nothing back."
