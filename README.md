@@ -31,7 +31,8 @@ one. The page says how many came back, and one Undo takes back the raise and its
 
 - Each is judged by itself, with only the budget changed, so the money may not cover them all.
 - A repair that's already suggested a year stays deferred, as a danger always does.
-- Lowering or repeating a budget changes no verdict.
+- Lowering or repeating a budget changes no verdict. Undo and Redo restore a plan just as it was,
+  even if that raises a budget.
 - Money that's freed by changing a verdict brings nothing back. A repair that it would pay for is
   then suggested a year already, so a later raise leaves it deferred too. Pick it by hand.
 
@@ -65,6 +66,11 @@ levels one by one as the brief does, and which the page never runs.
   price that its deferral keeps, and the first such year is named. The price that's kept starts as
   the quote at the deferral. A verdict only raises it if the repair had become dearer than that, as
   it does when scaffold comes down, and then only to what it cost just before that verdict.
+- **A raise brings back exactly** the deferred repairs outside the queue whose suggestion it turns
+  from Defer to a year. They're left with no verdict, none is a danger, and some year can pay for
+  each. Every other verdict is untouched, as all are if a budget is lowered or repeated. That the
+  page applies this rule to the budget that was typed, and counts the returns, is only tested.
+- **Changing a budget** changes no other budget, no repair's year, no price and no year's total.
 - **The list of repairs at risk** has just the dangerous ones that aren't planned for 2027, and the
   urgent ones that aren't by 2028.
 - **The page asks first.** No button or key gives a danger a later year or defers it, and Start over
@@ -78,8 +84,8 @@ levels one by one as the brief does, and which the page never runs.
   it is only tested.
 - They're about calls that return. A sum that overflowed, or an index out of range, is checked at
   run time and stops that step.
-- The proofs about quotes being kept, repairs returning and following all suggestions need each
-  defect to have its own number. That's proved of this survey.
+- The proofs about quotes being kept, repairs returning, budgets changing and following all
+  suggestions need each defect to have its own number. That's proved of this survey.
 - They take each year's budget, each rate of worsening and each urgency's due year as the code has
   them. Tests pin those. The proof that the page asks first also relies on Stet's experimental model
   of a page.
@@ -102,6 +108,9 @@ storage as `plan.unread`. A bad row in the survey stops the build.
 - that the download has each planned repair once and adds up to the bills, on generated plans
 - all that the page shows and does, including the drawing, saving and Undo. Page tests compare its
   figures with answers worked out by hand.
+- that every budget can be typed with or without its £ and commas, on generated budgets
+- that a search finds just the rows that show its word, for each word of the part, urgency,
+  worsening and verdict columns
 - that the printed program has all its figures, within the width of A4
 
 Where the printed pages break has no test. To check the rest, run `stet prove --thorough` and
@@ -139,5 +148,5 @@ survey.csv. The page has no way to enter another survey, since the drawing is of
 
 It uses Stet's look, data tables, zoomable, undo, tabs, dialogs, tooltips, shortcuts and icons. It
 leaves out toasts: verdicts come quickly, and their notices would pile up over the queue, so one line
-above the drawing reports the latest. The queue is a plain list and not a data table, since its order
-is one of the rules.
+above the drawing reports the latest, and what came of a budget is said beside its field. The queue
+is a plain list and not a data table, since its order is one of the rules.

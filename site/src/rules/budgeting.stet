@@ -1,9 +1,11 @@
 // Changing a year's budget, and the deferred repairs that a raise brings back.
 import ./advice { advice_for, price_in }
 import ./defect { Defect, are_numbered_apart }
-import ./plan { Plan }
+import ./plan { Plan, same_jobs, same_others }
 import ./queue { entries, is_in_queue }
 import ./years { Budget, Year }
+
+part proofs/budgeting
 
 pub fn change_budget(survey: [Defect], edit plan: Plan, year: Year, pounds: Budget) {
   proved require are_numbered_apart(survey)
@@ -40,10 +42,30 @@ pub fn change_budget(survey: [Defect], edit plan: Plan, year: Year, pounds: Budg
     }
   }
 
-  changed = plan.with_budget(year, pounds)
-  returning = if pounds > plan.budget(year) { newly_suggested(survey, plan, changed) } else { [] }
-  plan = changed
-  for defect in returning { plan.reopen(defect.number) }
+  start = copy plan
+  plan = start.with_budget(year, pounds)
+  returning = if pounds > start.budget(year) { newly_suggested(survey, start, plan) } else { [] }
+  spec changed = plan
+  reopen_all(edit plan, returning)
+
+  prove every it in returning { survey.has(it) and start.year_of(it.number) is none }
+  prove every it in survey {
+    returning.any(other => other.number == it.number) == returning.has(it)
+  }
+
+  prove every number: Int { plan.year_of(number) == start.year_of(number) }
+  proof same_years_same_prices(survey, start, plan)
+  proof same_years_same_prices(survey, changed, plan)
+}
+
+fn reopen_all(edit plan: Plan, repairs: [Defect]) {
+  claim plan.budgets == (old plan).budgets
+  claim every number: Int {
+    plan.verdicts.get(number)
+      == if repairs.any(it => it.number == number) { none } else { (old plan).verdicts.get(number) }
+  }
+
+  for defect in repairs { plan.reopen(defect.number) }
 }
 
 // It's deferred, and no scaffold has brought it back.
@@ -54,6 +76,14 @@ spec fn is_put_away(survey: [Defect], plan: Plan, defect: Defect) -> Bool {
 // These are all found before any is reopened, since an urgent repair in the queue has money kept
 // for it, and would change the others' suggestions.
 fn newly_suggested(survey: [Defect], before: Plan, after: Plan) -> List<Defect> {
+  claim every it in result { survey.has(it) }
+  claim every it in survey {
+    result.has(it)
+      == (is_put_away(survey, before, it)
+        and advice_for(survey, before, it).year() is none
+        and advice_for(survey, after, it).year() is not none)
+  }
+
   deferred = entries(survey, before).filter(it => it.status == :deferred).map(it => it.defect)
   deferred.filter(
     it => advice_for(survey, before, it).year() is none

@@ -1,0 +1,20 @@
+// Why taking away a deferral changes no price, and no other repair's place in or out of the queue.
+part of budgeting
+
+proof fn same_years_same_prices(survey: [Defect], before: Plan, after: Plan) {
+  require every it in survey { after.year_of(it.number) == before.year_of(it.number) }
+
+  claim every year: Year {
+    identical(after.jobs_in(survey, year), before.jobs_in(survey, year))
+  } by {
+    same_jobs(survey, before, after, year)
+  }
+
+  claim every defect in survey {
+    every year: Year {
+      identical(after.others_in(survey, defect, year), before.others_in(survey, defect, year))
+    }
+  } by {
+    same_others(survey, before, after, defect, year)
+  }
+}
