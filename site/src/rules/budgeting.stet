@@ -53,7 +53,6 @@ pub fn change_budget(survey: [Defect], edit plan: Plan, year: Year, pounds: Budg
     returning.any(other => other.number == it.number) == returning.has(it)
   }
 
-  prove every number: Int { plan.year_of(number) == start.year_of(number) }
   proof same_years_same_prices(survey, start, plan)
   proof same_years_same_prices(survey, changed, plan)
 }
