@@ -35,6 +35,37 @@ one. The page says how many came back, and one Undo takes back the raise and its
   even if that raises a budget.
 - Money that's freed by changing a verdict brings nothing back. A repair that it would pay for is
   then suggested a year already, so a later raise leaves it deferred too. Pick it by hand.
+- A raise counts even if it only takes back a lowering.
+
+### Keeping the survey up to date
+
+- **Add a defect** from Decide or Register. It takes the next number, from 201 to 300, awaits a
+  verdict, and goes on the table. Any after No. 300 is refused.
+- **Amend** the repair that's on the table. Anything but its number can change.
+- **Strike out** the repair that's on the table. It loses its verdict, leaves the queue, drawing,
+  counts, program and download, and has no money kept for it. It keeps its number and its row in the
+  register, where **Restore** puts it on the table to await a verdict.
+
+A defect needs a title of 1 to 80 characters once trimmed, a part, an urgency and a worsening, and
+may have a remedy of up to 200. Its place is in whole meters: from and to within 0 to 120, with from
+less than to, and a height of 0 to 64. Its estimate is £0 to £9,999,999 at 2027's prices, typed as a
+budget is. The form draws its pin and scaffold, but **nothing checks that the place is on stonework,
+or in the part that's named.** Pins at the same spot can each be picked.
+
+- A planned repair keeps its year at the new price, even if that overspends. But if its urgency
+  rises, and its year is late for the new urgency, it awaits a verdict again. Either way, the form
+  says beforehand exactly what that year will cost.
+- A deferred repair, returned or not, awaits a verdict afresh if its urgency rises, its estimate
+  falls, or the bays or levels of scaffold that it needs change. Otherwise its deferral stands.
+- Scaffold that an amendment adds brings deferred repairs back as a verdict's does, and scaffold
+  that's no longer needed comes down. Money that's freed brings nothing back.
+- Striking out a danger, or lowering its urgency, asks first.
+- No change to a defect changes another repair's year or a budget, and no two share a number.
+
+Program lists the "Changes since the survey" by number, each defect once: as struck out, else added,
+else amended, with what differs. The register marks those that are added or amended. One that's
+amended back to what was surveyed is no longer amended. Each change, with its returns, is one step of
+Undo and is saved with the plan. Start over restores the original survey.
 
 ## The rules, and how they're checked
 
