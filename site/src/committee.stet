@@ -20,9 +20,10 @@ pub live plan = @saved.value
 pub live is_plan_lost = @saved.is_unreadable and @saved.found is none
 
 pub live is_untouched = @plan == survey.opening_plan
-pub live bills = @plan.bills(survey.defects)
-pub live totals = Totals(survey.defects, @plan)
-pub live entries = queue.entries(survey.defects, @plan)
+pub live defects = survey.revised_by(@plan)
+pub live bills = @plan.bills(@defects)
+pub live totals = Totals(@defects, @plan)
+pub live entries = queue.entries(@defects, @plan)
 pub live open = open_entries(@entries)
 
 var history = undo.History<Plan>.new(max_steps: 300)
@@ -49,7 +50,7 @@ pub live current: Entry? = if @picked is some(number) {
   @open.first()
 }
 
-pub live suggestion: Advice? = @current.map(it => advice_for(survey.defects, @plan, it.defect))
+pub live suggestion: Advice? = @current.map(it => advice_for(@defects, @plan, it.defect))
 
 var chosen_year: Year = first_year
 
@@ -89,10 +90,10 @@ fn confirm_delay(defect: Defect, year: Year?) -> Bool {
 }
 
 fn schedule(defect: Defect, year: Year) {
-  quote = @plan.quote(survey.defects, defect, year)
+  quote = @plan.quote(@defects, defect, year)
   before = copy @entries
   is_repeated = @plan.year_of(defect.number) == year
-  change(it => it.give_year(survey.defects, defect.number, year))
+  change(it => it.give_year(survey.revised_by(it), defect.number, year))
   @minute = if is_repeated {
     "No. {defect.number} stays in {year}."
   } else {
@@ -103,7 +104,7 @@ fn schedule(defect: Defect, year: Year) {
 }
 
 fn defer(defect: Defect) {
-  change(it => it.defer(survey.defects, defect))
+  change(it => it.defer(survey.revised_by(it), defect))
   @minute = "No. {defect.number} is deferred."
 }
 
@@ -114,7 +115,7 @@ pub fn reopen(defect: Defect) {
 }
 
 pub fn follow_advice() {
-  change(it => advice.follow_advice(survey.defects, edit it))
+  change(it => advice.follow_advice(survey.revised_by(it), edit it))
   @minute = "The suggestions were followed for the rest of the queue. One Undo takes them all back."
   @picked = none
 }
@@ -122,7 +123,7 @@ pub fn follow_advice() {
 pub fn set_budget(year: Year, budget: Budget) {
   is_raise = budget > @plan.budget(year)
   before = copy @entries
-  change(it => change_budget(survey.defects, edit it, year, budget))
+  change(it => change_budget(survey.revised_by(it), edit it, year, budget))
   @minute = "The budget for {year} is now {wording.pounds(budget)}."
   if is_raise {
     returned = queue.opened_since(before, @entries).map(entry => entry.defect.number)
@@ -173,7 +174,7 @@ pub fn redo() {
 
 // If just one verdict differs, its repair goes on the table, so that the change can be seen.
 fn restore(restored: Plan, minute: Str) {
-  changed = @plan.changed_in(restored, survey.defects)
+  changed = @plan.changed_in(restored, @defects)
   @saved.set(restored)
   (@minute, @last_raise) = (minute, none)
   if changed is [only] { pick(only.number) } else { @picked = none }

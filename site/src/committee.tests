@@ -223,6 +223,36 @@ test "a plan that an earlier version saved is still read" {
   expect tab.name_of(pin(111)).ends_with("Cheap now, in 2027.")
 }
 
+// It has No. 110 lowered to 8 m, a finial added beside it, and Nos. 1 and 2 struck out.
+const revised_plan = `{"verdicts":[[110,{"scheduled":2027}],[201,{"scheduled":2027}]],`
+  + `"budgets":[30000,0,0,0,0],"revisions":{"amended":[[110,{"number":110,"part":"south_transept",`
+  + `"title":"Cross","remedy":"","from":62,"to":68,"height":8,"urgency":"dangerous",`
+  + `"worsening":"rapid","estimate":12400}]],"added":[{"number":201,"part":"nave","title":"Finial",`
+  + `"remedy":"","from":63,"to":66,"height":4,"urgency":"urgent","worsening":"slow",`
+  + `"estimate":2000}],"struck_out":[1,2]}}`
+
+test "a plan is priced for the survey that was saved with it" {
+  tab = open_tab("/")
+  tab.store(:local, "plan", revised_plan)
+  tab.reload()
+  expect spent_in(tab, 2027) == "2 jobs, £17,000" and text_of(tab, ".agenda h3") == "197 to decide"
+  expect text_of(tab, ".minute strong") == "199 defects, and money for a few."
+}
+
+test "a saved survey isn't read if two defects share a number, or one is out of bounds" {
+  (good, bad) = each(
+    (`"number":201`, `"number":200`),
+    (`"number":110`, `"number":111`),
+    (`"title":"Finial"`, `"title":""`),
+    (`"to":66`, `"to":63`),
+    (`"estimate":2000`, `"estimate":10000000`),
+  )
+  tab = open_tab("/")
+  tab.store(:local, "plan", revised_plan.replace(good, bad))
+  tab.reload()
+  expect text_of(tab, ".minute") == "Your saved plan couldn't be read, so this is a fresh one."
+}
+
 test "a saved plan that has been damaged gives way to a fresh one, and the page says so" {
   tab = open_tab("/")
   tab.store(:local, "plan", `{"verdicts":[[110,{"scheduled":1999}]],"budgets":[1]}`)

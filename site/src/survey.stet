@@ -13,6 +13,9 @@ fn read_survey() -> List<Defect> {
   csv.decode<Defect>(text, ',') catch e { panic("survey.csv can't be read: {e}") }
 }
 
+// The defects with the committee's changes, and without those that it has struck out.
+pub fn revised_by(plan: Plan) -> List<Defect> { plan.revisions.survey(defects) }
+
 // The plan that the committee inherits. Its predecessors deferred the lesser repairs whose scaffold
 // would have cost more than four times the work.
 pub const opening_plan: Plan = inherited_plan()

@@ -4,13 +4,12 @@ import ../rules/advice { Advice }
 import ../rules/defect { Defect }
 import ../rules/queue { Entry }
 import ../rules/quote { Quote }
-import ../survey
 import ../wording { pounds }
 import ./presses { ignore_held_enter, is_single }
 
 pub view Case(entry: Entry, advice: Advice) {
   live defect = entry.defect
-  live quotes = committee.plan.quotes(survey.defects, @defect)
+  live quotes = committee.plan.quotes(committee.defects, @defect)
   live dearest = @quotes.map(quote => quote.total).max() else 0
 
   <article class="case" id="case" tabindex="-1" aria-label="On the table">

@@ -70,7 +70,10 @@ view Sheet() {
 }
 
 view Welcome() {
-  <strong>"Two hundred defects, and money for a few."</strong>
+  count = committee.defects.size
+  defects = if count == 200 { "Two hundred defects" } else { count.with_noun("defect", "defects") }
+
+  <strong>"{defects}, and money for a few."</strong>
   " Give each a year, or defer it. Once one job has paid for a scaffold, its neighbors can use it "
   "for nothing that year."
 }

@@ -5,9 +5,9 @@ import ../committee
 import ../drawing/elevation { Elevation }
 import ../rules/bill { Bill, Line }
 import ../rules/defect { Urgency }
+import ../rules/revisions { last_number }
 import ../rules/years { Budget }
 import ../screens
-import ../survey
 import ../wording { pounds }
 import ./budget_field { BudgetField }
 
@@ -84,7 +84,7 @@ fn job_for(line: Line) -> Job {
 
 view Jobs(bill: Bill) {
   // A year's jobs are all on one page, so that they can be seen to add up.
-  var query = Query { page_size: survey.defects.size }
+  var query = Query { page_size: last_number }
 
   live columns = [
     data_table.column("number", "No."),

@@ -1,5 +1,6 @@
-// A defect as the surveyor recorded it, and what follows from that alone.
+// A defect as the survey records it, and what follows from that alone.
 import csv
+import json { Json }
 import ./costs { work_of }
 import ./scaffold { Reach, bay_count, bay_meters, level_meters, top_level }
 import ./years { Year, first_year, last_year }
@@ -38,13 +39,17 @@ pub table Part   | label: Str {
 pub type Along = Int where 0 <= it <= bay_count * bay_meters
 pub type Height = Int where 0 <= it <= top_level * level_meters
 
-pub type Estimate = Int where it >= 0
+// It's in pounds, at the first year's prices.
+pub type Estimate = Int where 0 <= it <= 9_999_999
+
+pub type Title = Text where 1 <= it.char_count() <= 80
+pub type Remedy = Text where it.char_count() <= 200
 
 pub data Defect {
   key number: Int,
   part: Part,
-  title: Text,
-  remedy: Text,
+  title: Title,
+  remedy: Remedy,
   from: Along,
   to: Along,
   height: Height,
@@ -54,6 +59,7 @@ pub data Defect {
 } where from < to
 
 pub Defect is csv.Csv
+pub Defect is Json
 
 // A verdict is kept under its defect's number, so no two in a survey may share one.
 pub spec fn are_numbered_apart(survey: [Defect]) -> Bool {

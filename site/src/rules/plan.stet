@@ -1,4 +1,5 @@
-// The committee's verdicts and budgets. This is all that's saved, and the rest is worked out.
+// The committee's verdicts, its budgets and its changes to the survey. This is all that's saved,
+// and the rest is worked out.
 import json { Json }
 import ./bill { Bill }
 import ./costs {
@@ -7,6 +8,7 @@ import ./costs {
 import ./defect { Defect, are_numbered_apart }
 import ./queue { is_in_queue, is_newly_cheap }
 import ./quote { Quote }
+import ./revisions { Revisions }
 import ./scaffold { Scaffold }
 import ./years { Budget, Budgets, ByYear, Year, first_year, year_count, years }
 
@@ -20,7 +22,12 @@ pub Verdict is Json
 
 // The verdicts are by the defect's number, so a repair can't be in two years. Only this file can
 // write them, so app.stet's claims about its functions cover every way to give one.
-pub type Plan { pub readonly verdicts: Map<Int, Verdict> = Map(), pub budgets: Budgets }
+pub type Plan {
+  pub readonly verdicts: Map<Int, Verdict> = Map(),
+  pub budgets: Budgets,
+  pub revisions: Revisions = Revisions(),
+}
+
 pub Plan is Json
 
 pub fn Plan.new(budgets: Budgets) -> Plan { Plan { budgets } }
