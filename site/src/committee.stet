@@ -7,6 +7,7 @@ import ./rules/budgeting { change_budget }
 import ./rules/defect { Defect }
 import ./rules/plan { Plan }
 import ./rules/queue { Entry, open_entries }
+import ./rules/revising
 import ./rules/totals { Totals }
 import ./rules/years { Budget, Year, first_year }
 import ./survey
@@ -44,11 +45,8 @@ pub var last_raise: Raise? = none
 var picked: Int? = none
 
 // The repair that's on the table. It's none once the queue is empty.
-pub live current: Entry? = if @picked is some(number) {
-  @entries.first_where(entry => entry.defect.number == number)
-} else {
-  @open.first()
-}
+pub live current: Entry? =
+  @entries.first_where(it => it.defect.number == @picked) else @open.first()
 
 pub live suggestion: Advice? = @current.map(it => advice_for(@defects, @plan, it.defect))
 
@@ -63,17 +61,24 @@ pub fn show_year(year: Year) { (@chosen_year, @previewed_year) = (year, none) }
 
 pub fn preview(year: Year?) { @previewed_year = year }
 
+// It's none if the defect is struck out, or its addition has been undone.
+pub fn find(number: Int) -> Defect? { @defects.first_where(it => it.number == number) }
+
 pub fn pick(number: Int) {
   @picked = number
   if @current?.status is some(:scheduled(year) | :returned(year)) { show_year(year) }
 }
 
 // Gives the repair a year, or defers it if that's none.
-pub action decide(defect: Defect, year: Year?) {
+pub action decide(shown: Defect, year: Year?) {
   skip if running
 
+  var defect = copy shown
   if defect.is_dangerous() and year != first_year {
     if not await confirm_delay(defect, year) { return }
+
+    // Another tab may have changed the survey while the question was open.
+    defect = find(shown.number) else return
   }
 
   if year is some(chosen) { schedule(defect, chosen) } else { defer(defect) }
@@ -132,10 +137,42 @@ pub fn set_budget(year: Year, budget: Budget) {
   }
 }
 
+pub action strike_out(defect: Defect) {
+  skip if running
+
+  if defect.is_dangerous() {
+    if not await confirm_strike(defect) { return }
+    if find(defect.number) is none { return }
+  }
+
+  strike(defect)
+}
+
+fn confirm_strike(defect: Defect) -> Bool {
+  await dialog.confirm(
+    "Strike out a dangerous defect?",
+    detail: "No. {defect.number}, {defect.title}, could hurt someone. Once it's struck out, no money is kept for it.",
+    accept: "Strike it out",
+    is_destructive: true,
+  )
+}
+
+fn strike(defect: Defect) {
+  change(it => revising.strike_out(edit it, defect.number))
+  @minute = "No. {defect.number} is struck out. It can be restored from the register."
+  @picked = none
+}
+
+pub fn restore_defect(number: Int) {
+  change(it => revising.restore(edit it, number))
+  @minute = "No. {number} is restored, and awaits a verdict."
+}
+
 pub action start_over() {
   skip if running
 
-  detail = "Every verdict and budget goes back to how the survey left it."
+  detail = "Every verdict and budget goes back to how the survey left it. The original survey is "
+    + "restored too, which takes back every defect that was added, amended or struck out."
   if await dialog.confirm(
     "Start over?",
     detail: detail,
@@ -172,12 +209,19 @@ pub fn redo() {
   if @history.redo(edit later) { restore(later, "The change was made again.") }
 }
 
-// If just one verdict differs, its repair goes on the table, so that the change can be seen.
+// If just one defect differs, or else just one verdict, its repair goes on the table, so that the
+// change can be seen.
 fn restore(restored: Plan, minute: Str) {
-  changed = @plan.changed_in(restored, @defects)
+  revised = revising.differing(@defects, survey.revised_by(restored))
+  changed = if revised.is_empty() {
+    @plan.changed_in(restored, @defects).map(it => it.number)
+  } else {
+    revised
+  }
+
   @saved.set(restored)
   (@minute, @last_raise) = (minute, none)
-  if changed is [only] { pick(only.number) } else { @picked = none }
+  if changed is [only] { pick(only) } else { @picked = none }
 }
 
 // Undo would otherwise erase what was done in the other tab.

@@ -1,9 +1,7 @@
-import test_tabs { BrowserTab, css, open_tab, wait }
-import ./helpers { give_year, on_table, pin, put_off, text_of }
+import test_tabs { css, open_tab, wait }
+import ./helpers { give_year, on_table, pin, put_off, spent_in, text_of }
 
 with test_tabs
-
-fn spent_in(tab: BrowserTab, year: Int) -> Text { text_of(tab, "#year-{year} .spent") }
 
 test "new scaffold brings back the deferred repairs beside it, straight after the dangers" {
   tab = open_tab("/")

@@ -6,13 +6,23 @@
 //   £34,000, and rises by a tenth each year.
 // - 130, the bell frame, is urgent. It needs 11 levels of those bays, at £12,100 a bay. The work is
 //   £17,500, and rises by a quarter each year.
-import test_tabs { BrowserTab, css }
+import test_tabs { BrowserTab, css, wait }
 
 pub fn pin(number: Int) -> Text { css(".pin[data-number='{number}']") }
 
 pub fn text_of(tab: BrowserTab, selector: Str) -> Text { tab.texts(css(selector)).join(" | ") }
 
 pub fn on_table(tab: BrowserTab) -> Text { text_of(tab, ".case h2") }
+
+pub fn to_decide(tab: BrowserTab) -> Text { text_of(tab, ".agenda h3") }
+
+pub fn spent_in(tab: BrowserTab, year: Int) -> Text { text_of(tab, "#year-{year} .spent") }
+
+// This needs the Register screen to be showing.
+pub fn search(tab: BrowserTab, words: Str) {
+  tab.type(css("input[type=search]"), words)
+  wait(1s)
+}
 
 pub fn give_year(tab: BrowserTab, number: Int, year: Int) {
   tab.click(pin(number))

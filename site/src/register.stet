@@ -2,9 +2,10 @@
 import fields
 import extra/data_table { DataTable, FilterOption }
 import ./committee
-import ./rules/defect { Part, Urgency, Worsening }
-import ./rules/queue { Entry }
+import ./rules/defect { Defect, Part, Urgency, Worsening }
+import ./rules/queue { Status }
 import ./screens
+import ./survey
 import ./wording { pounds }
 
 // The table sorts by `worsening`, and shows and searches `rate`, which is the same thing in words.
@@ -19,12 +20,13 @@ data Row {
   estimate: Int,
   scaffold_alone: Int,
   verdict: Text,
+  is_struck_out: Bool,
 }
 
 Row is fields.Fields
 
-fn row_for(entry: Entry) -> Row {
-  defect = entry.defect
+// A defect that's struck out has no status.
+fn row_for(defect: Defect, status: Status?) -> Row {
   Row {
     number: defect.number,
     title: defect.title,
@@ -35,12 +37,18 @@ fn row_for(entry: Entry) -> Row {
     rate: wording.rate_of(defect.worsening),
     estimate: defect.estimate,
     scaffold_alone: defect.reach().price_alone(),
-    verdict: wording.standing(entry.status),
+    verdict: status.map(wording.standing) else "Struck out",
+    is_struck_out: status is none,
   }
 }
 
 // This is kept here so that a search outlasts a trip to another screen.
 var query = data_table.Query {}
+
+fn restore(number: Int) {
+  committee.restore_defect(number)
+  screens.take_up(number)
+}
 
 pub view Register() {
   live urgencies = Urgency.all.map(it => FilterOption { value: it.name, label: it.label })
@@ -55,8 +63,10 @@ pub view Register() {
     data_table.column("scaffold_alone", "Scaffold, if alone", searchable: false),
     data_table.column("verdict", "Verdict", filter: true),
   ]
+  live statuses = Map.of(committee.entries, it => (it.defect.number, it.status))
+  live defects = committee.plan.revisions.register(survey.defects)
   live table = data_table.table(
-    committee.entries.map(row_for),
+    @defects.map(it => row_for(it, @statuses.get(it.number))),
     row => "{row.number}",
     @columns,
     @query,
@@ -68,6 +78,7 @@ pub view Register() {
     <DataTable table={@table} label="Defects">
       view cell(row, field) {
         match field {
+          "title" if row.is_struck_out => <s>{row.title}</s>
           "title" => <button class="plain repair" on.click={screens.take_up(row.number)}>
             {row.title}
           </button>
@@ -76,6 +87,16 @@ pub view Register() {
           "worsening" => "{row.rate}"
           "estimate" => "{pounds(row.estimate)}"
           "scaffold_alone" => "{pounds(row.scaffold_alone)}"
+          "verdict" if row.is_struck_out => <span>
+            "{row.verdict} "
+            <button
+              class="link"
+              aria-label="Restore No. {row.number}"
+              on.click={restore(row.number)}
+            >
+              "Restore"
+            </button>
+          </span>
           else => "{@table.cell_text(row, field)}"
         }
       }

@@ -1,12 +1,7 @@
-import test_tabs { BrowserTab, css, open_tab, wait }
-import ./helpers { give_year, on_table, text_of }
+import test_tabs { BrowserTab, css, open_tab }
+import ./helpers { give_year, on_table, search, text_of }
 
 with test_tabs
-
-fn search(tab: BrowserTab, words: Str) {
-  tab.type(css("input[type=search]"), words)
-  wait(1s)
-}
 
 // Reads these cells from each page of the table in turn, and stops on the last.
 fn on_every_page(tab: BrowserTab, selector: Str) -> List<Text> {

@@ -6,6 +6,7 @@ import ../rules/queue { Entry }
 import ../rules/quote { Quote }
 import ../wording { pounds }
 import ./presses { ignore_held_enter, is_single }
+import ./revise { Revise }
 
 pub view Case(entry: Entry, advice: Advice) {
   live defect = entry.defect
@@ -46,6 +47,7 @@ pub view Case(entry: Entry, advice: Advice) {
     </div>
     <p class="advice">{wording.reason_for(advice, @defect)}</p>
     <Standing entry={entry}/>
+    <Revise defect={@defect}/>
   </article>
 }
 

@@ -30,3 +30,7 @@ pub fn Revisions.register(self, surveyed: [Defect]) -> List<Defect> {
 pub fn Revisions.survey(self, surveyed: [Defect]) -> List<Defect> {
   @register(surveyed).filter(it => not @struck_out.has(it.number))
 }
+
+pub fn Revisions.strike_out(edit self, number: Int) { @struck_out.add(number) }
+
+pub fn Revisions.restore(edit self, number: Int) { _ = @struck_out.swap_remove(number) }

@@ -1,0 +1,1 @@
+.revise { display: flex; justify-content: end; gap: 6px }
