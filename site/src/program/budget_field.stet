@@ -2,6 +2,7 @@
 import ../committee
 import ../rules/years { Budget, Year }
 import ../screens
+import ../sums { read_pounds }
 import ../wording
 
 pub view BudgetField(year: Year) {
@@ -53,10 +54,4 @@ view Returns(numbers: List<Int>) {
   }
 }
 
-// A comma that's out of place is refused, since "500,00" may well have lost a digit.
-fn read_budget(typed: Str) -> Budget? {
-  sum = (typed.trim().strip_prefix("£") else typed).trim()
-  digits = sum.replace(",", "")
-  if sum != digits and sum != digits.with_commas() { return none }
-  Budget.of(try digits.to_int())
-}
+fn read_budget(typed: Str) -> Budget? { Budget.of(try read_pounds(typed)) }
