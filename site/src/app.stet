@@ -6,6 +6,7 @@ import widgets/tooltips
 import ./commands
 import ./committee
 import ./drawing/cathedral { Textures }
+import ./form/defect_form { AddForm }
 import ./help { Help }
 import ./meeting/meeting { Meeting }
 import ./program/program { Program }
@@ -53,6 +54,7 @@ view Page() {
       </tabs.Panel>
     </main>
     if screens.is_help_open { <Help on.close={screens.show_help(false)}/> }
+    if screens.open_form is not none { <AddForm/> }
     <Textures/>
     <dialog.ConfirmDialog/>
     <tooltips.Tooltips/>

@@ -137,6 +137,13 @@ pub fn set_budget(year: Year, budget: Budget) {
   }
 }
 
+// Returns the number that it was given, or none if there are no more.
+pub fn add(defect: Defect) -> Int? {
+  number = try change(it => it.revisions.add(defect))
+  @minute = "No. {number} is added, and awaits a verdict."
+  number
+}
+
 pub action strike_out(defect: Defect) {
   skip if running
 
@@ -190,13 +197,15 @@ fn clear_plan() {
 }
 
 // Saves a change as one step of the history.
-fn change(make_change: pure fn(edit Plan)) {
+fn change<R: Owned>(make_change: pure fn(edit Plan) -> R) -> R {
   before = copy @plan
-  @saved.change(make_change)
+  answer = @saved.change(make_change)
   if @plan != before {
     @history.record(before)
     @last_raise = none
   }
+
+  answer
 }
 
 pub fn undo() {

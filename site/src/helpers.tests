@@ -48,3 +48,23 @@ pub fn percent_wide(tab: BrowserTab, selector: Str) -> Int? {
   (percent, _) = (try width).cut('%')
   (try percent.trim().to_float()).round().to_int()
 }
+
+pub const estimate_field = "Estimate (£, at 2027's prices)"
+
+// Opens the form, and describes a finial that the gable cross's scaffold would reach.
+pub fn describe_finial(tab: BrowserTab) {
+  tab.click("Add a defect")
+  tab.type("Title", "Cracked finial")
+  tab.type("Part", "South transept")
+  tab.type("From (m)", "63")
+  tab.type("To (m)", "66")
+  tab.type("Height (m)", "30")
+  tab.type("Urgency", "Necessary")
+  tab.type("Worsening", "+10% a year")
+  tab.type(estimate_field, "£2,000")
+}
+
+pub fn add_finial(tab: BrowserTab) {
+  describe_finial(tab)
+  tab.click("Add it")
+}

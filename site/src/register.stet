@@ -1,5 +1,6 @@
 // The whole survey as a table, to search, filter and sort.
 import fields
+import icons { Icon }
 import extra/data_table { DataTable, FilterOption }
 import ./committee
 import ./rules/defect { Defect, Part, Urgency, Worsening }
@@ -74,7 +75,10 @@ pub view Register() {
   )
 
   <div class="register">
-    <h2>"Register of defects"</h2>
+    <header>
+      <h2>"Register of defects"</h2>
+      <button on.click={screens.show_form(:adding)}><Icon name={icons.plus}/>"Add a defect"</button>
+    </header>
     <DataTable table={@table} label="Defects">
       view cell(row, field) {
         match field {

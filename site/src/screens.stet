@@ -7,8 +7,13 @@ pub table Screen | label: Str {
   program        | "Program"
 }
 
+pub type Form = | adding
+
 pub var showing = Screen.meeting
 pub var is_help_open = false
+pub var open_form: Form? = none
+
+pub fn show_form(form: Form?) { @open_form = form }
 
 pub fn show_help(is_open: Bool) { @is_help_open = is_open }
 
@@ -17,9 +22,10 @@ pub fn show(screen: Screen) {
   committee.preview(none)
 }
 
-// Puts a repair on the table from another screen.
+// Puts a repair on the table from another screen, or from its form.
 pub fn take_up(number: Int) {
   committee.pick(number)
+  show_form(none)
   show(:meeting)
   Window.focus("case")
 }

@@ -8,6 +8,11 @@ import ./rules/scaffold { Reach }
 
 pub fn pounds(amount: Int) -> Text { "£{amount.with_commas()}" }
 
+// Adds a period, unless whoever typed the text has ended it already.
+pub fn sentence(text: Str) -> Text {
+  if [".", "!", "?"].any(mark => text.ends_with(mark)) { text } else { "{text}." }
+}
+
 // People count the bays from 1.
 pub fn bays(first: Int, last: Int) -> Text {
   if first == last { "Bay {first + 1}" } else { "Bays {first + 1}–{last + 1}" }

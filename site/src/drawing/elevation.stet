@@ -2,9 +2,9 @@
 import ../rules/bill { Bill }
 import ../rules/defect { Defect }
 import ../rules/queue { Entry }
-import ../rules/scaffold { bay_count, level_meters, top_level }
+import ../rules/scaffold { Scaffold, bay_count, bay_meters, level_meters, top_level }
 import ./cathedral { Cathedral }
-import ./pins { Pin, Spotlight }
+import ./pins { LargePin, Pin, Spotlight }
 import ./scaffolding { Scaffolding }
 import ./units { bay_width, level_height }
 
@@ -39,7 +39,25 @@ pub view Elevation(bill: Bill, entries: List<Entry>, considered: Defect? = none,
   </svg>
 }
 
-view Scales() {
+// A small drawing of one defect, for its form.
+pub view Placing(standing: Scaffold, defect: Defect?) {
+  <svg
+    class="elevation placing"
+    viewBox="{left} {top} {width} {height}"
+    role="img"
+    aria-label="The defect's place on the south side"
+  >
+    <Scales is_in_meters={true}/>
+    <g transform="scale(1 -1)">
+      <Cathedral/>
+      <Scaffolding standing={standing} wanted={defect?.reach()}/>
+    </g>
+    if defect is some(placed) { <LargePin defect={placed}/> }
+  </svg>
+}
+
+// The ground is numbered in bays, or in meters for someone who has to type them.
+view Scales(is_in_meters: Bool = false) {
   <g class="scales" aria-hidden="true">
     for level in 2..=top_level by 2 {
       y = -level * level_height
@@ -47,10 +65,14 @@ view Scales() {
       <text x="-12" y={y + 4} text-anchor="end">"{level * level_meters} m"</text>
     }
     <path class="ground" d="M-48 1 H1214"/>
-    <text x="-12" y="24" text-anchor="end">"Bay"</text>
+    if not is_in_meters { <text x="-12" y="24" text-anchor="end">"Bay"</text> }
     for bay in 0..bay_count {
       <path class="tick" d="M{bay * bay_width} 2 v9 m{bay_width} 0 v-9"/>
-      <text x={bay * bay_width + bay_width / 2} y="24" text-anchor="middle">"{bay + 1}"</text>
+      if not is_in_meters {
+        <text x={bay * bay_width + bay_width / 2} y="24" text-anchor="middle">"{bay + 1}"</text>
+      } else if bay % 4 == 0 {
+        <text x={bay * bay_width} y="34" text-anchor="middle">"{bay * bay_meters} m"</text>
+      }
     }
   </g>
 }

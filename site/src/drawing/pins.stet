@@ -42,6 +42,14 @@ pub view Pin(entry: Entry, drawn_year: Year, on.pick) {
   </g>
 }
 
+// A pin that can be seen on a drawing as narrow as a phone.
+pub view LargePin(defect: Defect) {
+  <g class="large-pin" transform="{position_of(defect)} scale(2)">
+    <circle class="spotlight" r="16"/>
+    <Mark urgency={defect.urgency} worsening={defect.worsening} status={:waiting}/>
+  </g>
+}
+
 pub fn point_of(defect: Defect) -> (Int, Int) {
   ((defect.from + defect.to) * meter / 2, -defect.height * meter)
 }

@@ -67,6 +67,23 @@ pub fn Draft.refuses(self, field: Field) -> Bool {
   }
 }
 
+// A defect to draw, as soon as there's a place for it. It's never saved.
+pub fn Draft.sketch(self) -> Defect? {
+  (from, to) = try @span()
+  Defect {
+    number: 0,
+    part: :nave,
+    title: "Sketch",
+    remedy: "",
+    from,
+    to,
+    height: try @height(),
+    urgency: @urgency() else :necessary,
+    worsening: @worsening() else :stable,
+    estimate: 0,
+  }
+}
+
 fn Draft.title(self) -> Title? { Title.of(unicode.trim(@text(:title))) }
 
 fn Draft.remedy(self) -> Remedy? { Remedy.of(unicode.trim(@text(:remedy))) }

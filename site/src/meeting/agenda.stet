@@ -28,7 +28,11 @@ view Item(entry: Entry) {
   is_current = committee.current?.defect.number == defect.number
 
   <li>
-    <button class="plain" aria-current={is_current} on.click={committee.pick(defect.number)}>
+    <button
+      class="plain"
+      aria-current={is_current}
+      on.click={if is_single(event) { committee.pick(defect.number) }}
+    >
       <Symbol urgency={defect.urgency} status={entry.status}/>
       <span class="title">{defect.title}</span>
       <small class="where">"No. {defect.number} · {defect.part.label}, {defect.height} m"</small>

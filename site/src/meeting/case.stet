@@ -6,7 +6,6 @@ import ../rules/queue { Entry }
 import ../rules/quote { Quote }
 import ../wording { pounds }
 import ./presses { ignore_held_enter, is_single }
-import ./revise { Revise }
 
 pub view Case(entry: Entry, advice: Advice) {
   live defect = entry.defect
@@ -47,7 +46,6 @@ pub view Case(entry: Entry, advice: Advice) {
     </div>
     <p class="advice">{wording.reason_for(advice, @defect)}</p>
     <Standing entry={entry}/>
-    <Revise defect={@defect}/>
   </article>
 }
 
@@ -59,7 +57,7 @@ view Standing(entry: Entry) {
     </p>
     :scheduled(_) | :deferred => <p class="standing">
       <span>{wording.standing(entry.status)}</span>
-      <button class="link" on.click={committee.reopen(entry.defect)}>
+      <button class="link" on.click={if is_single(event) { committee.reopen(entry.defect) }}>
         "Put it back in the queue"
       </button>
     </p>
@@ -74,7 +72,7 @@ view Particulars(defect: Defect) {
     <span class="urgency {defect.urgency.name}">{defect.urgency.label}</span>
   </header>
   <h2>{defect.title}</h2>
-  <p class="remedy">"{defect.remedy}."</p>
+  if not defect.remedy.is_empty() { <p class="remedy">{wording.sentence(defect.remedy)}</p> }
   <dl class="facts">
     <div><dt>"Height"</dt><dd>"{defect.height} m"</dd></div>
     <div><dt>"Worsening"</dt><dd>{wording.rate_of(defect.worsening)}</dd></div>

@@ -8,6 +8,7 @@ import ./agenda { Agenda }
 import ./case { Case }
 import ./finished { Finished }
 import ./legend { Legend }
+import ./revise { Revise }
 import ./year_strip { YearStrip }
 
 pub view Meeting() {
@@ -23,6 +24,7 @@ pub view Meeting() {
       } else {
         <Finished/>
       }
+      <Revise/>
       if not committee.open.is_empty() { <Agenda/> }
     </aside>
   </div>

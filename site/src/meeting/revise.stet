@@ -1,12 +1,18 @@
-// The buttons that change what the survey says about the repair on the table.
+// The buttons that change the survey.
+import icons { Icon }
 import ../committee
-import ../rules/defect { Defect }
+import ../screens
 import ./presses { ignore_held_enter, is_single }
 
-pub view Revise(defect: Defect) {
+pub view Revise() {
   <div class="revise" role="group" aria-label="Survey" on.keydown={ignore_held_enter(event)}>
-    <button class="small" on.click={if is_single(event) { committee.strike_out(defect) }}>
-      "Strike out"
+    if committee.current?.defect is some(defect) {
+      <button class="small" on.click={if is_single(event) { committee.strike_out(defect) }}>
+        "Strike out"
+      </button>
+    }
+    <button class="small add" on.click={if is_single(event) { screens.show_form(:adding) }}>
+      <Icon name={icons.plus}/>"Add a defect"
     </button>
   </div>
 }

@@ -31,6 +31,19 @@ pub fn Revisions.survey(self, surveyed: [Defect]) -> List<Defect> {
   @register(surveyed).filter(it => not @struck_out.has(it.number))
 }
 
+// It's none once the last has been given.
+pub fn Revisions.next_number(self) -> Int? {
+  number = first_added_number + @added.size
+  if number <= last_number { number } else { none }
+}
+
+// Gives the defect the next number, whichever it had, and returns that.
+pub fn Revisions.add(edit self, defect: Defect) -> Int? {
+  number = try @next_number()
+  @added.push(Defect { ..defect, number })
+  number
+}
+
 pub fn Revisions.strike_out(edit self, number: Int) { @struck_out.add(number) }
 
 pub fn Revisions.restore(edit self, number: Int) { _ = @struck_out.swap_remove(number) }
