@@ -167,7 +167,7 @@ spec fn only_catches_up(then: ByYear, kept: ByYear, year: Year, price: Int) -> B
 
 // Scaffold that stood when a repair was deferred may have come down since, and the low price that
 // the deferral kept would then hide whatever replaces it.
-fn Plan.forget_lost_scaffold(
+pub fn Plan.forget_lost_scaffold(
   edit self,
   survey: [Defect],
   year: Year,

@@ -44,6 +44,17 @@ pub fn Revisions.add(edit self, defect: Defect) -> Int? {
   number
 }
 
+// Puts this in the place of the defect that has its number.
+pub fn Revisions.amend(edit self, surveyed: [Defect], defect: Defect) {
+  if defect.number >= first_added_number {
+    @added[defect.number - first_added_number] = defect
+  } else if surveyed.has(defect) {
+    _ = @amended.swap_remove(defect.number)
+  } else {
+    @amended[defect.number] = defect
+  }
+}
+
 pub fn Revisions.strike_out(edit self, number: Int) { @struck_out.add(number) }
 
 pub fn Revisions.restore(edit self, number: Int) { _ = @struck_out.swap_remove(number) }
