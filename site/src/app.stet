@@ -6,7 +6,7 @@ import widgets/tooltips
 import ./commands
 import ./committee
 import ./drawing/cathedral { Textures }
-import ./form/defect_form { AddForm }
+import ./form/defect_form { DefectForm }
 import ./help { Help }
 import ./meeting/meeting { Meeting }
 import ./program/program { Program }
@@ -54,7 +54,7 @@ view Page() {
       </tabs.Panel>
     </main>
     if screens.is_help_open { <Help on.close={screens.show_help(false)}/> }
-    if screens.open_form is not none { <AddForm/> }
+    if screens.open_form is some(purpose) { <DefectForm purpose={purpose}/> }
     <Textures/>
     <dialog.ConfirmDialog/>
     <tooltips.Tooltips/>

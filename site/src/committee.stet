@@ -144,6 +144,41 @@ pub fn add(defect: Defect) -> Int? {
   number
 }
 
+// Returns false if it wasn't saved, because of a no, or because another tab changed the defect
+// while the question was open.
+pub fn amend(original: Defect, amended: Defect) -> Bool {
+  if original.is_dangerous() and not amended.is_dangerous() {
+    if not await confirm_lowering(original, amended) { return false }
+  }
+
+  if find(amended.number) != original { return false }
+  save_amendment(original, amended)
+  true
+}
+
+fn confirm_lowering(original: Defect, amended: Defect) -> Bool {
+  await dialog.confirm(
+    "Is it no longer dangerous?",
+    detail: "No. {original.number}, {original.title}, is marked as able to hurt someone. It would no longer be due in {first_year}.",
+    accept: "Make it {amended.urgency.name}",
+    is_destructive: true,
+  )
+}
+
+fn save_amendment(original: Defect, amended: Defect) {
+  if amended == original {
+    @minute = "No. {original.number} is unchanged."
+    return
+  }
+
+  before = copy @entries
+  change(it => revising.amend(survey.defects, edit it, amended))
+  was = before.first_where(it => it.defect.number == amended.number) else return
+  now = @entries.first_where(it => it.defect.number == amended.number) else return
+  returned = queue.opened_since(before, @entries).count(it => it.defect.number != amended.number)
+  @minute = wording.minute_of_amendment(amended.number, was.status, now.status, returned)
+}
+
 pub action strike_out(defect: Defect) {
   skip if running
 

@@ -68,3 +68,15 @@ pub fn add_finial(tab: BrowserTab) {
   describe_finial(tab)
   tab.click("Add it")
 }
+
+// Opens a defect's form, and changes one field. Enter picks the pin, as two clicks would zoom.
+pub fn start_amending(tab: BrowserTab, number: Int, field: Str, typed: Str) {
+  tab.press_in(pin(number), "enter")
+  tab.click("Amend")
+  tab.type(field, typed)
+}
+
+pub fn amend(tab: BrowserTab, number: Int, field: Str, typed: Str) {
+  start_amending(tab, number, field, typed)
+  tab.click("Save")
+}

@@ -7,7 +7,7 @@ pub table Screen | label: Str {
   program        | "Program"
 }
 
-pub type Form = | adding
+pub type Form = adding | amending(number: Int)
 
 pub var showing = Screen.meeting
 pub var is_help_open = false

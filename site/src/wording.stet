@@ -74,6 +74,25 @@ pub fn minute_of(defect: Defect, quote: Quote, returned: Int) -> Text {
   "{verdict} Its scaffold brings back {returned.with_noun("deferred repair", "deferred repairs")}."
 }
 
+pub fn minute_of_amendment(number: Int, was: Status, now: Status, returned: Int) -> Text {
+  outcome = match (was, now) {
+    (_, :scheduled(year)) => "stays in {year}"
+    (_, :returned(year)) => "is still in the queue as cheap in {year}"
+    (_, :deferred) => "stays deferred"
+    (:scheduled(year), :waiting) => "leaves {year} to await a verdict again"
+    (:deferred | :returned(_), :waiting) => "awaits a verdict afresh"
+    (:waiting, :waiting) => "still awaits a verdict"
+  }
+
+  others = if returned == 0 {
+    "No other repair"
+  } else {
+    returned.with_noun("other repair", "other repairs")
+  }
+
+  "No. {number} is amended, and {outcome}. {others} came back."
+}
+
 pub fn came_back(count: Int) -> Text {
   if count == 0 { return "No deferred repair came back." }
   "{count.with_noun("deferred repair", "deferred repairs")} came back."

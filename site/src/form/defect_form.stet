@@ -1,51 +1,54 @@
-// The form in which a defect is added.
+// The form in which a defect is added or amended.
 import widgets/dialog
 import ../committee
 import ../drawing/elevation { Placing }
 import ../rules/revisions { last_number }
+import ../rules/revising { forecast }
 import ../rules/scaffold { Scaffold }
-import ../screens
+import ../screens { Form }
 import ../wording { pounds }
 import ./draft { Draft, Field }
 import ./entry_field { EntryField }
 import ../rules/defect { Defect }
 
-pub view AddForm() {
-  live number = committee.plan.revisions.next_number()
-
-  fn add(defect: Defect) {
-    if committee.add(defect) is some(given) { screens.take_up(given) }
-  }
-
-  <DefectForm heading="Add a defect" accept="Add it" number={@number} on.save={add(value)}>
-    if @number is some(next) {
-      "It will be No. {next}, and await a verdict."
-    } else {
-      <strong>"No more can be added, since No. {last_number} is the last."</strong>
-    }
-  </DefectForm>
-}
-
-// Nothing can be saved while `number` is none. The children say what saving would do.
-view DefectForm(heading: Str, accept: Str, number: Int?, children: view(), on.save: Defect) {
+pub view DefectForm(purpose: Form) {
+  // Another tab can change this while the form is open, or take it away.
+  live original = if purpose is :amending(it) { committee.find(it) } else { none }
+  var as_opened = @original
   var typed = Map<Field, Text>()
   var has_tried = false
-  live draft = Draft { typed: @typed }
+
+  // Nothing can be saved while this is none.
+  live number = if purpose == :adding {
+    committee.plan.revisions.next_number()
+  } else {
+    @original?.number
+  }
+
+  live draft = Draft { original: @original else @as_opened, typed: @typed }
+  live described = if @number is some(it) { @draft.defect(it) } else { none }
 
   fn save() {
     @has_tried = true
     if Field.all.first_where(field => @draft.refuses(field)) is some(first) {
-      Window.focus("field-{first.name}")
-    } else if @draft.defect(number else return) is some(defect) {
-      on.save(defect)
+      return Window.focus("field-{first.name}")
+    }
+
+    defect = @described else return
+    if @original is some(before) {
+      if await committee.amend(before, defect) { screens.take_up(defect.number) }
+    } else if committee.add(defect) is some(given) {
+      screens.take_up(given)
     }
   }
 
+  heading = if purpose is :amending(it) { "Amend No. {it}" } else { "Add a defect" }
+
   // A stray click outside an AlertDialog doesn't close it, and lose what was typed.
   <dialog.AlertDialog class="defect-form" aria-label={heading} on.close={screens.show_form(none)}>
-    <form on.submit={save()}>
+    <form on.submit={await save()}>
       <h2>{heading}</h2>
-      <Picture defect={@draft.sketch()}/>
+      <Picture standing={scaffold_beside(@original)} defect={@draft.sketch()}/>
       <div class="fields">
         for field in Field.all {
           <EntryField
@@ -57,17 +60,52 @@ view DefectForm(heading: Str, accept: Str, number: Int?, children: view(), on.sa
         }
       </div>
       <footer>
-        <p class="outcome" role="status">children()</p>
+        <p class="outcome" role="status">
+          match (purpose, @number) {
+            (:adding, some(next)) => "It will be No. {next}, and await a verdict."
+            (:adding, none) => <strong>
+              "No more can be added, since No. {last_number} is the last."
+            </strong>
+            (_, none) => <strong>"Another tab has taken this defect out of the survey."</strong>
+            else => if @original != @as_opened {
+              <strong>"Another tab has amended it, so check before you save. "</strong>
+            }
+          }
+          if @original is some(before) and @described is some(amended) {
+            <YearTotal original={before} amended={amended}/>
+          }
+        </p>
         <button type="button" on.click={screens.show_form(none)}>"Cancel"</button>
-        <button class="primary" disabled={number is none}>{accept}</button>
+        <button class="primary" disabled={@number is none}>
+          if purpose == :adding { "Add it" } else { "Save" }
+        </button>
       </footer>
     </form>
   </dialog.AlertDialog>
 }
 
-view Picture(defect: Defect?) {
+view YearTotal(original: Defect, amended: Defect) {
+  coming = forecast(committee.defects, committee.plan, original, amended) else return
+  over = coming.total - committee.plan.budget(coming.year)
+
+  if not coming.stays {
+    "It will leave {coming.year}, which is too late, and await a verdict. "
+  }
+  "{coming.year} will cost {pounds(coming.total)}"
+  if over > 0 { ", which is " <strong>"{pounds(over)} over"</strong> }
+  "."
+}
+
+// What the other jobs in a planned repair's year have put up.
+fn scaffold_beside(defect: Defect?) -> Scaffold {
+  number = defect?.number else return Scaffold()
+  year = committee.plan.year_of(number) else return Scaffold()
+  committee.plan.bill(committee.defects.filter(it => it.number != number), year).scaffold
+}
+
+view Picture(standing: Scaffold, defect: Defect?) {
   <figure>
-    <Placing standing={Scaffold()} defect={defect}/>
+    <Placing standing={standing} defect={defect}/>
     <figcaption>
       match defect?.reach() {
         none => "Its pin and scaffold are drawn once it has a place."

@@ -1,7 +1,8 @@
 import json
 import test_tabs { css, open_tab, role }
 import ../helpers {
-  add_finial, describe_finial, estimate_field, on_table, pin, spent_in, text_of, to_decide,
+  add_finial, amend, describe_finial, estimate_field, give_year, on_table, pin, put_off, spent_in,
+  start_amending, text_of, to_decide,
 }
 import ../rules/examples { example }
 import ../survey
@@ -143,4 +144,151 @@ test "tabs that add at the same time get their own numbers, and any after No. 30
   expect text_of(tabs[2], ".outcome") == "No more can be added, since No. 300 is the last."
   tabs[2].press_in("Title", "enter")
   expect tabs[2].is_disabled("Add it") and tabs[0].count(css(".pin")) == 300
+}
+
+test "a planned repair keeps its year at the new price, and the form gives any overspend" {
+  set_time_limit(120s)
+
+  tab = open_tab("/")
+  tab.click("Follow all suggestions")
+  start_amending(tab, 112, estimate_field, "£40,000")
+  expect text_of(tab, ".outcome") == "2028 will cost £176,269, which is £6,269 over."
+  tab.click("Save")
+  expect text_of(tab, ".minute")
+    == "No. 112 is amended, and stays in 2028. No other repair came back."
+  expect spent_in(tab, 2028).ends_with(" £176,269")
+    and text_of(tab, ".years .over") == "£6,269 over"
+  tab.click("Program")
+  expect tab.texts(css(".totals dd"))[..2] == ["52 of 200", "£685,819"]
+
+  // The money that this frees brings nothing back.
+  tab.click("Decide")
+  start_amending(tab, 112, estimate_field, "£4,000")
+  expect text_of(tab, ".outcome") == "2028 will cost £136,669."
+  tab.click("Save")
+  expect spent_in(tab, 2028).ends_with(" £136,669") and tab.count(css(".agenda")) == 0
+}
+
+test "scaffold that an amendment adds brings repairs back, in the same step" {
+  tab = open_tab("/")
+  tab.press("1")
+  amend(tab, 110, "Height (m)", "46")
+  expect text_of(tab, ".minute")
+    == "No. 110 is amended, and stays in 2027. 4 other repairs came back."
+  expect spent_in(tab, 2027) == "1 job, £40,000" and to_decide(tab) == "172 to decide"
+  expect [137, 140, 141, 142].all(it => tab.name_of(pin(it)).ends_with("Cheap now, in 2027."))
+
+  tab.click(pin(112))
+  tab.click("Undo")
+  expect tab.texts(css(".facts dd"))[0] == "32 m"
+  expect spent_in(tab, 2027) == "1 job, £27,600" and to_decide(tab) == "168 to decide"
+}
+
+test "scaffold comes down when it's not needed, and brings repairs back when it goes up again" {
+  tab = open_tab("/")
+  tab.press("1")
+  put_off(tab, 111)
+  amend(tab, 110, "Height (m)", "8")
+  expect spent_in(tab, 2027) == "1 job, £15,000" and to_decide(tab) == "166 to decide"
+
+  amend(tab, 110, "Height (m)", "32")
+  expect [111, 133].all(it => tab.name_of(pin(it)).ends_with("Cheap now, in 2027."))
+  expect to_decide(tab) == "168 to decide"
+}
+
+test "a repair that becomes dangerous keeps 2027, and loses a later year" {
+  set_time_limit(120s)
+
+  tab = open_tab("/")
+  tab.click("Follow all suggestions")
+  amend(tab, 22, "Urgency", "Dangerous")
+  expect tab.name_of(pin(22)).ends_with("Planned for 2027.")
+
+  start_amending(tab, 136, "Urgency", "Dangerous")
+  expect text_of(tab, ".outcome")
+    == "It will leave 2029, which is too late, and await a verdict. 2029 will cost £41,325."
+  tab.click("Save")
+  expect text_of(tab, ".minute")
+    == "No. 136 is amended, and leaves 2029 to await a verdict again. No other repair came back."
+  expect spent_in(tab, 2029).ends_with(" £41,325") and to_decide(tab) == "1 to decide"
+  expect text_of(tab, ".suggested :is(.when, .total)") == "2027 | £8,700"
+
+  tab.click("Follow all suggestions")
+  expect spent_in(tab, 2027).ends_with(" £308,700")
+}
+
+test "a deferred repair awaits a verdict afresh only if the case for it has changed" {
+  set_time_limit(120s)
+
+  (field, typed, outcome, open) = each(
+    (estimate_field, "£5,000", "stays deferred", 167),
+    ("Height (m)", "36", "stays deferred", 167),
+    ("Worsening", "+25% a year", "stays deferred", 167),
+    (estimate_field, "£3,799", "awaits a verdict afresh", 168),
+    ("Height (m)", "37", "awaits a verdict afresh", 168),
+    ("Urgency", "Urgent", "awaits a verdict afresh", 168),
+  )
+  tab = open_tab("/")
+  amend(tab, 3, field, typed)
+  expect text_of(tab, ".minute") == "No. 3 is amended, and {outcome}. No other repair came back."
+  expect to_decide(tab) == "{open} to decide"
+}
+
+test "a danger's urgency is lowered only after a yes, and a no keeps the form as it was typed" {
+  tab = open_tab("/")
+  start_amending(tab, 110, "Urgency", "Necessary")
+  tab.type("Title", "Gable cross")
+  tab.click("Save")
+  tab.click(css("dialog.confirm button", text: "Cancel"))
+  expect tab.value("Title") == "Gable cross" and tab.stored(:local, "plan") is none
+
+  tab.click("Save")
+  tab.click("Make it necessary")
+  expect tab.name_of(pin(110)).starts_with("No. 110, Gable cross. Necessary")
+  expect text_of(tab, ".minute").starts_with("No. 110 is amended, and still awaits a verdict.")
+  expect tab.count(css("dialog")) == 0
+}
+
+test "cancelling, or saving a form that changes nothing, is no step" {
+  tab = open_tab("/")
+  tab.press("1")
+  tab.click("Undo")
+  start_amending(tab, 112, "Height (m)", "40")
+  tab.click("Cancel")
+  amend(tab, 112, estimate_field, "£34000")
+  expect text_of(tab, ".minute") == "No. 112 is unchanged."
+  expect tab.is_disabled("Undo") and tab.is_enabled("Redo")
+}
+
+test "an open form follows another tab, so its total is kept and the other's amendment is too" {
+  set_time_limit(120s)
+
+  first = open_tab("/")
+  second = open_tab("/")
+  first.press("1")
+  start_amending(first, 110, estimate_field, "10,000")
+  give_year(second, 112, 2027)
+  amend(second, 110, "Height (m)", "46")
+  expect first.value("Height (m)") == "46" and first.count(css("dialog .lift")) == 10
+  expect text_of(first, ".outcome")
+    == "Another tab has amended it, so check before you save. 2027 will cost £71,600."
+
+  first.click("Save")
+  expect spent_in(second, 2027) == "2 jobs, £71,600"
+}
+
+test "a form isn't saved once another tab has struck its defect out, even after a yes" {
+  set_time_limit(120s)
+
+  first = open_tab("/")
+  second = open_tab("/")
+  amend(first, 110, "Urgency", "Urgent")
+  second.click("Strike out")
+  second.click("Strike it out")
+  saved = second.stored(:local, "plan")
+
+  first.click("Make it urgent")
+  expect text_of(first, ".outcome") == "Another tab has taken this defect out of the survey."
+  first.press_in("Title", "enter")
+  expect first.is_disabled("Save") and first.stored(:local, "plan") == saved
 }

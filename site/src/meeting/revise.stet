@@ -7,6 +7,12 @@ import ./presses { ignore_held_enter, is_single }
 pub view Revise() {
   <div class="revise" role="group" aria-label="Survey" on.keydown={ignore_held_enter(event)}>
     if committee.current?.defect is some(defect) {
+      <button
+        class="small"
+        on.click={if is_single(event) { screens.show_form(:amending(defect.number)) }}
+      >
+        "Amend"
+      </button>
       <button class="small" on.click={if is_single(event) { committee.strike_out(defect) }}>
         "Strike out"
       </button>
