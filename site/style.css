@@ -37,5 +37,8 @@
 .repair { text-align: start }
 .repair:hover { text-decoration: underline }
 
+/* A title or remedy that the committee has typed may be one long word. */
+.repair, .case, .risks .link, s, dialog.confirm, [role=tooltip] { overflow-wrap: anywhere; white-space: normal }
+
 /* A pin's tooltip covers its neighbors, which have to stay within reach. */
 [role=tooltip] { pointer-events: none }

@@ -5,6 +5,7 @@ import extra/data_table { DataTable, FilterOption }
 import ./committee
 import ./rules/defect { Defect, Part, Urgency, Worsening }
 import ./rules/queue { Status }
+import ./rules/revisions { Revisions, first_added_number }
 import ./screens
 import ./survey
 import ./wording { pounds }
@@ -13,6 +14,7 @@ import ./wording { pounds }
 data Row {
   number: Int,
   title: Text,
+  mark: Text,
   part: Text,
   height: Int,
   urgency: Urgency,
@@ -27,10 +29,11 @@ data Row {
 Row is fields.Fields
 
 // A defect that's struck out has no status.
-fn row_for(defect: Defect, status: Status?) -> Row {
+fn row_for(defect: Defect, status: Status?, revisions: Revisions) -> Row {
   Row {
     number: defect.number,
     title: defect.title,
+    mark: mark_of(defect.number, revisions),
     part: defect.part.label,
     height: defect.height,
     urgency: defect.urgency,
@@ -41,6 +44,11 @@ fn row_for(defect: Defect, status: Status?) -> Row {
     verdict: status.map(wording.standing) else "Struck out",
     is_struck_out: status is none,
   }
+}
+
+fn mark_of(number: Int, revisions: Revisions) -> Text {
+  if number >= first_added_number { return "Added" }
+  if revisions.amended.has(number) { "Amended" } else { "" }
 }
 
 // This is kept here so that a search outlasts a trip to another screen.
@@ -55,7 +63,7 @@ pub view Register() {
   live urgencies = Urgency.all.map(it => FilterOption { value: it.name, label: it.label })
   live columns = [
     data_table.column("number", "No."),
-    data_table.column("title", "Defect"),
+    data_table.column("title", "Defect", cell_class: "wrap", also_shows: ["mark"]),
     data_table.column("part", "Part", filter: true),
     data_table.column("height", "Height", searchable: false),
     data_table.column("urgency", "Urgency", options: @urgencies),
@@ -67,7 +75,7 @@ pub view Register() {
   live statuses = Map.of(committee.entries, it => (it.defect.number, it.status))
   live defects = committee.plan.revisions.register(survey.defects)
   live table = data_table.table(
-    @defects.map(it => row_for(it, @statuses.get(it.number))),
+    @defects.map(it => row_for(it, @statuses.get(it.number), committee.plan.revisions)),
     row => "{row.number}",
     @columns,
     @query,
@@ -82,10 +90,7 @@ pub view Register() {
     <DataTable table={@table} label="Defects">
       view cell(row, field) {
         match field {
-          "title" if row.is_struck_out => <s>{row.title}</s>
-          "title" => <button class="plain repair" on.click={screens.take_up(row.number)}>
-            {row.title}
-          </button>
+          "title" => <Title row={row}/>
           "height" => "{row.height} m"
           "urgency" => <span class="urgency {row.urgency.name}">{row.urgency.label}</span>
           "worsening" => "{row.rate}"
@@ -106,4 +111,15 @@ pub view Register() {
       }
     </DataTable>
   </div>
+}
+
+view Title(row: Row) {
+  <span class="title">
+    if row.is_struck_out {
+      <s>{row.title}</s>
+    } else {
+      <button class="plain repair" on.click={screens.take_up(row.number)}>{row.title}</button>
+    }
+    if not row.mark.is_empty() { " " <span class="badge">{row.mark}</span> }
+  </span>
 }

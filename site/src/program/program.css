@@ -14,6 +14,7 @@ h3 { margin: 0 0 6px; font-size: 1rem }
 ul { columns: 31rem; margin: 0; padding: 0; list-style: none }
 li { display: flex; flex-wrap: wrap; align-items: baseline; gap: 0 8px; margin: 0; padding: 2px 0; break-inside: avoid }
 li .urgency { width: 6rem }
+li button { max-width: 100%; text-align: start }
 small { color: var(--muted-foreground) }
 
 @media (max-width: 36rem) {

@@ -3,13 +3,17 @@ import browser
 import icons { Icon }
 import ../committee
 import ../rules/queue { Entry, at_risk }
+import ../rules/record
 import ../screens
+import ../survey
 import ../wording { pounds }
+import ./changes { Changes }
 import ./spreadsheet { program_csv }
 import ./year_sheet { YearSheet }
 
 pub view Program() {
   live risks = at_risk(committee.entries)
+  live changes = record.changes(survey.defects, committee.plan.revisions)
 
   <div class="program">
     <header>
@@ -29,6 +33,7 @@ pub view Program() {
     </p>
     if not @risks.is_empty() { <Risks entries={@risks}/> }
     for bill in committee.bills key bill.year { <YearSheet bill={bill}/> }
+    if not @changes.is_empty() { <Changes changes={@changes}/> }
   </div>
 }
 

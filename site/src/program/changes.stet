@@ -1,0 +1,50 @@
+// The list of defects that have been added, amended or struck out.
+import ../form/draft { Field }
+import ../rules/defect { Defect }
+import ../rules/record { Change }
+import ../wording { pounds }
+
+pub view Changes(changes: List<Change>) {
+  <section class="changes">
+    <h3>"Changes since the survey"</h3>
+    <ul>
+      for change in changes key change.defect.number {
+        defect = change.defect
+        <li>
+          <p class="which">"No. {defect.number}, {defect.title}"</p>
+          match change.kind {
+            :struck_out => <strong>"Struck out"</strong>
+            :added => <strong>"Added"</strong>
+            :amended(as_surveyed) => {
+              <strong>"Amended"</strong>
+              <Differences as_surveyed={as_surveyed} now={defect}/>
+            }
+          }
+        </li>
+      }
+    </ul>
+  </section>
+}
+
+view Differences(as_surveyed: Defect, now: Defect) {
+  <div class="differences">
+    for field in Field.all {
+      (before, after) = (value_of(as_surveyed, field), value_of(now, field))
+      if before != after { <p>"{field.label} was {before}, now {after}"</p> }
+    }
+  </div>
+}
+
+fn value_of(defect: Defect, field: Field) -> Text {
+  match field {
+    :title => "“{defect.title}”"
+    :remedy => if defect.remedy.is_empty() { "none" } else { "“{defect.remedy}”" }
+    :part => defect.part.label
+    :from => "{defect.from} m"
+    :to => "{defect.to} m"
+    :height => "{defect.height} m"
+    :urgency => defect.urgency.label
+    :worsening => wording.rate_of(defect.worsening)
+    :estimate => pounds(defect.estimate)
+  }
+}
