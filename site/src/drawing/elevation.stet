@@ -4,8 +4,9 @@ import ../rules/defect { Defect }
 import ../rules/queue { Entry }
 import ../rules/scaffold { Scaffold, bay_count, bay_meters, level_meters, top_level }
 import ./cathedral { Cathedral }
-import ./pins { LargePin, Pin, Spotlight }
+import ./pins { LargePin, Leader, Pin, Spotlight }
 import ./scaffolding { Scaffolding }
+import ./spacing { spread }
 import ./units { bay_width, level_height }
 
 const left = -56
@@ -21,6 +22,9 @@ pub fn fractions_of(defect: Defect) -> (F64, F64) {
 
 // `considered` is the repair that's on the table, and `on.pick` gets a defect's number.
 pub view Elevation(bill: Bill, entries: List<Entry>, considered: Defect? = none, on.pick: Int) {
+  live places = entries.map(entry => pins.point_of(entry.defect))
+  live spots = spread(@places)
+
   <svg
     class="elevation"
     viewBox="{left} {top} {width} {height}"
@@ -32,10 +36,21 @@ pub view Elevation(bill: Bill, entries: List<Entry>, considered: Defect? = none,
       <Cathedral/>
       <Scaffolding standing={bill.scaffold} wanted={considered?.reach()}/>
     </g>
-    for entry in entries key entry.defect.number {
-      <Pin entry={entry} drawn_year={bill.year} on.pick={on.pick(entry.defect.number)}/>
+    for at, place in @places if place != @spots[at] key at {
+      <Leader place={place} spot={@spots[at]}/>
     }
-    if considered is some(defect) { <Spotlight key={defect.number} defect={defect}/> }
+    for at, entry in entries key entry.defect.number {
+      <Pin
+        entry={entry}
+        spot={@spots[at]}
+        drawn_year={bill.year}
+        on.pick={on.pick(entry.defect.number)}
+      />
+    }
+    if considered is some(defect)
+        and entries.find_where(it => it.defect.number == defect.number) is some(at) {
+      <Spotlight key={defect.number} defect={defect} spot={@spots[at]}/>
+    }
   </svg>
 }
 

@@ -1,5 +1,6 @@
 .head { fill: var(--urgency); stroke: var(--paper); stroke-width: 2.4; stroke-linejoin: round; paint-order: stroke }
-.streak { fill: var(--urgency); opacity: .75 }
+.streak { fill: var(--urgency); opacity: .75; pointer-events: none }
+.leader { stroke: var(--foreground); stroke-width: 1.2; opacity: .6 }
 
 .deferred .head { fill: var(--paper); stroke: var(--urgency); stroke-width: 1.2; paint-order: normal }
 .deferred .streak { opacity: .3 }

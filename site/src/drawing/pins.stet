@@ -20,7 +20,8 @@ table streak_length(worsening: Worsening) -> Int {
   :rapid  => 27
 }
 
-pub view Pin(entry: Entry, drawn_year: Year, on.pick) {
+// `spot` is where it's drawn, which is the defect's own place unless that's crowded.
+pub view Pin(entry: Entry, spot: (Int, Int), drawn_year: Year, on.pick) {
   defect = entry.defect
   summary = wording.summary(entry)
 
@@ -33,7 +34,7 @@ pub view Pin(entry: Entry, drawn_year: Year, on.pick) {
     aria-label={summary}
     data-tip={summary}
     data-number={defect.number}
-    transform={position_of(defect)}
+    transform={moved_to(spot)}
     on.click={on.pick()}
     on.keydown.enter={on.pick()}
   >
@@ -44,7 +45,7 @@ pub view Pin(entry: Entry, drawn_year: Year, on.pick) {
 
 // A pin that can be seen on a drawing as narrow as a phone.
 pub view LargePin(defect: Defect) {
-  <g class="large-pin" transform="{position_of(defect)} scale(2)">
+  <g class="large-pin" transform="{moved_to(point_of(defect))} scale(2)">
     <circle class="spotlight" r="16"/>
     <Mark urgency={defect.urgency} worsening={defect.worsening} status={:waiting}/>
   </g>
@@ -54,21 +55,28 @@ pub fn point_of(defect: Defect) -> (Int, Int) {
   ((defect.from + defect.to) * meter / 2, -defect.height * meter)
 }
 
-fn position_of(defect: Defect) -> Text {
-  (x, y) = point_of(defect)
-  "translate({x} {y})"
+fn moved_to(spot: (Int, Int)) -> Text { "translate({spot.0} {spot.1})" }
+
+// Joins a pin that has been moved aside to its defect's place.
+pub view Leader(place: (Int, Int), spot: (Int, Int)) {
+  <path class="leader" d="M{place.0} {place.1} L{spot.0} {spot.1}"/>
 }
 
 // Picks out the repair that's on the table, and shows how far along the wall it runs.
-pub view Spotlight(defect: Defect) {
+pub view Spotlight(defect: Defect, spot: (Int, Int)) {
   half = (defect.to - defect.from) * meter / 2
 
-  <g class="spotlight" transform={position_of(defect)}>
+  <g class="spotlight">
     if half > 20 {
-      <path d="M-20 0 H-{half} m0 -6 v12 M20 0 H{half} m0 -6 v12"/>
+      <path
+        transform={moved_to(point_of(defect))}
+        d="M-20 0 H-{half} m0 -6 v12 M20 0 H{half} m0 -6 v12"
+      />
     }
-    <circle class="ripple" r="20"/>
-    <circle r="20"/>
+    <g class="ring" transform={moved_to(spot)}>
+      <circle class="ripple" r="20"/>
+      <circle r="20"/>
+    </g>
   </g>
 }
 
