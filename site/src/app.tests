@@ -35,3 +35,10 @@ test "clicking and typing at random breaks nothing" {
 
   open_tab("/").run_random_steps(60)
 }
+
+test "the help gives the rules for changing the survey" {
+  tab = open_tab("/")
+  tab.click("How it works")
+  expect tab.has_text(css(".help"), "add defects up to No. 300")
+  expect tab.is_visible("Changing the survey") and tab.is_visible("After an amendment")
+}

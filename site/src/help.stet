@@ -3,6 +3,7 @@ import widgets/dialog
 import widgets/shortcuts
 import ./commands
 import ./rules/defect { Urgency }
+import ./rules/revisions { last_number }
 import ./rules/scaffold { bay_meters, level_meters, level_price }
 import ./wording { pounds }
 
@@ -31,8 +32,10 @@ pub view Help(on.close) {
         <h3>"More money"</h3>
         <p>
           "Raising a budget brings back each deferred repair whose suggestion it turns from Defer to "
-          "a year. Money that's freed by changing a verdict brings nothing back."
+          "a year, even after a lowering. Money that's freed by changing a verdict or the survey "
+          "brings nothing back."
         </p>
+        <SurveyRules/>
         <h3>"Suggestions"</h3>
         <p>
           "They take one repair at a time, so you may well do better. Any verdict can be changed: "
@@ -47,4 +50,21 @@ pub view Help(on.close) {
     </div>
     <footer><button class="primary" on.click={on.close()}>"Close"</button></footer>
   </dialog.Dialog>
+}
+
+view SurveyRules() {
+  <h3>"Changing the survey"</h3>
+  <p>
+    "You can add defects up to No. {last_number}, and amend or strike out the one on the table. One "
+    "that's struck out loses its verdict, and can be restored from the register. Striking out a "
+    "danger, or lowering its urgency, asks first. The program lists the changes, and Start over "
+    "restores the original survey."
+  </p>
+  <h3>"After an amendment"</h3>
+  <p>
+    "A planned repair keeps its year, even if that overspends, unless its urgency rises and the year "
+    "is late for it. A deferred one awaits a verdict afresh if its urgency rises, its estimate falls, "
+    "or it needs other bays or levels. New scaffold brings deferred repairs back as a verdict's does, "
+    "and any that's no longer needed comes down."
+  </p>
 }
