@@ -4,6 +4,7 @@ import ./costs { cost_of }
 import ./defect { Defect, Urgency }
 import ./plan { Plan }
 import ./queue { entries, open_entries }
+import ./scaffold { Scaffold }
 import ./years { Year, first_year, years }
 
 // The years that can take this repair and leave the pressing ones no shorter of money. A danger
@@ -64,26 +65,52 @@ pub spec fn with_dangers(survey: [Defect], plan: Plan, defect: Defect) -> [Defec
 // How far over their budgets the years would be, if all of these repairs were done in time.
 fn shortfall(survey: [Defect], plan: Plan, repairs: [Defect]) -> Int {
   penciled = pencil_in(survey, plan, repairs)
-  overspent = penciled.bills(survey).filter(bill => bill.total > penciled.budget(bill.year))
+  overspent = tallies(survey, penciled).filter(tally => tally.left < 0)
 
   // Even a repair that adds nothing is never suggested for such a year, so each counts for a pound.
-  stranded = repairs.count(it => overspent.any(bill => penciled.year_of(it.number) == bill.year))
-  overspent.sum(bill => bill.total - penciled.budget(bill.year)) + stranded
+  stranded = repairs.count(it => overspent.any(tally => penciled.year_of(it.number) == tally.year))
+  overspent.sum(tally => -tally.left) + stranded
 }
 
 // Gives each of these repairs that has no year the last one that's in time and can pay for it.
 // Failing that, an urgent one that may be late gets the first that can pay. The rest overspend the
 // first year.
 fn pencil_in(survey: [Defect], plan: Plan, repairs: [Defect], may_be_late: Bool = false) -> Plan {
-  var penciled = copy plan
+  var penciled = copy plan, by_year = tallies(survey, plan)
   for repair in repairs {
     if penciled.year_of(repair.number) is not none { continue }
     due = repair.urgency.due
     var choices = years.filter(year => year <= due).reversed()
     if may_be_late and not repair.is_dangerous() { choices += years.filter(year => year > due) }
-    chosen = choices.first_where(year => penciled.quote(survey, repair, year).left >= 0)
-    penciled.schedule(repair.number, chosen else first_year)
+    chosen =
+      choices.first_where(year => by_year[year - first_year].can_pay_for(repair)) else first_year
+    penciled.schedule(repair.number, chosen)
+    by_year[chosen - first_year].add(repair)
   }
 
   penciled
+}
+
+// What a year has left as jobs are added to it. The committee can make hundreds of repairs urgent,
+// and working out a whole bill for each would take minutes.
+data Tally { year: Year, left: Int, scaffold: Scaffold }
+
+fn tallies(survey: [Defect], plan: Plan) -> List<Tally> {
+  var by_year = years.map(year => Tally { year, left: plan.budget(year), scaffold: Scaffold() })
+  for job in survey {
+    if plan.year_of(job.number) is some(year) { by_year[year - first_year].add(job) }
+  }
+
+  by_year
+}
+
+fn Tally.price_of(self, job: Defect) -> Int {
+  job.work_in(@year) + @scaffold.extra_for(job.reach())
+}
+
+fn Tally.can_pay_for(self, job: Defect) -> Bool { @price_of(job) <= @left }
+
+fn Tally.add(edit self, job: Defect) {
+  @left -= @price_of(job)
+  @scaffold.extend(job.reach())
 }

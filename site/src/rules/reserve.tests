@@ -133,3 +133,23 @@ test "a deferred repair that's no danger makes no difference to any other's sugg
     expect advice_for(survey, plan, defect) == advice_for(others, plan, defect)
   }
 }
+
+test "the running tallies pencil in the same years as whole quotes would" (
+  sketches: List<Sketch>,
+  budget: u16,
+  may_be_late: Bool,
+) {
+  (survey, plan) = sketched(sketches, Int(budget) * 2)
+  pressing = survey.filter(it => it.is_pressing())
+  var slowly = copy plan
+  for repair in pressing.filter(it => plan.year_of(it.number) is none) {
+    var choices: List<Year> = if repair.is_dangerous() { [2027] } else { [2028, 2027] }
+    if may_be_late and not repair.is_dangerous() { choices += [2029, 2030, 2031] }
+    chosen = choices.first_where(year => slowly.quote(survey, repair, year).left >= 0)
+    slowly.schedule(repair.number, chosen else 2027)
+  }
+
+  expect pencil_in(survey, plan, pressing, may_be_late) == slowly
+  expect tallies(survey, slowly).map(tally => tally.left)
+    == slowly.bills(survey).map(bill => slowly.budget(bill.year) - bill.total)
+}
