@@ -14,6 +14,7 @@ import ./register { Register }
 import ./rules/advice
 import ./rules/budgeting
 import ./rules/plan { Plan }
+import ./rules/revisions { Revisions }
 import ./rules/years { first_year }
 import ./screens { Screen }
 
@@ -38,6 +39,18 @@ claim never uses Plan.schedule except [Plan.give_year, advice.advice_for]
 
 // Nor may a budget be set without looking for the repairs that a raise brings back.
 claim never uses Plan.set_budget except [budgeting.change_budget]
+
+// A danger is only struck out, or made less urgent, after a yes.
+claim before committee.strike(defect) {
+  defect.urgency != :dangerous or dialog.confirm returned true
+}
+
+claim before committee.save_amendment(original, amended) {
+  original.urgency != :dangerous or amended.urgency == :dangerous or dialog.confirm returned true
+}
+
+claim never uses Revisions.strike_out except [committee.strike]
+claim never uses Revisions.amend except [committee.save_amendment]
 
 claim before committee.clear_plan() { dialog.confirm returned true }
 

@@ -1,6 +1,6 @@
 // The survey of Wendmouth Cathedral's south side. Both are made up.
 import csv
-import ./rules/defect { Defect }
+import ./rules/defect { Defect, are_numbered_apart }
 import ./rules/plan { Plan }
 
 const survey_file: [u8] = embed "survey.csv"
@@ -14,7 +14,11 @@ fn read_survey() -> List<Defect> {
 }
 
 // The defects with the committee's changes, and without those that it has struck out.
-pub fn revised_by(plan: Plan) -> List<Defect> { plan.revisions.survey(defects) }
+pub fn revised_by(plan: Plan) -> List<Defect> {
+  claim are_numbered_apart(result)
+
+  plan.revisions.survey(defects)
+}
 
 // The plan that the committee inherits. Its predecessors deferred the lesser repairs whose scaffold
 // would have cost more than four times the work.

@@ -55,6 +55,17 @@ pub fn change_budget(survey: [Defect], edit plan: Plan, year: Year, pounds: Budg
 
   proof same_years_same_prices(survey, start, plan)
   proof same_years_same_prices(survey, changed, plan)
+  prove every it in survey {
+    if is_in_queue(survey, plan, it) and not is_in_queue(survey, start, it) { returning.has(it) }
+  }
+
+  prove every it in survey {
+    if returning.has(it) {
+      it.urgency != :dangerous
+        and advice_for(survey, changed, it).year() is some(suggested)
+        and plan.left_after(survey, it, suggested) >= 0
+    }
+  }
 }
 
 fn reopen_all(edit plan: Plan, repairs: [Defect]) {

@@ -109,6 +109,7 @@ pub fn Plan.schedule(edit self, number: Int, year: Year) {
 pub fn Plan.give_year(edit self, survey: [Defect], number: Int, year: Year) {
   proved require are_numbered_apart(survey)
   claim @year_of(number) == year and decide_alike_but_for(number, old self, self)
+  claim identical(@revisions, old @revisions)
 
   // No chance is missed. Whatever happened before, each repair without a year that this scaffold
   // makes cheaper, and leaves cheap, is then in the queue.
@@ -175,7 +176,7 @@ pub fn Plan.forget_lost_scaffold(
   after: Scaffold,
 ) {
   proved require are_numbered_apart(survey)
-  claim decide_alike(old self, self)
+  claim decide_alike(old self, self) and identical(@revisions, old @revisions)
   claim every other in survey { is_repriced(old self, self, other, year, before, after) }
 
   spec start = self
@@ -195,7 +196,7 @@ pub fn Plan.forget_lost_scaffold(
 }
 
 pub fn Plan.defer(edit self, survey: [Defect], defect: Defect) {
-  claim differ_only_at(defect.number, old self, self)
+  claim differ_only_at(defect.number, old self, self) and identical(@revisions, old @revisions)
 
   // It records what the repair is quoted for scaffold in each year.
   claim @verdicts.get(defect.number) is some(:deferred(then)) and every year: Year {

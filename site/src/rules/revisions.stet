@@ -1,7 +1,7 @@
 // How the committee's survey differs from the surveyor's. Wherever a function takes `surveyed`,
 // that's the surveyor's own list, which never changes.
 import json { Json }
-import ./defect { Defect }
+import ./defect { Defect, are_numbered_apart }
 
 pub const first_added_number = 201
 pub const last_number = 300
@@ -21,13 +21,37 @@ pub Revisions is Json
 
 pub fn Revisions.new() -> Revisions { Revisions {} }
 
+// No two of the surveyor's defects share a number, and none has one that's kept for additions.
+pub spec fn is_well_numbered(surveyed: [Defect]) -> Bool {
+  are_numbered_apart(surveyed) and surveyed.all(it => it.number < first_added_number)
+}
+
+// The same defects in the same order, with this one in the place of any that has its number.
+pub spec fn replacing(defects: [Defect], new: Defect) -> [Defect] {
+  defects.map(it => if it.number == new.number { new } else { it })
+}
+
 // Every defect that has a number, as it's now described, even if it's struck out.
 pub fn Revisions.register(self, surveyed: [Defect]) -> List<Defect> {
+  claim if is_well_numbered(surveyed) { are_numbered_apart(result) }
+  claim result.size == surveyed.size + @added.size
+  claim every at, it in result {
+    it
+      == if at < surveyed.size {
+        @amended.get(surveyed[at].number) else surveyed[at]
+      } else {
+        @added[at - surveyed.size]
+      }
+  }
+
   surveyed.map(it => @amended.get(it.number) else it) + @added
 }
 
 // The survey as it now stands, which is what all the other rules are given.
 pub fn Revisions.survey(self, surveyed: [Defect]) -> List<Defect> {
+  claim if is_well_numbered(surveyed) { are_numbered_apart(result) }
+  claim identical(result, @register(surveyed).filter(it => not @struck_out.has(it.number)))
+
   @register(surveyed).filter(it => not @struck_out.has(it.number))
 }
 
@@ -39,6 +63,15 @@ pub fn Revisions.next_number(self) -> Int? {
 
 // Gives the defect the next number, whichever it had, and returns that.
 pub fn Revisions.add(edit self, defect: Defect) -> Int? {
+  claim if old @added.size < 100 { result == 201 + old @added.size } else { result is none }
+  claim if result is some(given) {
+    @added == old @added + [Defect { ..defect, number: given }]
+  } else {
+    identical(@added, old @added)
+  }
+
+  claim identical(@amended, old @amended) and identical(@struck_out, old @struck_out)
+
   number = try @next_number()
   @added.push(Defect { ..defect, number })
   number
@@ -46,12 +79,36 @@ pub fn Revisions.add(edit self, defect: Defect) -> Int? {
 
 // Puts this in the place of the defect that has its number.
 pub fn Revisions.amend(edit self, surveyed: [Defect], defect: Defect) {
+  proved require is_well_numbered(surveyed)
+  proved require @register(surveyed).any(it => it.number == defect.number)
+  claim identical(@register(surveyed), replacing((old self).register(surveyed), defect))
+  claim identical(@survey(surveyed), replacing((old self).survey(surveyed), defect))
+  claim if surveyed.has(defect) { not @amended.has(defect.number) }
+
+  spec before = @register(surveyed)
   if defect.number >= first_added_number {
     @added[defect.number - first_added_number] = defect
   } else if surveyed.has(defect) {
     _ = @amended.swap_remove(defect.number)
   } else {
     @amended[defect.number] = defect
+  }
+
+  prove every at, it in @register(surveyed) {
+    it == if before[at].number == defect.number { defect } else { before[at] }
+  }
+
+  proof replacing_keeps_strikes(before, defect, @struck_out)
+}
+
+proof fn replacing_keeps_strikes(defects: [Defect], new: Defect, struck_out: Set<Int>) {
+  claim identical(
+    replacing(defects, new).filter(it => not struck_out.has(it.number)),
+    replacing(defects.filter(it => not struck_out.has(it.number)), new),
+  )
+
+  if defects.size > 0 {
+    replacing_keeps_strikes(defects[..defects.size - 1], new, struck_out)
   }
 }
 

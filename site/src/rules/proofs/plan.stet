@@ -55,7 +55,7 @@ pub proof fn same_others(survey: [Defect], before: Plan, after: Plan, defect: De
 }
 
 // A repair that has no year isn't on the bill, so the year's scaffold is just the others'.
-proof fn extras_are_left_to_hire(survey: [Defect], plan: Plan, year: Year, scaffold: Scaffold) {
+pub proof fn extras_are_left_to_hire(survey: [Defect], plan: Plan, year: Year, scaffold: Scaffold) {
   require scaffold.serves_exactly(reaches_of(plan.jobs_in(survey, year)))
   claim every defect in survey {
     if plan.year_of(defect.number) is none {
