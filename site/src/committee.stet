@@ -203,6 +203,7 @@ fn strike(defect: Defect) {
   change(it => revising.strike_out(edit it, defect.number))
   @minute = "No. {defect.number} is struck out. It can be restored from the register."
   @picked = none
+  Window.scroll_into_view("minute")
 }
 
 pub fn restore_defect(number: Int) {

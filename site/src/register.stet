@@ -56,7 +56,7 @@ var query = data_table.Query {}
 
 fn restore(number: Int) {
   committee.restore_defect(number)
-  screens.take_up(number)
+  screens.report_on(number)
 }
 
 pub view Register() {

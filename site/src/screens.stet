@@ -29,3 +29,9 @@ pub fn take_up(number: Int) {
   show(:meeting)
   Window.focus("case")
 }
+
+// The same, after a change to the survey. On a phone, what came of it would be out of sight.
+pub fn report_on(number: Int) {
+  take_up(number)
+  Window.scroll_into_view("minute")
+}

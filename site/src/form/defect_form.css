@@ -18,4 +18,5 @@ footer { position: sticky; bottom: 0; z-index: 1; display: flex; flex-flow: row 
   .defect-form { scroll-padding-top: calc(22dvh + 4rem) }
   form { grid-template-columns: minmax(0, 1fr); padding: 10px 12px 0 }
   figure > :global(svg) { max-height: 22dvh }
+  .outcome { flex-basis: 100% }
 }

@@ -36,9 +36,9 @@ pub view DefectForm(purpose: Form) {
 
     defect = @described else return
     if @original is some(before) {
-      if await committee.amend(before, defect) { screens.take_up(defect.number) }
+      if await committee.amend(before, defect) { screens.report_on(defect.number) }
     } else if committee.add(defect) is some(given) {
-      screens.take_up(given)
+      screens.report_on(given)
     }
   }
 

@@ -45,7 +45,7 @@ view Sheet() {
   }
 
   <header>
-    <p class="minute" role="status">
+    <p class="minute" id="minute" role="status">
       if committee.is_plan_lost {
         <strong>"Your saved plan couldn't be read, so this is a fresh one."</strong>
       } else if committee.minute.is_empty() {

@@ -1,5 +1,5 @@
 import test_tabs { css, open_tab, wait }
-import ../helpers { on_table, pin, search, set_budget, spent_in, text_of, to_decide }
+import ../helpers { amend, on_table, pin, search, set_budget, spent_in, text_of, to_decide }
 
 with test_tabs
 
@@ -89,4 +89,15 @@ test "a defect that another tab strikes out leaves the table, and a late yes giv
   search(first, "struck")
   first.click("Restore No. 110")
   expect second.name_of(pin(110)).ends_with("Awaiting a verdict.")
+}
+
+test "on a phone, what came of a change is brought into sight" {
+  set_time_limit(120s)
+
+  tab = open_tab("/")
+  tab.resize(390, 700)
+  amend(tab, 112, "Height (m)", "20")
+  expect tab.bounding_box(css(".minute")).y > -1.0
+  tab.click("Strike out")
+  expect tab.bounding_box(css(".minute")).y > -1.0 and tab.count(pin(112)) == 0
 }
