@@ -139,7 +139,7 @@ pub fn set_budget(year: Year, budget: Budget) {
 
 // Returns the number that it was given, or none if there are no more.
 pub fn add(defect: Defect) -> Int? {
-  number = try change(it => it.revisions.add(defect))
+  number = try change(it => revising.add(edit it, defect))
   @minute = "No. {number} is added, and awaits a verdict."
   number
 }

@@ -8,6 +8,21 @@ import ./revisions { is_well_numbered, replacing }
 import ./scaffold { Bay, Level }
 import ./years { Year }
 
+// Returns the number that it was given, or none if there are no more.
+pub fn add(edit plan: Plan, defect: Defect) -> Int? {
+  claim if result is some(given) {
+    not plan.verdicts.has(given) and differ_only_at(given, old plan, plan)
+  } else {
+    identical(plan, old plan)
+  }
+
+  number = try plan.revisions.add(defect)
+
+  // A tab with an older version of the page drops added defects, but keeps their verdicts.
+  plan.reopen(number)
+  number
+}
+
 // `amended` takes the place of the defect that has its number, if the survey still has one.
 pub fn amend(surveyed: [Defect], edit plan: Plan, amended: Defect) {
   proved require is_well_numbered(surveyed)

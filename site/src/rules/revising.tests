@@ -1,10 +1,17 @@
 import json
-import ./defect { Height, Urgency }
+import ./defect { Urgency }
 import ./examples { Sketch, empty_plan, example, sketched }
 import ./queue { Status, entries }
 
 fn statuses(surveyed: [Defect], plan: Plan) -> List<Status> {
   entries(plan.revisions.survey(surveyed), plan).map(entry => entry.status)
+}
+
+test "a new defect awaits a verdict, even if one was left under its number" {
+  var plan = empty_plan()
+  plan.schedule(201, 2031)
+  expect add(edit plan, example(0, urgency: :dangerous)) == 201
+  expect statuses([], plan) == [Status.waiting]
 }
 
 fn keeps_year(year: Year, was: Urgency, now: Urgency) -> Bool {
