@@ -17,7 +17,8 @@ tried only in Chromium. The cathedral, its survey and its prices are made up.
   keys are 1 to 5 for the years, D to defer, and S to take the suggestion.
 - **Register** lists every defect, to search, filter and sort. The search matches what a row shows,
   such as "25%", apart from its height and prices.
-- **Program** has each year's jobs, scaffold and budget. It can be printed, or downloaded as CSV.
+- **Program** has each year's jobs, scaffold and budget, and the changes since the survey. It can be
+  printed, and its jobs can be downloaded as CSV.
 
 A budget is whole pounds from £0 to £999,999,999, with or without the £ and the commas. It's saved
 when you press Enter or leave its field. The plan is kept in your browser, and each change can be
@@ -67,6 +68,16 @@ else amended, with what differs. The register marks those that are added or amen
 amended back to what was surveyed is no longer amended. Each change, with its returns, is one step of
 Undo and is saved with the plan. Start over restores the original survey.
 
+The ticket left these open:
+
+- Work up to 2 m needs no bays, so a deferred repair that moves along the ground stays deferred.
+- A rise or a fall is measured from just before the amendment, and not from what was surveyed.
+- A defect that's struck out has to be restored before it can be amended. Undoing an addition, or
+  starting over, frees its number.
+- A pin within 2 m of one with a lower number is drawn aside, with a line to its place.
+- An open form follows another tab's changes, apart from the fields that have been typed in.
+- Characters are Unicode code points, so some emoji count as several.
+
 ## The rules, and how they're checked
 
 ### Proved
@@ -102,12 +113,26 @@ levels one by one as the brief does, and which the page never runs.
   each. Every other verdict is untouched, as all are if a budget is lowered or repeated. That the
   page applies this rule to the budget that was typed, and counts the returns, is only tested.
 - **Changing a budget** changes no other budget, no repair's year, no price and no year's total.
+- **No two defects share a number,** whatever has been added, amended or struck out. So the rules
+  above hold for the survey as it stands. A new defect gets the next number and no verdict, and is
+  refused exactly when a hundred have been added.
+- **A change to one defect** changes no budget and no other defect, and doesn't move, defer or reopen
+  any other repair. One that's struck out loses its verdict and leaves the survey.
+- **An amended repair loses its verdict exactly** as the rules above say, and otherwise keeps it
+  untouched. One that becomes dangerous is left in 2027 or with no verdict. Each deferred repair that
+  the amendment makes cheaper, and leaves with a quarter or less to pay for, is then in the queue.
+- **The form's total is kept.** After an amendment, the year that the repair had costs exactly what
+  was forecast. That the form shows that figure, and saves that amendment, is only tested.
+- **The record** has just the defects that are struck out or aren't as surveyed, each once, in the
+  register's order. What it calls them, and the differences that it lists, are only tested.
 - **The list of repairs at risk** has just the dangerous ones that aren't planned for 2027, and the
   urgent ones that aren't by 2028.
 - **The page asks first.** No button or key gives a danger a later year or defers it, and Start over
   doesn't clear the plan, until a dialog has been answered yes. Undo, Redo and another tab can bring
   back such a verdict without asking again. The dialog's words are only tested, and so is that
   nothing else replaces the whole plan, and that the year that's saved is the one that was pressed.
+  Nor is a danger struck out, or made less urgent, without a yes. That the urgency which is checked
+  is the defect's present one is only tested.
 
 ### Where the proofs stop
 
@@ -116,16 +141,17 @@ levels one by one as the brief does, and which the page never runs.
 - They're about calls that return. A sum that overflowed, or an index out of range, is checked at
   run time and stops that step.
 - The proofs about quotes being kept, repairs returning, budgets changing and following all
-  suggestions need each defect to have its own number. That's proved of this survey.
+  suggestions need each defect to have its own number. That's proved of this survey, however the
+  committee changes it.
 - They take each year's budget, each rate of worsening and each urgency's due year as the code has
   them. Tests pin those. The proof that the page asks first also relies on Stet's experimental model
   of a page.
 
 ### Checked at run time
 
-A budget that's typed in, and a plan that's read from the browser, have to fit their types. A plan
-that doesn't gives way to a fresh one, and the page says so. Its text is kept in the browser's
-storage as `plan.unread`. A bad row in the survey stops the build.
+A budget or a defect that's typed in, and a plan that's read from the browser, have to fit their
+types. A plan that doesn't gives way to a fresh one, and the page says so. Its text is kept in the
+browser's storage as `plan.unread`. A bad row in the survey stops the build.
 
 ### Only tested
 
@@ -140,6 +166,8 @@ storage as `plan.unread`. A bad row in the survey stops the build.
 - all that the page shows and does, including the drawing, saving and Undo. Page tests compare its
   figures with answers worked out by hand.
 - that every budget can be typed with or without its £ and commas, on generated budgets
+- what the form for a defect accepts and refuses, at each limit
+- that no pin covers another, on generated surveys and with 300 at one spot
 - that a search finds just the rows that show its word, for each word of the part, urgency,
   worsening and verdict columns
 - that the printed program has all its figures, within the width of A4
@@ -174,10 +202,12 @@ Where the printed pages break has no test. To check the rest, run `stet prove --
 
 In site/src, rules/ has plain functions and their claims, with the longer proofs in rules/proofs/.
 committee.stet has the state, and app.stet has the claims about asking first. drawing/ draws the
-cathedral, and meeting/, register.stet and program/ are the three screens. The defects are in
-survey.csv. The page has no way to enter another survey, since the drawing is of this building.
+cathedral, and meeting/, register.stet and program/ are the three screens. form/ is where a defect is
+added or amended. The surveyor's defects are in survey.csv, and a plan keeps only how its own differ.
+The page has no way to load another survey, since the drawing is of this building.
 
 It uses Stet's look, data tables, zoomable, undo, tabs, dialogs, tooltips, shortcuts and icons. It
 leaves out toasts: verdicts come quickly, and their notices would pile up over the queue, so one line
 above the drawing reports the latest, and what came of a budget is said beside its field. The queue
-is a plain list and not a data table, since its order is one of the rules.
+is a plain list and not a data table, since its order is one of the rules, and so is the list of
+changes. The form reads its own fields, since its drawing and total follow each key.
