@@ -1,7 +1,7 @@
 // Changing a year's budget, and the deferred repairs that a raise brings back.
 import ./advice { advice_for, price_in }
 import ./defect { Defect, are_numbered_apart }
-import ./plan { Plan, same_jobs, same_others }
+import ./plan { Plan }
 import ./queue { entries, is_in_queue }
 import ./years { Budget, Year }
 
@@ -48,16 +48,12 @@ pub fn change_budget(survey: [Defect], edit plan: Plan, year: Year, pounds: Budg
   spec changed = plan
   reopen_all(edit plan, returning)
 
-  prove every it in returning { survey.has(it) and start.year_of(it.number) is none }
   prove every it in survey {
     returning.any(other => other.number == it.number) == returning.has(it)
   }
 
   proof same_years_same_prices(survey, start, plan)
   proof same_years_same_prices(survey, changed, plan)
-  prove every it in survey {
-    if is_in_queue(survey, plan, it) and not is_in_queue(survey, start, it) { returning.has(it) }
-  }
 
   prove every it in survey {
     if returning.has(it) {

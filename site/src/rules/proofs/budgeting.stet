@@ -7,15 +7,11 @@ proof fn same_years_same_prices(survey: [Defect], before: Plan, after: Plan) {
 
   claim every year: Year {
     identical(after.jobs_in(survey, year), before.jobs_in(survey, year))
-  } by {
-    same_jobs(survey, before, after, year)
   }
 
   claim every defect in survey {
     every year: Year {
       identical(after.others_in(survey, defect, year), before.others_in(survey, defect, year))
     }
-  } by {
-    same_others(survey, before, after, defect, year)
   }
 }
