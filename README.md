@@ -10,6 +10,11 @@ tried only in Chromium. The cathedral, its survey and its prices are made up.
     stet run --watch    # serves it at http://127.0.0.1:8080
     stet release        # writes the site to site/dist
 
+**A question for the owner.** The ticket on overspent years takes repairs out until the year is within
+its budget, but the brief says that a dangerous defect is never suggested for deferral. They clash
+when a year's dangers alone cost more than its budget. The page keeps the brief's rule: it lists all
+the other repairs, and says that the year would still be over. Is that what's wanted?
+
 ## Using it
 
 - **Decide** has the drawing and the queue. Point at a year to see the scaffold that the repair would
@@ -37,6 +42,31 @@ one. The page says how many came back, and one Undo takes back the raise and its
 - Money that's freed by changing a verdict brings nothing back. A repair that it would pay for is
   then suggested a year already, so a later raise leaves it deferred too. Pick it by hand.
 - A raise counts even if it only takes back a lowering.
+
+### When a year is over its budget
+
+Program gives it a list, "Suggested for deferral". A year that's within its budget, even exactly,
+has none.
+
+1. Its repairs are taken out one at a time until it's within its budget: the least urgent first, then
+   the slowest to worsen, then the one whose going now saves the most, then the highest number.
+   **A danger is never taken out,** whichever year it's in.
+2. Going back from the last to the first, each one that the year can pay for after all is kept.
+
+The rest are listed in the order they were taken. Each shows what it saves once those above it have
+gone, which is its work and any scaffold that comes down with it. Under the list is what the year
+would then cost, and its balance. Picking a title puts that repair on the table.
+
+**Defer these** defers them as if by hand, in that order, as one step of Undo, and the year says how
+many went. The list follows the plan, in any tab, and changes no verdict or other suggestion by
+itself. It isn't printed or downloaded.
+
+The ticket left these open:
+
+- An overspent year that has only dangers has the heading and the reason, but no list or button.
+- If the list changes just as the button is pressed, as it can when a budget has been typed but not
+  entered, nothing is deferred. The new list needs a press of its own.
+- Afterward the first repair in the queue is on the table, as it is after a deferral by hand.
 
 ### Keeping the survey up to date
 
