@@ -62,6 +62,21 @@ pub fn Scaffold.for_jobs(reaches: [Reach]) -> Scaffold {
   scaffold
 }
 
+// The levels that two or more of these jobs need, which would stand whichever one of them went.
+pub fn Scaffold.shared_by(reaches: [Reach]) -> Scaffold {
+  var standing = Scaffold()
+  var heights = List<Level>.filled(bay_count, 0)
+  for reach in reaches {
+    for bay in reach.first..reach.last + 1 {
+      heights[bay] = max(heights[bay], min(standing.heights[bay], reach.level))
+    }
+
+    standing.extend(reach)
+  }
+
+  Scaffold { heights }
+}
+
 // A level stands exactly where some job needs it.
 pub spec fn Scaffold.serves_exactly(self, reaches: [Reach]) -> Bool {
   every bay: Bay {
