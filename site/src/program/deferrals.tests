@@ -1,0 +1,157 @@
+import csv
+import test_tabs { BrowserTab, css, open_tab }
+import ../helpers { add_finial, amend, estimate_field, give_year, on_table, set_budget, text_of }
+
+with test_tabs
+
+// A year's list, as each repair's number and saving.
+fn listed(tab: BrowserTab, year: Int) -> Text {
+  cells = tab.texts(css("#sheet-{year} .deferrals td"))
+  cells.chunks(4).map(row => "{row[0]} ({row[3]})").join(", ")
+}
+
+fn outcome(tab: BrowserTab, year: Int) -> Text { text_of(tab, "#sheet-{year} .outcome") }
+
+fn lists(tab: BrowserTab) -> Int { tab.count(css("h4", text: "Suggested for deferral")) }
+
+fn open_full_program() -> BrowserTab {
+  tab = open_tab("/")
+  tab.click("Follow all suggestions")
+  tab.click("Program")
+  tab
+}
+
+// The rose window's tender comes in high. This leaves the Program screen showing.
+fn raise_tender(tab: BrowserTab) {
+  tab.click("Decide")
+  amend(tab, 112, estimate_field, "£40,000")
+  tab.click("Program")
+}
+
+test "a high tender gives its year a list, where a year that's exactly on budget has none" {
+  set_time_limit(120s)
+
+  tab = open_full_program()
+  expect lists(tab) == 0 and text_of(tab, "#sheet-2027 .balance") == "£0 left"
+
+  raise_tender(tab)
+  expect lists(tab) == 1 and text_of(tab, "#sheet-2028 .balance") == "£6,269 over"
+  expect listed(tab, 2028) == "177 (£1,300), 173 (£1,300), 166 (£4,140)"
+  expect outcome(tab, 2028) == "2028 would then cost £169,529, with £471 left."
+}
+
+test "a pound less lists one more repair, and neither the download nor the paper has the list" {
+  set_time_limit(120s)
+
+  tab = open_full_program()
+  set_budget(tab, 2027, "£297,700")
+  expect listed(tab, 2027) == "141 (£2,300)"
+  expect outcome(tab, 2027) == "2027 would then cost £297,700, with £0 left."
+
+  set_budget(tab, 2027, "£297,699")
+  expect listed(tab, 2027) == "141 (£2,300), 180 (£700)"
+  expect outcome(tab, 2027) == "2027 would then cost £297,000, with £699 left."
+
+  tab.click("Download CSV")
+  expect csv.rows(tab.downloads()[0].text(), ',')[1..].size == 52
+  expect tab.is_visible("Suggested for deferral")
+  tab.set_printing(true)
+  expect not tab.is_visible("Suggested for deferral") and listed(tab, 2027) == ""
+  expect tab.texts(css(".year-sheet .repair")).size == 52
+}
+
+test "a repair that was taken out is kept if the year can pay for it after all" {
+  set_time_limit(120s)
+
+  tab = open_full_program()
+  set_budget(tab, 2028, "£160,000")
+  expect listed(tab, 2028) == "177 (£1,300), 173 (£1,300), 166 (£4,140), 176 (£3,812)"
+  expect outcome(tab, 2028) == "2028 would then cost £159,117, with £883 left."
+}
+
+test "a year with no money lists all its repairs" {
+  set_time_limit(120s)
+
+  tab = open_full_program()
+  set_budget(tab, 2030, "£0")
+  expect listed(tab, 2030) == "62 (£3,050), 63 (£38,500), 77 (£28,225)"
+}
+
+test "urgent repairs are listed if need be, and a lesser one that fits stays" {
+  set_time_limit(120s)
+
+  tab = open_tab("/")
+  for number in [130, 112, 133] { give_year(tab, number, 2028) }
+  expect text_of(tab, ".agenda h3") == "169 to decide"
+  set_budget(tab, 2028, "£30,000")
+  expect text_of(tab, "#sheet-2028 .sum strong") == "£85,139"
+  expect tab.texts(css(".deferrals td"))[..4]
+    == ["112", "Rose window bowing inward", "Urgent", "£37,400"]
+  expect listed(tab, 2028) == "112 (£37,400), 130 (£37,075)"
+  expect outcome(tab, 2028) == "2028 would then cost £10,664, with £19,336 left."
+}
+
+test "of two repairs that are alike the higher number goes first, and the other saves the scaffold" {
+  set_time_limit(120s)
+
+  tab = open_tab("/")
+  for _ in 0..2 {
+    add_finial(tab)
+    tab.press("3")
+  }
+
+  set_budget(tab, 2029, "£17,600")
+  expect text_of(tab, "#sheet-2029 .sum strong") == "£20,000"
+  expect listed(tab, 2029) == "202 (£2,400)"
+  set_budget(tab, 2029, "£17,599")
+  expect listed(tab, 2029) == "202 (£2,400), 201 (£17,600)"
+}
+
+test "a listed repair can be picked and given another year, and both years' lists follow" {
+  set_time_limit(120s)
+
+  tab = open_full_program()
+  raise_tender(tab)
+  tab.click(css("#sheet-2028 .deferrals tbody tr:first-child .repair"))
+  expect text_of(tab, ".case .place").starts_with("No. 177 ")
+  tab.click(css("#verdict-2029"))
+  tab.click("Program")
+  expect listed(tab, 2028) == "173 (£1,300), 166 (£4,140)"
+  expect listed(tab, 2029) == "177 (£7,300)"
+}
+
+test "a danger is never listed, and the page says why its year would still be over" {
+  set_time_limit(120s)
+
+  tab = open_tab("/")
+  give_year(tab, 110, 2027)
+  set_budget(tab, 2027, "£20,000")
+  why = "What remains is dangerous, and a danger is never suggested for deferral."
+  expect text_of(tab, ".deferrals > *")
+    == "Suggested for deferral | Nothing can be suggested. {why}"
+
+  tab.click("Decide")
+  give_year(tab, 112, 2027)
+  tab.click("Program")
+  expect listed(tab, 2027) == "112 (£34,000)"
+  expect outcome(tab, 2027) == "2027 would then cost £27,600, and still be £7,600 over. {why}"
+}
+
+test "the list follows another tab, and changes nothing by being shown" {
+  set_time_limit(120s)
+
+  (first, second) = (open_tab("/"), open_tab("/"))
+  first.click("Program")
+  give_year(second, 112, 2028)
+  set_budget(second, 2028, "£45,399")
+  saved = second.stored(:local, "plan")
+  expect listed(first, 2028) == "112 (£45,400)"
+
+  first.click(css(".deferrals .repair"))
+  expect on_table(first) == "Rose window bowing inward"
+  expect text_of(first, ".suggested .when") == "2027" and first.stored(:local, "plan") == saved
+
+  first.click("Program")
+  set_budget(second, 2028, "£45,400")
+  expect lists(first) == 0
+}
