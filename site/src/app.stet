@@ -15,6 +15,7 @@ import ./rules/advice
 import ./rules/budgeting
 import ./rules/plan { Plan }
 import ./rules/revisions { Revisions }
+import ./rules/trimming
 import ./rules/years { first_year }
 import ./screens { Screen }
 
@@ -30,9 +31,10 @@ claim before committee.defer(defect) {
   defect.urgency != :dangerous or dialog.confirm returned true
 }
 
-// The only other way to give a verdict is to follow the advice, which has claims of its own.
+// The only other ways to give a verdict are to follow the advice, and to defer an overspent year's
+// list. Each has claims of its own.
 claim never uses Plan.give_year except [committee.schedule, advice.follow_advice]
-claim never uses Plan.defer except [committee.defer, advice.follow_advice]
+claim never uses Plan.defer except [committee.defer, advice.follow_advice, trimming.make_cuts]
 
 // Only the advice's trial plans may skip give_year, or a deferred repair could miss its return.
 claim never uses Plan.schedule except [Plan.give_year, advice.advice_for]

@@ -9,6 +9,7 @@ import ./rules/plan { Plan }
 import ./rules/queue { Entry, open_entries }
 import ./rules/revising
 import ./rules/totals { Totals }
+import ./rules/trimming { Trim, make_cuts }
 import ./rules/years { Budget, Year, first_year }
 import ./survey
 import ./wording
@@ -35,11 +36,12 @@ pub live can_redo = @history.can_redo()
 // Says what the last change did. It's empty until there's been one.
 pub var minute = ""
 
-// `returned` has the numbers of the repairs that it brought back, in the queue's order.
-pub data Raise { year: Year, returned: List<Int> }
+// `returned` has the numbers of the repairs that a raise brought back, in the queue's order.
+pub type Report = raised(year: Year, returned: List<Int>) | trimmed(year: Year, deferred: Int)
 
-// It's none unless the last change raised a budget.
-pub var last_raise: Raise? = none
+// What a year's sheet says of the last change. It's none unless that raised the year's budget, or
+// deferred its list.
+pub var report: Report? = none
 
 // The number of a repair that has been taken out of turn.
 var picked: Int? = none
@@ -125,6 +127,14 @@ pub fn follow_advice() {
   @picked = none
 }
 
+// Another tab may have saved a change that this one hasn't drawn yet, and then nothing is deferred.
+pub fn defer_listed(shown: Trim) {
+  if not change(it => make_cuts(survey.revised_by(it), edit it, shown)) { return }
+  @minute = wording.deferred_from(shown.year, shown.cuts.size)
+  @report = :trimmed(shown.year, shown.cuts.size)
+  @picked = none
+}
+
 pub fn set_budget(year: Year, budget: Budget) {
   is_raise = budget > @plan.budget(year)
   before = copy @entries
@@ -133,7 +143,7 @@ pub fn set_budget(year: Year, budget: Budget) {
   if is_raise {
     returned = queue.opened_since(before, @entries).map(entry => entry.defect.number)
     @minute += " {wording.came_back(returned.size)}"
-    @last_raise = Raise { year, returned }
+    @report = :raised(year, returned)
   }
 }
 
@@ -238,7 +248,7 @@ fn change<R: Owned>(make_change: pure fn(edit Plan) -> R) -> R {
   answer = @saved.change(make_change)
   if @plan != before {
     @history.record(before)
-    @last_raise = none
+    @report = none
   }
 
   answer
@@ -265,12 +275,12 @@ fn restore(restored: Plan, minute: Str) {
   }
 
   @saved.set(restored)
-  (@minute, @last_raise) = (minute, none)
+  (@minute, @report) = (minute, none)
   if changed is [only] { pick(only) } else { @picked = none }
 }
 
 // Undo would otherwise erase what was done in the other tab.
 fn forget_history() {
   @history.clear()
-  (@minute, @last_raise) = ("The plan was changed in another tab.", none)
+  (@minute, @report) = ("The plan was changed in another tab.", none)
 }

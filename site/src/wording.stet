@@ -5,6 +5,7 @@ import ./rules/defect { Defect, Worsening }
 import ./rules/queue { Entry, Status }
 import ./rules/quote { Quote }
 import ./rules/scaffold { Reach }
+import ./rules/years { Year }
 
 pub fn pounds(amount: Int) -> Text { "£{amount.with_commas()}" }
 
@@ -96,6 +97,10 @@ pub fn minute_of_amendment(number: Int, was: Status, now: Status, returned: Int)
 pub fn came_back(count: Int) -> Text {
   if count == 0 { return "No deferred repair came back." }
   "{count.with_noun("deferred repair", "deferred repairs")} came back."
+}
+
+pub fn deferred_from(year: Year, count: Int) -> Text {
+  "{count.with_noun("repair was", "repairs were")} deferred from {year}."
 }
 
 pub fn risks(count: Int) -> Text {

@@ -39,8 +39,8 @@ pub view BudgetField(year: Year) {
   <div class="notice" role="status">
     if @is_refused {
       <p class="refusal" role="alert">"A budget has to be whole pounds from £0 to £999,999,999."</p>
-    } else if committee.last_raise is some(raise) and raise.year == year {
-      <Returns numbers={raise.returned}/>
+    } else if committee.report is some(:raised(raised_year, returned)) and raised_year == year {
+      <Returns numbers={returned}/>
     }
   </div>
 }

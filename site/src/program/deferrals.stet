@@ -2,6 +2,7 @@
 import fields
 import extra/data_table { Query }
 import ../committee
+import ../meeting/presses { ignore_held_enter, is_single }
 import ../rules/defect { Urgency }
 import ../rules/revisions { last_number }
 import ../rules/trimming { Cut, Trim, trim_for }
@@ -12,20 +13,35 @@ import ../wording { pounds }
 pub view Deferrals(year: Year) {
   live trim = trim_for(committee.defects, committee.plan, year)
 
+  if committee.report is some(:trimmed(trimmed_year, count)) and trimmed_year == year {
+    <p class="trimmed" id="trimmed" role="status" tabindex="-1">
+      {wording.deferred_from(year, count)}
+    </p>
+  }
   if @trim is some(trim) { <Suggestion trim={trim}/> }
 }
 
 view Suggestion(trim: Trim) {
   live budget = committee.plan.budget(trim.year)
 
+  // The button goes with the list, so the focus moves to the report that takes their place.
+  fn defer_these() {
+    committee.defer_listed(trim)
+    Window.focus("trimmed")
+  }
+
   <div class="deferrals">
-    <h4>"Suggested for deferral"</h4>
-    if trim.cuts.is_empty() {
-      <p>"Nothing can be suggested. {only_dangers}"</p>
-    } else {
-      <p class="muted">
-        "Each saving is the work and any scaffold that comes down, once those above it have gone."
+    <div>
+      <h4>"Suggested for deferral"</h4>
+      <p class="why">
+        if trim.cuts.is_empty() {
+          "Nothing can be suggested. {only_dangers}"
+        } else {
+          "Each saving is the work and any scaffold that comes down, once those above it have gone."
+        }
       </p>
+    </div>
+    if not trim.cuts.is_empty() {
       <Cuts trim={trim}/>
       <footer>
         <p class="outcome">
@@ -36,6 +52,16 @@ view Suggestion(trim: Trim) {
             ", and still be {wording.balance(@budget, trim.total)}. {only_dangers}"
           }
         </p>
+        // Pressing it saves a budget that's still being typed. If that changes the list, the key
+        // replaces the button before it's released, so a list that nobody has read isn't deferred.
+        <button
+          class="primary"
+          key={trim.cuts.map(cut => cut.defect.number)}
+          on.keydown={ignore_held_enter(event)}
+          on.click={if is_single(event) { defer_these() }}
+        >
+          "Defer these"
+        </button>
       </footer>
     }
   </div>

@@ -20,6 +20,14 @@ pub fn trim_for(survey: [Defect], plan: Plan, year: Year) -> Trim? {
   itemize(jobs, year, still_unpaid(jobs, year, budget, taken))
 }
 
+// Defers the repairs of a list that was shown. It returns false, and defers none, if that's no
+// longer the year's list.
+pub fn make_cuts(survey: [Defect], edit plan: Plan, shown: Trim) -> Bool {
+  if trim_for(survey, plan, shown.year) != shown { return false }
+  for cut in shown.cuts { plan.defer(survey, cut.defect) }
+  true
+}
+
 // It stops short of the budget if only dangers are left.
 fn take_out(jobs: [Defect], year: Year, budget: Budget) -> List<Defect> {
   var taken = List<Defect>()

@@ -1,6 +1,7 @@
 import ./bill { Bill }
 import ./defect { Urgency, Worsening }
 import ./examples { empty_plan, example }
+import ./queue { entries }
 
 fn all_in(year: Year, survey: [Defect], budget: Budget) -> Plan {
   var plan = empty_plan(budget)
@@ -133,4 +134,25 @@ test "the list is what the ticket's steps give, as the budget is squeezed to not
     // The next budget is exactly what's left to pay for, and the one after is a pound less.
     budget = if expected is some((_, total)) and total < budget { total } else { budget - 1 }
   }
+}
+
+test "a list that's out of date defers nothing" {
+  survey = [example(1), example(2)]
+  var plan = all_in(2027, survey, budget: 3100)
+  shown = trim_for(survey, plan, 2027) else panic("the year is over its budget")
+  plan.set_budget(2027, 3099)
+  before = copy plan
+  expect not make_cuts(survey, edit plan, shown) and plan == before
+}
+
+test "a repair that's been cut doesn't come straight back, however cheap its scaffold is" (
+  jobs: Jobs,
+  budget: u16,
+) {
+  survey = survey_of(jobs)
+  var plan = all_in(2028, survey, Int(budget) / 2)
+  shown = trim_for(survey, plan, 2028) else return
+  expect make_cuts(survey, edit plan, shown)
+  expect entries(survey, plan).count(it => it.status == :deferred) == shown.cuts.size
+  expect plan.bill(survey, 2028).total == shown.total
 }
