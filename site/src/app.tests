@@ -42,3 +42,9 @@ test "the help gives the rules for changing the survey" {
   expect tab.has_text(css(".help"), "add defects up to No. 300")
   expect tab.is_visible("Changing the survey") and tab.is_visible("After an amendment")
 }
+
+test "the help mentions the list for a year that's over its budget" {
+  tab = open_tab("/")
+  tab.click("How it works")
+  expect tab.has_text(css(".help"), "“Suggested for deferral”")
+}

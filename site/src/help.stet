@@ -35,6 +35,12 @@ pub view Help(on.close) {
           "a year, even after a lowering. Money that's freed by changing a verdict or the survey "
           "brings nothing back."
         </p>
+        <h3>"Over budget"</h3>
+        <p>
+          "In the program, a year that's over its budget has a list, “Suggested for deferral”, with "
+          "what each repair would really save. The least urgent go first, and a danger never does. "
+          "“Defer these” defers them all, and one Undo takes that back."
+        </p>
         <SurveyRules/>
         <h3>"Suggestions"</h3>
         <p>
