@@ -1,9 +1,13 @@
 import csv
+import json
 import test_tabs { BrowserTab, css, open_tab }
 import ../helpers {
   add_finial, amend, estimate_field, give_year, on_table, pin, put_off, set_budget, text_of,
   to_decide,
 }
+import ../rules/defect { Defect }
+import ../rules/plan { Plan }
+import ../survey
 
 with test_tabs
 
@@ -242,4 +246,47 @@ test "a press that changes the list, by saving a budget that was being typed, de
 
   tab.click("Defer these")
   expect text_of(tab, "#sheet-2028 td:first-child") == "171"
+}
+
+// As many defects as there can be, all in 2031 with no money, and each as large as it can be.
+fn largest_plan() -> Plan {
+  largest = Defect {
+    ..survey.defects[0],
+    title: "W".repeat(80),
+    from: 0,
+    to: 120,
+    height: 64,
+    urgency: :necessary,
+    worsening: :rapid,
+    estimate: 9_999_999,
+  }
+
+  var plan = Plan([0, 0, 0, 0, 0])
+  for number in 1..=200 {
+    plan.revisions.amend(survey.defects, Defect { ..largest, number })
+  }
+
+  for _ in 201..=300 { _ = plan.revisions.add(largest) }
+  for number in 1..=300 { plan.schedule(number, 2031) }
+  plan
+}
+
+test "the longest list is all on one page, fits a phone, and can be deferred" {
+  set_time_limit(120s)
+
+  tab = open_tab("/")
+  tab.store(:local, "plan", json.encode(largest_plan()))
+  tab.resize(360, 740)
+  tab.click("Program")
+
+  // The work doubles by 2031, and the last to go takes down 24 bays at £21,600.
+  cuts = listed(tab, 2031).split_text(", ").list()
+  expect cuts.size == 300 and (cuts[0], cuts[299]) == ("300 (£19,999,998)", "1 (£20,518,398)")
+  expect not tab.overflows_horizontally(css("html"))
+  expect not tab.overflows_horizontally(css(".deferrals"))
+
+  tab.click("Defer these")
+  expect report(tab) == "300 repairs were deferred from 2031."
+  box = tab.bounding_box(css(".trimmed"))
+  expect box.y >= 0.0 and box.y + box.height <= 740.0
 }

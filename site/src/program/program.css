@@ -5,7 +5,7 @@ h2 { margin: 0 auto 0 0; font-family: var(--font-heading); font-size: 1.9rem }
 
 .totals { display: grid; grid-template-columns: repeat(auto-fit, minmax(9.5rem, 1fr)); gap: 12px; margin: 0 }
 dt { color: var(--muted-foreground); font-size: .85rem }
-dd { margin: 0; font-family: var(--font-heading); font-size: 1.9rem; line-height: 1.2 }
+dd { margin: 0; font-family: var(--font-heading); font-size: 1.9rem; line-height: 1.2; overflow-wrap: anywhere }
 .note { margin: -10px 0 0; color: var(--muted-foreground); font-size: .85rem }
 .saved { color: var(--scheduled) }
 
