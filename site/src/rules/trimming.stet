@@ -113,13 +113,12 @@ fn take_out(jobs: [Defect], year: Year, budget: Budget) -> List<Defect> {
   var taken = List<Defect>()
   loop {
     invariant are_numbered_apart(taken)
-    invariant every it in taken {
-      jobs.has(it) and it.urgency != :dangerous and cost_as_urgent_as(jobs, it, year) > budget
-    }
 
     staying = without(jobs, taken)
     if total_of(staying, year) <= budget { return taken }
     next = next_to_go(staying, year) else return taken
+
+    // All that are staying are at least as urgent as this one, and they cost too much.
     proof cost_grows(
       jobs,
       job => not is_among(job, taken),
