@@ -22,8 +22,8 @@ the other repairs, and says that the year would still be over. Is that what's wa
   keys are 1 to 5 for the years, D to defer, and S to take the suggestion.
 - **Register** lists every defect, to search, filter and sort. The search matches what a row shows,
   such as "25%", apart from its height and prices.
-- **Program** has each year's jobs, scaffold and budget, and the changes since the survey. It can be
-  printed, and its jobs can be downloaded as CSV.
+- **Program** has each year's jobs, scaffold and budget, what to defer if it's over, and the changes
+  since the survey. It can be printed, and its jobs can be downloaded as CSV.
 
 A budget is whole pounds from £0 to £999,999,999, with or without the £ and the commas. It's saved
 when you press Enter or leave its field. The plan is kept in your browser, and each change can be
@@ -143,6 +143,16 @@ levels one by one as the brief does, and which the page never runs.
   each. Every other verdict is untouched, as all are if a budget is lowered or repeated. That the
   page applies this rule to the budget that was typed, and counts the returns, is only tested.
 - **Changing a budget** changes no other budget, no repair's year, no price and no year's total.
+- **A year has a list for deferral exactly when it's over its budget.** The list has only that year's
+  repairs, each once, and never a danger. It brings the year within its budget, unless only dangers
+  would be left. Each saving is what the year's cost falls by, once those above it have gone.
+- **Nothing is listed needlessly.** No listed repair could be kept, with the others deferred, without
+  the year being over. None is listed if dropping less urgent ones would have been enough. Which of
+  equally urgent repairs go, and the list's order, are only tested.
+- **Deferring a list** leaves the year costing exactly what was said, which is less by the sum of the
+  savings. Each listed repair is deferred, and no other verdict, budget or defect changes. Nothing
+  changes if it's no longer the year's list. That the button passes on the list that's shown, and
+  that each deferral keeps the prices that one by hand would, are only tested.
 - **No two defects share a number,** whatever has been added, amended or struck out. So the rules
   above hold for the survey as it stands. A new defect gets the next number and no verdict, and is
   refused exactly when a hundred have been added.
@@ -192,6 +202,8 @@ browser's storage as `plan.unread`. A bad row in the survey stops the build.
 - the reason that's given for a deferral, and the queue's order after the dangers
 - that following all suggestions gives the same plan as taking them one by one, and gets the
   dangerous and urgent repairs done in time, both on this survey
+- that an overspent year's list is the one that the ticket's steps give, against a slow model on
+  generated years
 - that the download has each planned repair once and adds up to the bills, on generated plans
 - all that the page shows and does, including the drawing, saving and Undo. Page tests compare its
   figures with answers worked out by hand.
@@ -238,6 +250,6 @@ The page has no way to load another survey, since the drawing is of this buildin
 
 It uses Stet's look, data tables, zoomable, undo, tabs, dialogs, tooltips, shortcuts and icons. It
 leaves out toasts: verdicts come quickly, and their notices would pile up over the queue, so one line
-above the drawing reports the latest, and what came of a budget is said beside its field. The queue
-is a plain list and not a data table, since its order is one of the rules, and so is the list of
-changes. The form reads its own fields, since its drawing and total follow each key.
+above the drawing reports the latest, and what came of a budget or of "Defer these" is said in its
+year. The queue is a plain list and not a data table, since its order is one of the rules, and so is
+the list of changes. The form reads its own fields, since its drawing and total follow each key.
