@@ -112,80 +112,95 @@ The ticket left these open:
 
 ### Proved
 
-These hold for any survey and plan. Prices are proved against rules/costs.stet, which counts the
-levels one by one as the brief does, and which the page never runs.
+These hold for any survey and plan, within the limits under "Where the proofs stop". Prices are
+proved against rules/costs.stet, which counts the levels one by one as the brief does.
+
+#### Prices
 
 - **A bay is charged once a year, with the levels beneath it.** A year's scaffold has exactly the
-  levels that its jobs need, from the ground up, and its price counts each of them once. The
-  scaffold order is for those same levels, has no bay twice, and adds up to that price.
-- **The costs add up exactly.** Each of the five years has a bill, with just the repairs that were
-  given that year, at that year's price for the work. Their shares add up to the price of the
-  scaffold, and work and shares add up to the year's total. No share is more than the job's scaffold
-  would cost alone. The five-year totals take in every year, and each planned repair once.
+  levels that its jobs need, from the ground up, and its price counts each of them once. The bays
+  that Program lists for the year are those same ones, none twice, and add up to that price.
+- **The costs add up exactly.** Each year's bill has just the repairs that were given that year, at
+  that year's price for the work. Their shares add up to the price of the scaffold, and work and
+  shares add up to the year's total. No share is more than the job's scaffold would cost alone. The
+  five-year totals take in every year, and each planned repair once.
 - **A quote is kept.** When a repair goes into a year, that year's total rises by exactly what was
-  quoted. A verdict changes no budget, and doesn't move, defer or reopen any other repair.
+  quoted.
+
+#### Verdicts and suggestions
+
+- **A verdict changes no budget and no other repair's verdict,** though its scaffold can bring a
+  deferred repair back to the queue.
+- **A deferred repair returns** whenever a verdict makes its scaffold cheaper, and leaves a quarter
+  or less of it to pay for. It's in the queue exactly while some year is that cheap, and cheaper than
+  when it was deferred, and the first such year is named. If scaffold came down after the deferral,
+  "cheaper" can be measured from the higher price that this left.
 - **A dangerous defect is never suggested for deferral.** The suggestion is always 2027, whatever
-  the budget, and nothing else is queued ahead of it.
+  the budget, and nothing else is ahead of it in the queue.
 - **No other suggestion overspends,** or takes what 2027 needs for a danger that has no year, even
-  a deferred one. A repair is suggested exactly when it's worth doing in some year that can pay for
-  it and spare the money. It gets the cheapest year that's in time and can do so, or else the first
-  that can. Apart from the dangers' money, which years can spare it is only tested.
+  a deferred one.
+- **A repair is suggested a year exactly when** it's worth doing in one that has money to spare. If
+  the reason given is that the year is the cheapest that's in time, or the first with money to spare,
+  that's true. How much is kept back for pressing repairs, and so isn't spare, is only tested: the
+  proof wouldn't catch keeping back too much, or too little for an urgent repair.
 - **Following all suggestions** ends, empties the queue, and keeps the budgets and the years already
   chosen. It defers only what's suggested for deferral, and gives a danger no verdict but 2027. A
   year that it gives any other repair ends within its budget.
-- **A deferred repair returns** whenever a verdict makes its scaffold cheaper and leaves it a quarter
-  or less to pay for. It's in the queue exactly while some year is that cheap, and cheaper than the
-  price that its deferral keeps, and the first such year is named. The price that's kept starts as
-  the quote at the deferral. A verdict only raises it if the repair had become dearer than that, as
-  it does when scaffold comes down, and then only to what it cost just before that verdict.
+- **The list of repairs at risk** has just the dangerous ones that aren't planned for 2027, and the
+  urgent ones that aren't by 2028.
+
+#### Budgets
+
+- **Changing a budget** changes no other budget and no repair's year. So, for the same defects, it
+  changes no price and no year's total.
 - **A raise brings back exactly** the deferred repairs outside the queue whose suggestion it turns
   from Defer to a year. They're left with no verdict, none is a danger, and some year can pay for
-  each. Every other verdict is untouched, as all are if a budget is lowered or repeated. That the
-  page applies this rule to the budget that was typed, and counts the returns, is only tested.
-- **Changing a budget** changes no other budget, no repair's year, no price and no year's total.
+  each. Every other verdict is untouched, as all are if a budget is lowered or repeated.
 - **A year has a list for deferral exactly when it's over its budget.** The list has only that year's
   repairs, each once, and never a danger. It brings the year within its budget, unless only dangers
   would be left. Each saving is what the year's cost falls by, once those above it have gone.
-- **Nothing is listed needlessly.** No listed repair could be kept, with the others deferred, without
-  the year being over. None is listed if dropping less urgent ones would have been enough. Which of
-  equally urgent repairs go, and the list's order, are only tested.
-- **Deferring a list** leaves the year costing exactly what was said, which is less by the sum of the
+- **No listed repair could be kept,** with the others deferred, without the year being over. None is
+  listed if dropping less urgent ones would have been enough. Which of equally urgent repairs go,
+  and the list's order, are only tested.
+- **"Defer these"** leaves the year costing exactly what was said, which is less by the sum of the
   savings. Each listed repair is deferred, and no other verdict, budget or defect changes. Nothing
-  changes if it's no longer the year's list. That the button passes on the list that's shown, and
-  that each deferral keeps the prices that one by hand would, are only tested.
-- **No two defects share a number,** whatever has been added, amended or struck out. So the rules
-  above hold for the survey as it stands. A new defect gets the next number and no verdict, and is
-  refused exactly when a hundred have been added.
-- **A change to one defect** changes no budget and no other defect, and doesn't move, defer or reopen
-  any other repair. One that's struck out loses its verdict and leaves the survey.
-- **An amended repair loses its verdict exactly** as the rules above say, and otherwise keeps it
-  untouched. One that becomes dangerous is left in 2027 or with no verdict. Each deferred repair that
-  the amendment makes cheaper, and leaves with a quarter or less to pay for, is then in the queue.
+  changes if the list is out of date. That this is the same as deferring each by hand is only tested.
+
+#### Changes to the survey
+
+- **No two defects share a number,** whatever has been added, amended or struck out. A new defect
+  gets the next number and no verdict, until a hundred have been added.
+- **Adding, amending, striking out or restoring a defect** changes no budget and no other repair's
+  verdict. The last three change no other defect. One that's struck out loses its verdict and leaves
+  the survey.
+- **An amended repair loses its verdict exactly** as "Keeping the survey up to date" says, and
+  otherwise keeps it untouched. One that becomes dangerous is left in 2027 or with no verdict.
+  Scaffold that an amendment adds brings deferred repairs back, as a verdict's does.
 - **The form's total is kept.** After an amendment, the year that the repair had costs exactly what
-  was forecast. That the form shows that figure, and saves that amendment, is only tested.
-- **The record** has just the defects that are struck out or aren't as surveyed, each once, in the
-  register's order. What it calls them, and the differences that it lists, are only tested.
-- **The list of repairs at risk** has just the dangerous ones that aren't planned for 2027, and the
-  urgent ones that aren't by 2028.
-- **The page asks first.** No button or key gives a danger a later year or defers it, and Start over
-  doesn't clear the plan, until a dialog has been answered yes. Undo, Redo and another tab can bring
-  back such a verdict without asking again. The dialog's words are only tested, and so is that
-  nothing else replaces the whole plan, and that the year that's saved is the one that was pressed.
-  Nor is a danger struck out, or made less urgent, without a yes. That the urgency which is checked
-  is the defect's present one is only tested.
+  the form said.
+- **"Changes since the survey"** has just the defects that are added, amended or struck out, each
+  once, in the register's order. What it calls them, and the differences that it lists, are only
+  tested.
+
+#### Asking first
+
+- **These wait for a yes in a dialog:** giving a danger a later year, deferring it, striking it out,
+  making it less urgent, and Start over. Undo, Redo and another tab can bring back such a change
+  without asking again. The dialog's words are only tested, and so is that nothing else replaces the
+  whole plan.
 
 ### Where the proofs stop
 
-- They're about the values that the views are given. That a view asks for the right value and shows
-  it is only tested.
-- They're about calls that return. A sum that overflowed, or an index out of range, is checked at
-  run time and stops that step.
-- The proofs about quotes being kept, repairs returning, budgets changing and following all
-  suggestions need each defect to have its own number. That's proved of this survey, however the
-  committee changes it.
-- They take each year's budget, each rate of worsening and each urgency's due year as the code has
-  them. Tests pin those. The proof that the page asks first also relies on Stet's experimental model
-  of a page.
+- **How the page uses the rules is only tested.** That includes pricing the survey as it now stands,
+  passing on the repair, year, budget or list that was chosen, and showing and saving the answer.
+- **The committee's changes to the survey aren't proved to outlast** a change of budget, another
+  added defect, following all suggestions, or putting a repair back in the queue. The first two are
+  tested.
+- The proofs take the size of a bay and a level, each year's budget, each rate of worsening and each
+  urgency's due year as the code has them. Tests pin those.
+- A sum that overflowed, or an index out of range, would stop that step at run time. The proofs say
+  nothing about such a step.
+- The proof that the page asks first relies on Stet's experimental model of a page.
 
 ### Checked at run time
 
