@@ -44,3 +44,47 @@ README.md names each of these gaps. Each case starts from the opening plan.
    sky. It's accepted, and quoted £43,200 of scaffold.
 7. **A year's total can print alone on a page.** Follow all suggestions, set 2028 to £160,000, and
    print on A4. Page 5 has only 2028's sum, without its year.
+
+## 2027-01-09, second review, at 05fddad
+
+I drove the released page in Chromium, and looked where the first review hadn't. After 180 random
+steps, which included adding, striking out, restoring and Start over, every Undo, Redo and reload gave
+back the same queue and program, and the downloads added up. I followed all suggestions about 1,000
+times, many with urgent repairs amended to large sums, and saw just one new case like gap 1 above.
+I also tried a plan and an open tab from before the survey could be changed, blocked storage, the
+register's search and stale filters, every pin at six sizes, a phone on its side, double clicks that
+change screen, modified keys, Japanese input, printing in dark mode, high contrast, and 100 defects
+as big as the building, where no step took more than about a second. I found one bug, in how the page
+looks, and no wrong sum. The code hasn't changed, so the bug in Undo is still open.
+
+### Bug: in high contrast, the chosen year and its balance can't be read
+
+- **Input:** Turn on forced colors, as Windows' contrast themes do. I used Chromium's emulation,
+  `forced-colors: active`, both light and dark. Open the page. Then give No. 112 2028, and pick its
+  pin.
+- **Right answer:** The first tile reads "2027" and "£300,000 left", and No. 112's chosen verdict reads
+  "2028" and "£45,400", as they do in ordinary colors. People turn this on in order to read, and
+  these are the figures that they're deciding by.
+- **What it did:** In the light theme, the chosen tile's year and balance are white on white, so they
+  aren't there at all. The chosen verdict's year and total are white on pale green, and the title of
+  the queue's current row is white on pale gray. In the dark theme, the tile and the verdict are black
+  on nearly black.
+
+### For the owner to decide
+
+Each case starts from the opening plan.
+
+1. **Money is kept back for an urgent repair that no year can pay for.** README.md says that money is
+   kept for the pressing repairs in the queue, but not that this includes a hopeless one. Add an
+   urgent, stable defect: Nave, from 30 to 33, 1 m high, £320,000. The page says "No year has enough
+   left for it". Leave it in the queue, and give the five dangers 2027, which leaves £160,300. No. 22
+   costs £1,400 there, on free scaffold, but is suggested Defer, since "the money is needed". Follow
+   all suggestions: Nos. 22 and 111 are deferred, and then so is the new defect. Sharing saves
+   £157,100, on 49 repairs. Had the new defect been deferred first, both would be in 2027, and sharing
+   would save £365,400, on 52.
+2. **Copies of the page in different folders of one site share one plan, and an old copy erases the
+   survey's changes.** Serve the build of a4123b8 at /old/ and this one at /new/. In /new/, add a
+   danger and give it 2027, amend No. 112, and strike out No. 5. In /old/, give No. 30 2029. All three
+   changes are gone from /new/, which says only "The plan was changed in another tab", and has no
+   Undo. An upgrade at the same address is safe: a tab that's still on the old build can't save, and
+   says so.
