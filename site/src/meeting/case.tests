@@ -1,5 +1,7 @@
-import test_tabs { css, open_tab }
-import ../helpers { give_year, on_table, percent_wide, pin, put_off, set_budget, text_of }
+import test_tabs { BrowserTab, css, open_tab }
+import ../helpers {
+  estimate_field, give_year, on_table, percent_wide, pin, put_off, set_budget, text_of,
+}
 
 with test_tabs
 
@@ -96,4 +98,65 @@ test "no money is kept for an urgent repair that's deferred" {
   put_off(tab, 112)
   tab.click(pin(30))
   expect text_of(tab, ".suggested :is(.when, .total)") == "2027 | £2,200"
+}
+
+// It becomes No. 201. It's urgent, and needs no scaffold.
+fn add_drain(tab: BrowserTab, estimate: Str) {
+  tab.click("Add a defect")
+  tab.type("Title", "Collapsed drain")
+  tab.type("Part", "Nave")
+  tab.type("From (m)", "30")
+  tab.type("To (m)", "33")
+  tab.type("Height (m)", "1")
+  tab.type("Urgency", "Urgent")
+  tab.type("Worsening", "Stable")
+  tab.type(estimate_field, estimate)
+  tab.click("Add it")
+}
+
+// The five dangers head the queue, and cost £139,700.
+fn open_with_drain_and_dangers_planned() -> BrowserTab {
+  tab = open_tab("/")
+  add_drain(tab, "£320,000")
+  tab.press_in(pin(110), "enter")
+  for _ in 0..5 { tab.press("1") }
+  expect text_of(tab, "#year-2027 .balance") == "£160,300 left"
+  tab
+}
+
+fn suggestion_for(tab: BrowserTab, number: Int) -> Text {
+  tab.click("Decide")
+  tab.press_in(pin(number), "enter")
+  text_of(tab, ".suggested :is(.when, .total)")
+}
+
+test "an urgent repair that no year can pay for stays in the queue, and holds nothing back" {
+  set_time_limit(120s)
+
+  tab = open_with_drain_and_dangers_planned()
+  expect suggestion_for(tab, 22) == "2027 | £1,400"
+  expect tab.name_of(pin(201)).ends_with("Awaiting a verdict.")
+
+  // These are also the figures with no drain.
+  tab.click("Follow all suggestions")
+  expect tab.name_of(pin(201)).ends_with("Deferred.")
+  expect tab.texts(css(".finished p"))[0]
+    == "The program has 52 repairs for £679,219, and leaves 149 deferred. Sharing scaffold saves £365,400."
+}
+
+test "an urgent repair has money kept for it again as soon as a year can pay, to the pound" {
+  set_time_limit(120s)
+
+  tab = open_with_drain_and_dangers_planned()
+  set_budget(tab, 2027, "459,699")
+  expect suggestion_for(tab, 201) == "Defer" and suggestion_for(tab, 22) == "2027 | £1,400"
+
+  set_budget(tab, 2027, "459,700")
+  expect suggestion_for(tab, 201) == "2027 | £320,000" and suggestion_for(tab, 22) == "Defer"
+}
+
+test "no money is kept for an urgent repair that 2027 could pay for, but not beside the dangers" {
+  tab = open_tab("/")
+  add_drain(tab, "£250,000")
+  expect suggestion_for(tab, 30) == "2027 | £2,200"
 }
