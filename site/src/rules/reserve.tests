@@ -134,6 +134,55 @@ test "a deferred repair that's no danger makes no difference to any other's sugg
   }
 }
 
+// Whether any year's budget would cover it, once 2027 has the dangers that have no year.
+fn can_be_paid_for(survey: [Defect], plan: Plan, repair: Defect) -> Bool {
+  dangers = survey.filter(it => it.urgency == :dangerous and plan.year_of(it.number) is none)
+  years.any(year => {
+    added = if year == 2027 { dangers + [repair] } else { [repair] }
+    cost_with(survey, plan, year, added) <= plan.budget(year)
+  })
+}
+
+test "an urgent repair that no year can pay for makes no difference to any other's suggestion" (
+  sketches: FewSketches,
+  budgets: [u16; 5],
+) {
+  (survey, sketch) = sketched(sketches, 0)
+  var plan = copy sketch
+  for at, year in years { plan.set_budget(year, Int(budgets[at])) }
+
+  for defect in survey {
+    // A repair that has a year is judged as if it hadn't, so its own money is free for the others.
+    var without = copy plan
+    without.reopen(defect.number)
+    others = survey.filter(
+      it => it == defect
+        or it.urgency != :urgent
+        or plan.year_of(it.number) is not none
+        or can_be_paid_for(survey, without, it)
+    )
+    expect advice_for(survey, plan, defect) == advice_for(others, plan, defect)
+  }
+}
+
+test "an urgent repair has money kept for it from the very pound at which a year can pay for it" (
+  sketches: FewSketches,
+  year: Year,
+  estimate: u16,
+) {
+  // The others all have a year or are dangers, so no money is kept for anything else.
+  (drawn, sketch) = sketched(sketches, 0)
+  settled = drawn.filter(it => it.urgency == :dangerous or sketch.year_of(it.number) is not none)
+  urgent = example(100, urgency: :urgent, estimate: Int(estimate) + 2)
+  lesser = example(101, height: 0, estimate: 1)
+  survey = settled + [urgent, lesser]
+  dangers = settled.filter(it => sketch.year_of(it.number) is none)
+  enough = cost_with(survey, sketch, year, if year == 2027 { dangers + [urgent] } else { [urgent] })
+
+  expect advice_for(survey, sketch.with_budget(year, enough), lesser) == :money_is_needed
+  expect advice_for(survey, sketch.with_budget(year, enough - 1), lesser) == :in_time(year)
+}
+
 test "the running tallies pencil in the same years as whole quotes would" (
   sketches: List<Sketch>,
   budget: u16,
