@@ -213,7 +213,8 @@ browser's storage as `plan.unread`. A bad row in the survey stops the build.
 - that a level is split evenly among its jobs, on generated scaffolds
 - the money that's kept back for urgent repairs, and that an overdue one isn't held back by it, by
   examples, and on generated plans where one year has all the money
-- that none is kept for an urgent repair that's deferred, on generated plans
+- that none is kept for an urgent repair that's deferred, or that no year can pay for, on generated
+  plans
 - the reason that's given for a deferral, and the queue's order after the dangers
 - that following all suggestions gives the same plan as taking them one by one, and gets the
   dangerous and urgent repairs done in time, both on this survey
@@ -248,6 +249,11 @@ Where the printed pages break has no test. To check the rest, run `stet prove --
 - Money is kept back in 2027 for a danger even if the committee has deferred it, so other repairs,
   even urgent ones, may be suggested later or not at all. The committee can still spend it by hand.
   None is kept for an urgent repair that's deferred.
+- Nor is any kept for an urgent repair that no year can pay for. That's judged by its own quotes, with
+  2027 first paying for every danger that has no year. It stays in the queue, and counts again as
+  soon as some year can pay for it. A danger always keeps its money.
+- A repair that has a year gets the suggestion that it would if it hadn't. So it can be asked to make
+  way for an urgent repair that its own money would pay for.
 - Following all suggestions works through the queue only. It leaves a deferred danger deferred unless
   it returns, and then it goes in 2027.
 - The plan opens with 33 repairs that the last committee deferred, so that the first scaffold has

@@ -23,8 +23,7 @@ pub fn harmless_years(survey: [Defect], plan: Plan, defect: Defect) -> List<Year
 fn years_beside_pressing(survey: [Defect], plan: Plan, defect: Defect) -> List<Year> {
   var without = copy plan
   without.reopen(defect.number)
-  open = open_entries(entries(survey, without)).map(entry => entry.defect)
-  pressing = survey.filter(it => it.is_dangerous()) + open.filter(it => it.urgency == :urgent)
+  pressing = repairs_to_provide_for(survey, without)
   short_now = shortfall(survey, without, pressing)
 
   // An urgent repair that can't be in time still comes before lesser ones in the years after.
@@ -40,6 +39,19 @@ fn years_beside_pressing(survey: [Defect], plan: Plan, defect: Defect) -> List<Y
     trial.schedule(defect.number, year)
     shortfall(survey, trial, pressing) <= short_now
   })
+}
+
+// Every danger, and then each urgent repair in the queue that some year could pay for beside them.
+fn repairs_to_provide_for(survey: [Defect], plan: Plan) -> List<Defect> {
+  dangers = survey.filter(it => it.is_dangerous())
+  var by_year = tallies(survey, plan)
+  for danger in dangers {
+    if plan.year_of(danger.number) is none { by_year[0].add(danger) }
+  }
+
+  open = open_entries(entries(survey, plan)).map(entry => entry.defect)
+  urgent = open.filter(it => it.urgency == :urgent)
+  dangers + urgent.filter(it => by_year.any(tally => tally.can_pay_for(it)))
 }
 
 fn fits_beside_dangers(survey: [Defect], plan: Plan, defect: Defect) -> Bool {
