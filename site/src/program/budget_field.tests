@@ -1,5 +1,5 @@
 import test_tabs { BrowserTab, css, open_tab, role }
-import ../helpers { pin, put_off, set_budget, text_of }
+import ../helpers { give_year, pin, put_off, set_budget, text_of }
 
 test read_budget {
   "£500,000"             => 500_000
@@ -150,6 +150,52 @@ test "a raise doesn't overrule a committee that deferred against the suggestion"
   expect text_of(tab, ".minute")
     == "The budget for 2028 is now £400,000. No deferred repair came back."
   expect to_decide(tab) == "165 to decide"
+}
+
+test "putting a budget back brings back the urgent repairs that went for lack of it"
+    with test_tabs {
+  set_time_limit(120s)
+
+  tab = open_tab("/")
+  for number in [130, 112, 133] { give_year(tab, number, 2028) }
+  set_budget(tab, 2028, "30,000")
+  tab.click("Defer these")
+  set_budget(tab, 2028, "170,000")
+  expect notices(tab) == "2 deferred repairs came back."
+  tab.click("Decide")
+  expect to_decide(tab) == "167 to decide"
+  expect [130, 112].all(number => tab.name_of(pin(number)).ends_with("Awaiting a verdict."))
+
+  tab.click("Undo")
+  expect to_decide(tab) == "165 to decide"
+  tab.click("Program")
+  expect tab.value("Budget for 2028") == "30,000"
+
+  // Both are still suggested 2027.
+  set_budget(tab, 2028, "31,000")
+  expect notices(tab) == "No deferred repair came back."
+  tab.click("Decide")
+  for number in [130, 112] {
+    tab.press_in(pin(number), "enter")
+    expect suggestion(tab).starts_with("No. {number} ") and suggestion(tab).ends_with("| 2027")
+  }
+}
+
+test "a raise brings back an urgent repair that it lets be in time" with test_tabs {
+  set_time_limit(120s)
+
+  tab = open_tab("/")
+  set_budget(tab, 2027, "140,000")
+  set_budget(tab, 2028, "0")
+  tab.click("Decide")
+  tab.press_in(pin(112), "enter")
+  expect suggestion(tab) == "No. 112 · South transept | 2029"
+
+  tab.press("d")
+  set_budget(tab, 2028, "400,000")
+  expect notices(tab) == "1 deferred repair came back."
+  tab.click("Decide it")
+  expect suggestion(tab) == "No. 112 · South transept | 2028"
 }
 
 test "a saved plan loads as it was, though its budget was raised before that brought anything back"
