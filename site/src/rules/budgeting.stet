@@ -13,13 +13,12 @@ pub fn change_budget(survey: [Defect], edit plan: Plan, year: Year, pounds: Budg
     plan.budget(it) == if it == year { pounds } else { (old plan).budget(it) }
   }
 
-  // A raise takes away the verdicts of just the deferred repairs whose suggestion it turns from
-  // Defer to a year. Every other verdict is as it was, down to the prices that a deferral keeps.
+  // A raise takes away the verdicts of just the deferred repairs that it gives a new chance. Every
+  // other verdict is as it was, down to the prices that a deferral keeps.
   claim every defect in survey {
     if pounds > (old plan).budget(year)
         and is_put_away(survey, old plan, defect)
-        and advice_for(survey, old plan, defect).year() is none
-        and advice_for(survey, (old plan).with_budget(year, pounds), defect).year() is not none {
+        and has_new_chance(survey, old plan, (old plan).with_budget(year, pounds), defect, year) {
       not plan.verdicts.has(defect.number)
     } else {
       plan.verdicts.get(defect.number) == (old plan).verdicts.get(defect.number)
@@ -77,6 +76,20 @@ fn reopen_all(edit plan: Plan, repairs: [Defect]) {
 // It's deferred, and no scaffold has brought it back.
 spec fn is_put_away(survey: [Defect], plan: Plan, defect: Defect) -> Bool {
   plan.year_of(defect.number) is none and not is_in_queue(survey, plan, defect)
+}
+
+// Its suggestion turns from Defer to a year, or it's urgent and moves to the raised year from
+// another.
+spec fn has_new_chance(
+  survey: [Defect],
+  before: Plan,
+  after: Plan,
+  defect: Defect,
+  raised: Year,
+) -> Bool {
+  now = advice_for(survey, after, defect).year()
+  was = advice_for(survey, before, defect).year() else return now is not none
+  defect.urgency == :urgent and was != raised and now == raised
 }
 
 // These are all found before any is reopened, since an urgent repair in the queue has money kept
