@@ -32,15 +32,17 @@ undone until you reload, or change the plan in another tab.
 ### When a budget is raised
 
 Each deferred repair that isn't in the queue comes back if its suggestion was Defer just before the
-raise, and is a year just after. It then awaits a verdict in its usual place, as if it had never had
+raise, and is a year just after. An urgent one also comes back if the raise moves its suggestion from
+another year to the raised one. It then awaits a verdict in its usual place, as if it had never had
 one. The page says how many came back, and one Undo takes back the raise and its returns together.
 
 - Each is judged by itself, with only the budget changed, so the money may not cover them all.
-- A repair that's already suggested a year stays deferred, as a danger always does.
+- Any other repair that's already suggested a year stays deferred, as a danger always does.
 - Lowering or repeating a budget changes no verdict. Undo and Redo restore a plan just as it was,
   even if that raises a budget.
 - Money that's freed by changing a verdict brings nothing back. A repair that it would pay for is
-  then suggested a year already, so a later raise leaves it deferred too. Pick it by hand.
+  then suggested a year already, so a later raise leaves it deferred too, unless it's urgent and
+  moves to the raised year. Pick it by hand.
 - A raise counts even if it only takes back a lowering.
 
 ### When a year is over its budget
@@ -154,8 +156,9 @@ proved against rules/costs.stet, which counts the levels one by one as the brief
 - **Changing a budget** changes no other budget and no repair's year. So, for the same defects, it
   changes no price and no year's total.
 - **A raise brings back exactly** the deferred repairs outside the queue whose suggestion it turns
-  from Defer to a year. They're left with no verdict, none is a danger, and some year can pay for
-  each. Every other verdict is untouched, as all are if a budget is lowered or repeated.
+  from Defer to a year, and the urgent ones whose suggestion it moves from another year to the raised
+  one. They're left with no verdict, none is a danger, and some year can pay for each. Every other
+  verdict is untouched, as all are if a budget is lowered or repeated.
 - **A year has a list for deferral exactly when it's over its budget.** The list has only that year's
   repairs, each once, and never a danger. It brings the year within its budget, unless only dangers
   would be left. Each saving is what the year's cost falls by, once those above it have gone.

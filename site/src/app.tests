@@ -48,3 +48,10 @@ test "the help mentions the list for a year that's over its budget" {
   tab.click("How it works")
   expect tab.has_text(css(".help"), "“Suggested for deferral”")
 }
+
+test "the help says which urgent repairs a raise brings back" {
+  tab = open_tab("/")
+  tab.click("How it works")
+  rule = "each deferred urgent repair whose suggestion it moves from another year to the raised one"
+  expect tab.has_text(css(".help"), rule)
+}

@@ -32,8 +32,9 @@ pub view Help(on.close) {
         <h3>"More money"</h3>
         <p>
           "Raising a budget brings back each deferred repair whose suggestion it turns from Defer to "
-          "a year, even after a lowering. Money that's freed by changing a verdict or the survey "
-          "brings nothing back."
+          "a year, even after a lowering. It also brings back each deferred urgent repair whose "
+          "suggestion it moves from another year to the raised one. Money that's freed by changing a "
+          "verdict or the survey brings nothing back."
         </p>
         <h3>"Over budget"</h3>
         <p>

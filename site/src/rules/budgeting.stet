@@ -43,7 +43,8 @@ pub fn change_budget(survey: [Defect], edit plan: Plan, year: Year, pounds: Budg
 
   start = copy plan
   plan = start.with_budget(year, pounds)
-  returning = if pounds > start.budget(year) { newly_suggested(survey, start, plan) } else { [] }
+  is_raise = pounds > start.budget(year)
+  returning = if is_raise { newly_suggested(survey, start, plan, year) } else { [] }
   spec changed = plan
   reopen_all(edit plan, returning)
 
@@ -94,18 +95,17 @@ spec fn has_new_chance(
 
 // These are all found before any is reopened, since an urgent repair in the queue has money kept
 // for it, and would change the others' suggestions.
-fn newly_suggested(survey: [Defect], before: Plan, after: Plan) -> List<Defect> {
+fn newly_suggested(survey: [Defect], before: Plan, after: Plan, raised: Year) -> List<Defect> {
   claim every it in result { survey.has(it) }
   claim every it in survey {
     result.has(it)
-      == (is_put_away(survey, before, it)
-        and advice_for(survey, before, it).year() is none
-        and advice_for(survey, after, it).year() is not none)
+      == (is_put_away(survey, before, it) and has_new_chance(survey, before, after, it, raised))
   }
 
   deferred = entries(survey, before).filter(it => it.status == :deferred).map(it => it.defect)
-  deferred.filter(
-    it => advice_for(survey, before, it).year() is none
-      and advice_for(survey, after, it).year() is not none
-  )
+  deferred.filter(it => match advice_for(survey, before, it).year() {
+    none => advice_for(survey, after, it).year() is not none
+    some(year) =>
+      it.urgency == :urgent and year != raised and advice_for(survey, after, it).year() == raised
+  })
 }

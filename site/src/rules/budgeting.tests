@@ -44,6 +44,23 @@ test "a raise leaves what was suggested a year already, and what still isn't wor
   expect statuses(survey, plan) == [:deferred, :deferred, :deferred]
 }
 
+test "of the repairs that a raise moves to its year from another, only the urgent ones come back" {
+  survey = [
+    example(1, height: 0, urgency: :dangerous),
+    example(2, height: 0, urgency: :urgent),
+    example(3, height: 0, urgency: :necessary),
+    example(4, height: 0, urgency: :desirable),
+  ]
+  var plan = all_deferred(survey, budget: 0)
+  plan.set_budget(2031, 1000)
+  expect survey[1..].all(it => advice_for(survey, plan, it).year() == 2031)
+  expect survey[1..].all(it => advice_for(survey, plan.with_budget(2030, 1000), it).year() == 2030)
+
+  // It comes back even though the raised year is late for it.
+  change_budget(survey, edit plan, 2030, 1000)
+  expect statuses(survey, plan) == [:deferred, :waiting, :deferred, :deferred]
+}
+
 test "a repair that scaffold has brought back is still marked as cheap after a raise" {
   survey = [example(1), example(2)]
   var plan = all_deferred(survey, budget: 0)
