@@ -42,3 +42,22 @@ function textContrasts(picture, selector) {
 
   return found
 }
+
+// Each part of a bar, with how far it stands out from what's just above the bar.
+function barContrasts(picture) {
+  return [...document.querySelectorAll(":is(.bar, .gauge) > *")].flatMap(part => {
+    const { x, y, width, height } = part.getBoundingClientRect()
+    if (width < 8 || document.elementFromPoint(x + width / 2, y + height / 2) != part) return []
+    const [behind] = luminances(picture, new DOMRect(x, y - 3, 1, 1))
+    const inside = luminances(picture, new DOMRect(x + 2, y + 2, width - 4, height - 4))
+    return [[`${part.closest("button").id} ${part.className}`, Math.max(...inside.map(it => contrast(it, behind)))]]
+  })
+}
+
+// How thick a frame would be that had as many pixels as plainly change when this is chosen.
+function markThickness(chosen, unchosen, selector) {
+  const box = document.querySelector(selector).getBoundingClientRect()
+  const before = luminances(unchosen, box)
+  const changed = luminances(chosen, box).filter((it, at) => contrast(it, before[at]) >= 3)
+  return changed.length / devicePixelRatio ** 2 / (2 * (box.width + box.height))
+}
