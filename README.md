@@ -29,6 +29,9 @@ A budget is whole pounds from £0 to £999,999,999, with or without the £ and t
 when you press Enter or leave its field. The plan is kept in your browser, and each change can be
 undone until you reload, or change the plan in another tab.
 
+In high contrast, the chosen year, verdict and row of the queue have a thick frame. A bar is solid for
+the work, and hatched for the scaffold.
+
 ### When a budget is raised
 
 Each deferred repair that isn't in the queue comes back if its suggestion was Defer just before the
@@ -231,6 +234,8 @@ browser's storage as `plan.unread`. A bad row in the survey stops the build.
 - that no pin covers another, on generated surveys and with 300 at one spot
 - that a search finds just the rows that show its word, for each word of the part, urgency,
   worsening and verdict columns
+- that in forced colors, light and dark, words can be read, bars show and what's chosen is marked, by
+  pictures of each screen. That's Chromium's emulation, and not Windows itself.
 - that the printed program has all its figures, within the width of A4
 
 Where the printed pages break has no test. To check the rest, run `stet prove --thorough` and
@@ -270,7 +275,8 @@ In site/src, rules/ has plain functions and their claims, with the longer proofs
 committee.stet has the state, and app.stet has the claims about asking first. drawing/ draws the
 cathedral, and meeting/, register.stet and program/ are the three screens. form/ is where a defect is
 added or amended. The surveyor's defects are in survey.csv, and a plan keeps only how its own differ.
-The page has no way to load another survey, since the drawing is of this building.
+The page has no way to load another survey, since the drawing is of this building. The scripts in
+test/ check what a page test can't see, and need Python 3 and Chromium.
 
 It uses Stet's look, data tables, zoomable, undo, tabs, dialogs, tooltips, shortcuts and icons. It
 leaves out toasts: verdicts come quickly, and their notices would pile up over the queue, so one line

@@ -42,3 +42,22 @@
 
 /* A pin's tooltip covers its neighbors, which have to stay within reach. */
 [role=tooltip] { pointer-events: none }
+
+/* In high contrast the look gives what's chosen the text for a highlighted background, which a tile,
+   verdict or row doesn't have. So they keep a button's colors, and get a thick frame. */
+@media (forced-colors: active) {
+  :root {
+    --work: ButtonText;
+    --scaffold-hatch: repeating-linear-gradient(135deg, ButtonText 0 2px, ButtonFace 2px 5px);
+  }
+
+  button.plain:is([aria-current=true], [aria-pressed=true]) {
+    forced-color-adjust: auto;
+    border: 4px solid Highlight !important;
+    background: ButtonFace;
+    color: ButtonText;
+  }
+
+  /* A bar is nothing but its background, which would be taken away. */
+  .work, .access { forced-color-adjust: none }
+}

@@ -49,7 +49,7 @@ class Tab:
     def run(self, script):
         """Runs JavaScript in the page, and returns its value once that's settled."""
         answer = self.call("Runtime.evaluate", expression=script, awaitPromise=True, returnByValue=True)
-        assert "exceptionDetails" not in answer, f"{script}: {answer['exceptionDetails']}"
+        assert "exceptionDetails" not in answer, answer["result"].get("description")
         return answer["result"].get("value")
 
     def settle(self):

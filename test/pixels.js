@@ -20,8 +20,8 @@ function contrast(one, other) {
   return (Math.max(one, other) + 0.05) / (Math.min(one, other) + 0.05)
 }
 
-// Each piece of text in sight, with the contrast of its darkest and lightest pixels. The top and
-// bottom of its line are left out, since a border may run there.
+// Each piece of text in sight, with the contrast of its darkest and lightest pixels. The edges of its
+// line are left out, since a border may run there.
 function textContrasts(picture, selector) {
   const found = []
   for (const top of document.querySelectorAll(selector)) {
@@ -32,7 +32,7 @@ function textContrasts(picture, selector) {
       range.selectNode(node)
       const line = [...range.getClientRects()].sort((one, other) => other.width - one.width)[0]
       if (!line) continue
-      const box = new DOMRect(line.x + 1, line.y + line.height / 4, line.width - 2, line.height / 2)
+      const box = new DOMRect(line.x + line.width / 8, line.y + line.height / 4, line.width * 3 / 4, line.height / 2)
       const isShowing = y => document.elementFromPoint(box.x + box.width / 2, y) == node.parentElement
       if (!isShowing(box.top) || !isShowing(box.bottom)) continue
       const sorted = luminances(picture, box).sort((one, other) => one - other)

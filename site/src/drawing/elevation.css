@@ -9,3 +9,7 @@
 .placing { overflow: visible }
 .placing .scales text { font-size: 26px }
 .placing :global(.missing) { fill: currentColor; fill-opacity: .3; stroke-width: 4; stroke-dasharray: 9 6 }
+
+@media (forced-colors: active) {
+  .scales text { fill: CanvasText }
+}

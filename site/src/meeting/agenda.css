@@ -15,3 +15,8 @@ li button:hover, li button[aria-current=true] { background: var(--muted) }
 .where { grid-column: 2; white-space: normal }
 small { color: var(--muted-foreground); font-size: .76rem; white-space: nowrap }
 .returned { color: var(--returned); font-weight: 700 }
+
+/* The padding makes room for the frame, so that nothing moves. */
+@media (forced-colors: active) {
+  li button[aria-current=true] { padding: 0 5px }
+}

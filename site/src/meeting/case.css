@@ -61,3 +61,8 @@ p { margin: 0 }
 
 .standing { display: flex; justify-content: space-between; padding: 5px 10px; border-radius: var(--radius); background: var(--muted); font-size: .85rem }
 .standing.returned { background: color-mix(in srgb, var(--returned) 12%, transparent); color: var(--returned); font-weight: 600 }
+
+/* The padding makes room for the frame, so that nothing moves. */
+@media (forced-colors: active) {
+  .verdict[aria-current=true] { padding: 1px 7px }
+}

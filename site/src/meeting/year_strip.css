@@ -28,3 +28,10 @@ strong { font-family: var(--font-heading); font-size: 1.3rem; line-height: 1 }
 .balance { font-weight: 600; font-size: .92rem }
 .over { color: var(--danger-ink) }
 .spent { color: var(--muted-foreground); font-size: .78rem }
+
+/* The padding makes room for the frame, so that nothing moves. */
+@media (forced-colors: active) {
+  .year[aria-pressed=true] { padding: 5px 7px }
+  .gauge { outline: 1px solid }
+  .skyline { fill: ButtonText }
+}
