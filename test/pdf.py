@@ -11,7 +11,8 @@ def page_texts(pdf):
         return objects[re.search(key + rb" (\d+) 0 R", body)[1]]
 
     def stream(body):
-        return zlib.decompressobj().decompress(body.partition(b" stream\n")[2]).decode("latin-1")
+        head, _, data = body.partition(b" stream\n")
+        return (zlib.decompressobj().decompress(data) if b"/FlateDecode" in head else data).decode("latin-1")
 
     def text_of(page):
         fonts = {name.decode(): letters_in(stream(linked(objects[number], b"/ToUnicode")))

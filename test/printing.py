@@ -8,6 +8,7 @@ from pdf import page_texts
 
 # In inches.
 A4 = (8.27, 11.69)
+PAPERS = {"A4": A4, "A4 on its side": A4[::-1]}
 
 
 def squeezed(text):
@@ -38,7 +39,19 @@ def faults_in_full_program(tab):
     yield from faults_on(tab, A4)
 
 
+def faults_at_every_length(tab):
+    """Gives years from 1 to 40 jobs, so that their lists end all the way down a page."""
+    for fewest in range(1, 9):
+        years = [year for at, year in enumerate(range(2027, 2032)) for _ in range(fewest + 8 * at)]
+        verdicts = [[number, {"scheduled": year}] for number, year in enumerate(years, start=1)]
+        tab.open({"verdicts": verdicts, "budgets": [100_000] * 5})
+        tab.click(label="Program")
+        assert len(tab.texts(".jobs tbody tr")) == len(years)
+        for name, paper in PAPERS.items():
+            yield from (f"on {name}, with {fewest} in 2027, {fault}" for fault in faults_on(tab, paper))
+
+
 with open_tab() as tab:
-    faults = list(faults_in_full_program(tab))
+    faults = [*faults_in_full_program(tab), *faults_at_every_length(tab)]
 
 sys.exit("\n".join(faults) or None)
