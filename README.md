@@ -23,7 +23,8 @@ the other repairs, and says that the year would still be over. Is that what's wa
 - **Register** lists every defect, to search, filter and sort. The search matches what a row shows,
   such as "25%", apart from its height and prices.
 - **Program** has each year's jobs, scaffold and budget, what to defer if it's over, and the changes
-  since the survey. It can be printed, and its jobs can be downloaded as CSV.
+  since the survey. It can be printed, and its jobs can be downloaded as CSV. On paper, a year's sum
+  names its year, and is on the same page as its last job.
 
 A budget is whole pounds from £0 to £999,999,999, with or without the £ and the commas. It's saved
 when you press Enter or leave its field. The plan is kept in your browser, and each change can be
@@ -237,9 +238,9 @@ browser's storage as `plan.unread`. A bad row in the survey stops the build.
 - that in forced colors, light and dark, words can be read, bars show and what's chosen is marked, by
   pictures of each screen. That's Chromium's emulation, and not Windows itself.
 - that the printed program has all its figures, within the width of A4
+- that each printed sum names its year and is with its last job, for years of 1 to 40 jobs on A4
 
-Where the printed pages break has no test. To check the rest, run `stet prove --thorough` and
-`stet test --thorough --scripts`.
+To check all this, run `stet prove --thorough` and `stet test --thorough --scripts`.
 
 ## Where the brief was silent
 

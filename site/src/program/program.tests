@@ -104,14 +104,18 @@ test "the printed program has every job and total on the paper, and no controls"
   tab = open_tab("/")
   tab.click("Follow all suggestions")
   tab.click("Program")
-  figures = tab.texts(css(".year-sheet :is(td, .sum, .runs span)"))
+  figures = tab.texts(css(".year-sheet :is(td, .runs span)"))
+  sums = [2027, 2028, 2029, 2030, 2031].map(
+    year => "Total for {year}: {text_of(tab, "#sheet-{year} .sum")}"
+  )
   expect tab.is_visible("Download CSV") and tab.is_visible("Register")
 
   // These are the widths of A4 inside its margins, upright and on its side.
   tab.set_printing(true)
   for width in [718, 1046] {
     tab.resize(width, 700)
-    expect tab.texts(css(".year-sheet :is(td, .sum, .runs span)")) == figures
+    expect tab.texts(css(".year-sheet :is(td, .runs span)")) == figures
+    expect tab.texts(css(".year-sheet .sum")) == sums
     expect not tab.is_visible("Download CSV") and not tab.is_visible("Register")
 
     // On a screen this part scrolls, and paper would get only what's in sight.

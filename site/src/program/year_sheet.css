@@ -15,6 +15,7 @@ figcaption { margin-top: 8px; color: var(--foreground); font-size: .85rem; text-
 .nothing { grid-column: 1 / -1; margin: 0 }
 .sum { margin: 10px 0 0; text-align: end }
 .sum strong { font-size: 1.15rem }
+.whose { display: none }
 
 @media (max-width: 68rem) {
   .year-sheet { grid-template-columns: minmax(0, 1fr) }
@@ -29,4 +30,14 @@ figcaption { margin-top: 8px; color: var(--foreground); font-size: .85rem; text-
   .year-sheet { display: block; padding-bottom: 16px }
   .year-sheet:has(figure) { break-before: page }
   figure { margin: 10px 0 }
+
+  /* A long year runs onto another page, which doesn't have its heading. */
+  .whose { display: inline }
+
+  /* Chromium doesn't always honor `break-before: avoid` just after a table, but does between its
+     rows. So the sum lies over an empty row, which stays with the last job. */
+  .jobs { --sum-room: 4rem }
+  .jobs :global(tr) { break-inside: avoid }
+  .jobs :global(tbody)::after { content: ""; display: table-row; height: var(--sum-room); break-before: avoid; break-inside: avoid }
+  .sum { position: relative; margin-top: calc(10px - var(--sum-room)); break-before: avoid; break-inside: avoid }
 }

@@ -31,6 +31,7 @@ pub view YearSheet(bill: Bill) {
       <div class="jobs">
         <Jobs bill={bill}/>
         <p class="sum">
+          <span class="whose">"Total for {bill.year}: "</span>
           "{pounds(bill.work)} work + {pounds(bill.access)} scaffold = "
           <strong>{pounds(bill.total)}</strong>
         </p>
