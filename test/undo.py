@@ -45,5 +45,33 @@ def check_verdicts(tab):
     assert tab.texts(".pin[data-number='112']") == ["28"] and tab.texts(".pin[data-number='30']") == ["30"]
 
 
+def check_every_step(tab, count):
+    """Lowers a budget by a pound at a time, so that each step has a plan of its own to come back to."""
+    tab.open()
+    tab.click(label="Program")
+    undone, redone = run(tab, f"""
+      const field = "[aria-label='Budget for 2027']"
+      for (let made = 1; made <= {count}; made++) {{
+        find(field).value = 300000 - made
+        await fire(field, new Event("change", {{ bubbles: true }}))
+      }}
+
+      const balancesAfter = async button => {{
+        const balances = []
+        while (!find(button).disabled) {{
+          await click(button)
+          balances.push(find("#sheet-2027 .balance").textContent)
+        }}
+        return balances
+      }}
+      return [await balancesAfter("[aria-label=Undo]"), await balancesAfter("[aria-label=Redo]")]""")
+
+    balances = [f"£{300_000 - made:,} left" for made in range(count + 1)]
+    assert len(undone) == count, f"Undo stopped after {len(undone)} of {count} changes"
+    assert undone == balances[-2::-1], "Undo didn't give back each plan in turn"
+    assert redone == balances[1:], "Redo didn't give back each plan in turn"
+
+
 with open_tab() as tab:
+    check_every_step(tab, 5001)
     check_verdicts(tab)
