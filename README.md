@@ -28,7 +28,8 @@ the other repairs, and says that the year would still be over. Is that what's wa
 
 A budget is whole pounds from £0 to £999,999,999, with or without the £ and the commas. It's saved
 when you press Enter or leave its field. The plan is kept in your browser, and each change can be
-undone until you reload, or change the plan in another tab.
+undone until you reload, or change the plan in another tab. Undo and Redo have no limit but the
+browser's memory, of which 5,000 verdicts on a survey of 300 defects take about 60 MB.
 
 In high contrast, the chosen year, verdict and row of the queue have a thick frame. A bar is solid for
 the work, and hatched for the scaffold.
@@ -230,6 +231,7 @@ browser's storage as `plan.unread`. A bad row in the survey stops the build.
 - that the download has each planned repair once and adds up to the bills, on generated plans
 - all that the page shows and does, including the drawing, saving and Undo. Page tests compare its
   figures with answers worked out by hand.
+- that Undo and Redo give back each of 5,001 changes in turn
 - that every budget can be typed with or without its £ and commas, on generated budgets
 - what the form for a defect accepts and refuses, at each limit
 - that no pin covers another, on generated surveys and with 300 at one spot

@@ -28,7 +28,8 @@ pub live totals = Totals(@defects, @plan)
 pub live entries = queue.entries(@defects, @plan)
 pub live open = open_entries(@entries)
 
-var history = undo.History<Plan>.new(max_steps: 300)
+// No step is ever forgotten for being old.
+var history = undo.History<Plan>.new(max_steps: Size.largest())
 
 pub live can_undo = @history.can_undo()
 pub live can_redo = @history.can_redo()
