@@ -10,11 +10,6 @@ tried only in Chromium. The cathedral, its survey and its prices are made up.
     stet run --watch    # serves it at http://127.0.0.1:8080
     stet release        # writes the site to site/dist
 
-**A question for the owner.** The ticket on overspent years takes repairs out until the year is within
-its budget, but the brief says that a dangerous defect is never suggested for deferral. They clash
-when a year's dangers alone cost more than its budget. The page keeps the brief's rule: it lists all
-the other repairs, and says that the year would still be over. Is that what's wanted?
-
 ## Using it
 
 - **Decide** has the drawing and the queue. Point at a year to see the scaffold that the repair would
@@ -57,7 +52,9 @@ has none.
 
 1. Its repairs are taken out one at a time until it's within its budget: the least urgent first, then
    the slowest to worsen, then the one whose going now saves the most, then the highest number.
-   **A danger is never taken out,** whichever year it's in.
+   **A danger is never listed, even if the year stays over,** and whichever year it's in. If its
+   dangers alone cost too much, all its other repairs are listed, and the page says that it would
+   still be over.
 2. Going back from the last to the first, each one that the year can pay for after all is kept.
 
 The rest are listed in the order they were taken. Each shows what it saves once those above it have
@@ -114,6 +111,12 @@ The ticket left these open:
 - A pin within 2 m of one with a lower number is drawn aside, with a line to its place.
 - An open form follows another tab's changes, apart from the fields that have been typed in.
 - Characters are Unicode code points, so some emoji count as several.
+
+## Limits
+
+- On tight budgets, lesser repairs can be suggested money that would have done an urgent one in time.
+- Copies of the page on one site share one plan, even from different folders. So an old copy can
+  erase changes to the survey.
 
 ## The rules, and how they're checked
 
