@@ -17,9 +17,12 @@ import threading
 class Tab:
     def __init__(self, browser, address):
         self.browser, self.address = browser, address
-        self.session, self.last_id, self.unread = None, 0, b""
+        self.session, self.last_id, self.unread, self.has_loaded = None, 0, b"", False
         target = self.call("Target.createTarget", url="about:blank")["targetId"]
         self.session = self.call("Target.attachToTarget", targetId=target, flatten=True)["sessionId"]
+
+        # The blank page finishes loading first, so that its event isn't taken for ours.
+        self.settle()
         self.call("Page.enable")
         self.resize(1400, 900)
 
@@ -43,6 +46,7 @@ class Tab:
                 self.unread += more
             text, _, self.unread = self.unread.partition(b"\0")
             message = json.loads(text)
+            self.has_loaded |= message.get("method") == "Page.loadEventFired"
             if is_wanted(message):
                 return message
 
@@ -74,8 +78,10 @@ class Tab:
         self.load()
 
     def load(self):
+        self.has_loaded = False
         self.call("Page.navigate", url=self.address)
-        self.wait_for(lambda message: message.get("method") == "Page.loadEventFired")
+        if not self.has_loaded:
+            self.wait_for(lambda _: self.has_loaded)
         self.settle()
 
     def texts(self, selector):
