@@ -65,8 +65,6 @@ would then cost, and its balance. Picking a title puts that repair on the table.
 many went. The list follows the plan, in any tab, and changes no verdict or other suggestion by
 itself. It isn't printed or downloaded.
 
-The ticket left these open:
-
 - An overspent year that has only dangers has the heading and the reason, but no list or button.
 - If the list changes just as the button is pressed, as it can when a budget has been typed but not
   entered, nothing is deferred. The new list needs a press of its own.
@@ -102,8 +100,6 @@ else amended, with what differs. The register marks those that are added or amen
 amended back to what was surveyed is no longer amended. Each change, with its returns, is one step of
 Undo and is saved with the plan. Start over restores the original survey.
 
-The ticket left these open:
-
 - Work up to 2 m needs no bays, so a deferred repair that moves along the ground stays deferred.
 - A rise or a fall is measured from just before the amendment, and not from what was surveyed.
 - A defect that's struck out has to be restored before it can be amended. Undoing an addition, or
@@ -115,6 +111,8 @@ The ticket left these open:
 ## Limits
 
 - On tight budgets, lesser repairs can be suggested money that would have done an urgent one in time.
+- An urgent repair that only 2029 or later can pay for holds lesser ones out of 2027 until it has a
+  verdict. Deciding it first avoids this.
 - Copies of the page on one site share one plan, even from different folders. So an old copy can
   erase changes to the survey.
 
@@ -229,7 +227,7 @@ browser's storage as `plan.unread`. A bad row in the survey stops the build.
 - the reason that's given for a deferral, and the queue's order after the dangers
 - that following all suggestions gives the same plan as taking them one by one, and gets the
   dangerous and urgent repairs done in time, both on this survey
-- that an overspent year's list is the one that the ticket's steps give, against a slow model on
+- that an overspent year's list is the one that its two steps give, against a slow model on
   generated years
 - that the download has each planned repair once and adds up to the bills, on generated plans
 - all that the page shows and does, including the drawing, saving and Undo. Page tests compare its
