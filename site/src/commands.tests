@@ -1,5 +1,5 @@
 import test_tabs { css, open_tab, wait }
-import ./helpers { on_table, pin, text_of }
+import ./helpers { on_table, pick_pin, text_of }
 
 with test_tabs
 
@@ -9,7 +9,7 @@ test "the queue can be worked from the keyboard" {
   expect text_of(tab, "#year-2027 .spent") == "5 jobs, £139,700"
 
   // This one has come back. It needs ten levels of one bay, at £10,500, and its work is £1,400.
-  tab.click(css(".pin[data-number='22']"))
+  pick_pin(tab, 22)
   tab.press("2")
   expect text_of(tab, "#year-2028 .spent") == "1 job, £12,040"
   tab.press("ctrl+z")
@@ -21,9 +21,7 @@ test "the queue can be worked from the keyboard" {
 test "each of the keys 1 to 5 gives its own year, and Redo has a key" {
   tab = open_tab("/")
   for key in 1..=5 {
-    // Without the pause, two clicks on one pin would be a double click, which zooms the drawing.
-    wait(1s)
-    tab.click(pin(112))
+    pick_pin(tab, 112)
     tab.press("{key}")
     expect text_of(tab, ".minute").starts_with("No. 112 goes in {2026 + key},")
   }

@@ -1,11 +1,13 @@
 import test_tabs { css, open_tab, wait }
-import ./helpers { give_year, on_table, pin, put_off, spent_in, text_of }
+import ./helpers {
+  give_year, on_table, pick_pin, pin, put_off, spent_in, suggested, text_of, to_decide,
+}
 
 with test_tabs
 
 test "new scaffold brings back the deferred repairs beside it, straight after the dangers" {
   tab = open_tab("/")
-  expect text_of(tab, ".agenda h3") == "167 to decide" and tab.count(css(".pin .deferred")) == 33
+  expect to_decide(tab) == "167 to decide" and tab.count(css(".pin .deferred")) == 33
 
   // The coping is under the cross's scaffold, and the netting is one level above it.
   give_year(tab, 110, 2027)
@@ -37,7 +39,7 @@ test "a repair that the committee defers comes back too, and goes if the scaffol
   expect tab.name_of(pin(112))
     == "No. 112, Rose window bowing inward. Urgent, 19 m up, +10% a year. Cheap now, in 2028."
 
-  tab.click(pin(130))
+  pick_pin(tab, 130)
   tab.click("Put it back in the queue")
   expect tab.name_of(pin(112)).ends_with("Deferred.") and spent_in(tab, 2028) == "0 jobs, £0"
 }
@@ -45,10 +47,8 @@ test "a repair that the committee defers comes back too, and goes if the scaffol
 test "a repair that was deferred beside one scaffold comes back when another replaces it" {
   tab = open_tab("/")
   give_year(tab, 110, 2027)
-  wait(1s)
   put_off(tab, 111)
-  wait(1s)
-  tab.click(pin(110))
+  pick_pin(tab, 110)
   tab.click("Put it back in the queue")
 
   // The coping's scaffold costs £12,600 again, until the bell frame's makes it free.
@@ -68,11 +68,10 @@ test "a repair that came back is deferred again once only the scaffold that it t
   give_year(tab, 130, 2027)
   expect tab.name_of(pin(133)).ends_with("Cheap now, in 2027.")
 
-  wait(1s)
-  tab.click(pin(130))
+  pick_pin(tab, 130)
   tab.click("Put it back in the queue")
   expect tab.name_of(pin(133)).ends_with("Deferred.")
-  expect text_of(tab, ".agenda h3") == "167 to decide"
+  expect to_decide(tab) == "167 to decide"
 }
 
 test "the last year's scaffold brings repairs back too, and the first year that's cheap is named" {
@@ -85,7 +84,7 @@ test "the last year's scaffold brings repairs back too, and the first year that'
 
   // Picking one of them draws the scaffold that it would use.
   tab.click(css("#year-2028"))
-  tab.click(pin(111))
+  pick_pin(tab, 111)
   expect tab.is_visible("Deferred, but new scaffold makes it cheap in 2031.")
   expect text_of(tab, ".caption strong") == "2031"
 
@@ -112,9 +111,9 @@ test "a danger is only put off after a warning" {
 
   put_off(tab, 110)
   tab.click("Defer it anyway")
-  tab.click(pin(110))
+  pick_pin(tab, 110)
   expect text_of(tab, "[aria-current=true] .when") == "Defer"
-  expect text_of(tab, ".suggested .when") == "2027"
+  expect suggested(tab) == "2027 | £27,600"
 }
 
 test "Undo takes back a verdict and shows its repair, and Redo gives it again" {
@@ -156,9 +155,8 @@ test "what a verdict is said to add is what its year rises by, whatever the repa
   year = each(2027, 2028)
   tab = open_tab("/")
   tab.press("1")
-  tab.click(pin(112))
+  pick_pin(tab, 112)
   if earlier_key != "none" { tab.press(earlier_key) }
-  wait(1s)
 
   before = pounds_in(spent_in(tab, year))
   give_year(tab, 112, year)
@@ -172,7 +170,7 @@ test "following all the suggestions empties the queue, as one step" {
   expect tab.count(css(".pin .dangerous")) == 0 and tab.count(css(".pin .urgent")) == 0
 
   tab.click("Undo")
-  expect text_of(tab, ".agenda h3") == "167 to decide"
+  expect to_decide(tab) == "167 to decide"
 }
 
 test "following all the suggestions gives the same plan as taking them one by one" {
@@ -233,7 +231,7 @@ test "a plan is priced for the survey that was saved with it" {
   tab = open_tab("/")
   tab.store(:local, "plan", revised_plan)
   tab.reload()
-  expect spent_in(tab, 2027) == "2 jobs, £17,000" and text_of(tab, ".agenda h3") == "197 to decide"
+  expect spent_in(tab, 2027) == "2 jobs, £17,000" and to_decide(tab) == "197 to decide"
   expect text_of(tab, ".minute strong") == "199 defects, and money for a few."
 }
 
@@ -255,7 +253,7 @@ test "a saved plan that has been damaged gives way to a fresh one, and the page 
   tab = open_tab("/")
   tab.store(:local, "plan", `{"verdicts":[[110,{"scheduled":1999}]],"budgets":[1]}`)
   tab.reload()
-  expect text_of(tab, ".agenda h3") == "167 to decide"
+  expect to_decide(tab) == "167 to decide"
   expect text_of(tab, ".minute") == "Your saved plan couldn't be read, so this is a fresh one."
 }
 

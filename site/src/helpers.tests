@@ -14,6 +14,12 @@ pub fn text_of(tab: BrowserTab, selector: Str) -> Text { tab.texts(css(selector)
 
 pub fn on_table(tab: BrowserTab) -> Text { text_of(tab, ".case h2") }
 
+// The number and part of the repair that's on the table.
+pub fn place_on_table(tab: BrowserTab) -> Text { text_of(tab, ".case .place") }
+
+// What's suggested for the repair that's on the table: a year and its price, or "Defer".
+pub fn suggested(tab: BrowserTab) -> Text { text_of(tab, ".suggested :is(.when, .total)") }
+
 pub fn to_decide(tab: BrowserTab) -> Text { text_of(tab, ".agenda h3") }
 
 pub fn spent_in(tab: BrowserTab, year: Int) -> Text { text_of(tab, "#year-{year} .spent") }
@@ -24,13 +30,29 @@ pub fn search(tab: BrowserTab, words: Str) {
   wait(1s)
 }
 
+// Without the pause, two clicks on one pin would be a double click, which zooms the drawing.
+pub fn click_once(tab: BrowserTab, target: Str) {
+  wait(1s)
+  tab.click(target)
+}
+
+// Puts a repair on the table. This needs the Decide screen to be showing.
+pub fn pick_pin(tab: BrowserTab, number: Int) { click_once(tab, pin(number)) }
+
+// This works from any screen, and leaves the repair on the table.
+pub fn suggested_for(tab: BrowserTab, number: Int) -> Text {
+  tab.click("Decide")
+  pick_pin(tab, number)
+  suggested(tab)
+}
+
 pub fn give_year(tab: BrowserTab, number: Int, year: Int) {
-  tab.click(pin(number))
+  pick_pin(tab, number)
   tab.click(css("#verdict-{year}"))
 }
 
 pub fn put_off(tab: BrowserTab, number: Int) {
-  tab.click(pin(number))
+  pick_pin(tab, number)
   tab.click(css("#verdict-defer"))
 }
 
@@ -51,17 +73,27 @@ pub fn percent_wide(tab: BrowserTab, selector: Str) -> Int? {
 
 pub const estimate_field = "Estimate (£, at 2027's prices)"
 
-// Opens the form, and describes a finial that the gable cross's scaffold would reach.
-pub fn describe_finial(tab: BrowserTab) {
+// Opens the form for a new defect, and types these in all its fields but the remedy.
+fn describe(tab: BrowserTab, answers: [Str; 8]) {
+  labels = [
+    "Title",
+    "Part",
+    "From (m)",
+    "To (m)",
+    "Height (m)",
+    "Urgency",
+    "Worsening",
+    estimate_field,
+  ]
   tab.click("Add a defect")
-  tab.type("Title", "Cracked finial")
-  tab.type("Part", "South transept")
-  tab.type("From (m)", "63")
-  tab.type("To (m)", "66")
-  tab.type("Height (m)", "30")
-  tab.type("Urgency", "Necessary")
-  tab.type("Worsening", "+10% a year")
-  tab.type(estimate_field, "£2,000")
+  for at, label in labels { tab.type(label, answers[at]) }
+}
+
+// The gable cross's scaffold would reach it.
+pub fn describe_finial(tab: BrowserTab) {
+  describe(tab, [
+    "Cracked finial", "South transept", "63", "66", "30", "Necessary", "+10% a year", "£2,000",
+  ])
 }
 
 pub fn add_finial(tab: BrowserTab) {
@@ -69,9 +101,15 @@ pub fn add_finial(tab: BrowserTab) {
   tab.click("Add it")
 }
 
-// Opens a defect's form, and changes one field. Enter picks the pin, as two clicks would zoom.
+// It needs no scaffold, and costs the same in every year.
+pub fn add_drain(tab: BrowserTab, estimate: Str) {
+  describe(tab, ["Collapsed drain", "Nave", "30", "33", "1", "Urgent", "Stable", estimate])
+  tab.click("Add it")
+}
+
+// Opens a defect's form, and changes one field.
 pub fn start_amending(tab: BrowserTab, number: Int, field: Str, typed: Str) {
-  tab.press_in(pin(number), "enter")
+  pick_pin(tab, number)
   tab.click("Amend")
   tab.type(field, typed)
 }

@@ -1,5 +1,5 @@
 import test_tabs { css, open_tab, wait }
-import ../helpers { amend, pin, text_of }
+import ../helpers { amend, click_once, pin, place_on_table }
 import ../rules/examples { Sketch, sketched }
 import ../survey
 import ./pins { point_of }
@@ -36,9 +36,8 @@ test "pins at the same spot can each be picked, and point to their place" with t
   // Only a browser with a layout can tell that a click has landed on the wrong pin.
   expect tab.bounding_box(pin(112)) != tab.bounding_box(pin(130))
   for number in [110, 112, 130] {
-    wait(1s)
-    tab.click(css(".pin[data-number='{number}'] .head"))
-    expect text_of(tab, ".case .place").starts_with("No. {number} ")
+    click_once(tab, css(".pin[data-number='{number}'] .head"))
+    expect place_on_table(tab).starts_with("No. {number} ")
     expect tab.attribute(css(".spotlight .ring"), "transform")
       == tab.attribute(pin(number), "transform")
   }

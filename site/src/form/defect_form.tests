@@ -1,8 +1,8 @@
 import json
 import test_tabs { css, open_tab, role }
 import ../helpers {
-  add_finial, amend, describe_finial, estimate_field, give_year, on_table, pin, put_off, spent_in,
-  start_amending, text_of, to_decide,
+  add_finial, amend, describe_finial, estimate_field, give_year, on_table, pick_pin, pin,
+  place_on_table, put_off, spent_in, start_amending, suggested, text_of, to_decide,
 }
 import ../rules/examples { example }
 import ../survey
@@ -25,9 +25,9 @@ test "a defect that's added goes on the table, and shares scaffold like any othe
   add_finial(tab)
   expect text_of(tab, ".minute") == "No. 201 is added, and awaits a verdict."
   expect on_table(tab) == "Cracked finial" and to_decide(tab) == "169 to decide"
-  expect text_of(tab, ".case .place") == "No. 201 · South transept" and tab.is_focused(css("#case"))
+  expect place_on_table(tab) == "No. 201 · South transept" and tab.is_focused(css("#case"))
   expect tab.texts(css(".verdict .total"))[..2] == ["£2,000", "£17,400"]
-  expect text_of(tab, ".suggested .when") == "2027" and tab.count(css(".remedy")) == 0
+  expect suggested(tab) == "2027 | £2,000" and tab.count(css(".remedy")) == 0
 
   tab.press("1")
   tab.reload()
@@ -73,7 +73,7 @@ test "a number isn't given twice, and Start over takes back what was added" {
   tab.click("Strike out")
   tab.click("Register")
   add_finial(tab)
-  expect text_of(tab, ".case .place") == "No. 202 · South transept"
+  expect place_on_table(tab) == "No. 202 · South transept"
 
   tab.click("Register")
   for _ in 0..2 { tab.click(css("th button", text: "No.")) }
@@ -138,7 +138,7 @@ test "tabs that add at the same time get their own numbers, and any after No. 30
   for tab in tabs { describe_finial(tab) }
 
   for tab in tabs[..2] { tab.click("Add it") }
-  expect tabs[..2].map(tab => text_of(tab, ".case .place"))
+  expect tabs[..2].map(tab => place_on_table(tab))
     == ["No. 299 · South transept", "No. 300 · South transept"]
 
   expect text_of(tabs[2], ".outcome") == "No more can be added, since No. 300 is the last."
@@ -178,7 +178,7 @@ test "scaffold that an amendment adds brings repairs back, in the same step" {
   expect spent_in(tab, 2027) == "1 job, £40,000" and to_decide(tab) == "172 to decide"
   expect [137, 140, 141, 142].all(it => tab.name_of(pin(it)).ends_with("Cheap now, in 2027."))
 
-  tab.click(pin(112))
+  pick_pin(tab, 112)
   tab.click("Undo")
   expect tab.texts(css(".facts dd"))[0] == "32 m"
   expect spent_in(tab, 2027) == "1 job, £27,600" and to_decide(tab) == "168 to decide"
@@ -211,7 +211,7 @@ test "a repair that becomes dangerous keeps 2027, and loses a later year" {
   expect text_of(tab, ".minute")
     == "No. 136 is amended, and leaves 2029 to await a verdict again. No other repair came back."
   expect spent_in(tab, 2029).ends_with(" £41,325") and to_decide(tab) == "1 to decide"
-  expect text_of(tab, ".suggested :is(.when, .total)") == "2027 | £8,700"
+  expect suggested(tab) == "2027 | £8,700"
 
   tab.click("Follow all suggestions")
   expect spent_in(tab, 2027).ends_with(" £308,700")

@@ -1,6 +1,7 @@
 import test_tabs { BrowserTab, css, open_tab }
 import ../helpers {
-  estimate_field, give_year, on_table, percent_wide, pin, put_off, set_budget, text_of,
+  add_drain, give_year, on_table, percent_wide, pick_pin, pin, put_off, set_budget, suggested,
+  suggested_for, text_of,
 }
 
 with test_tabs
@@ -15,7 +16,7 @@ test "the first repair is a danger, priced for each year" {
     == ["£27,600", "£30,700", "£33,800", "£36,900", "£40,000"]
   expect tab.texts(css("#verdict-2028 .split-up")) == ["£15,500 work + £15,200 scaffold"]
   expect tab.texts(css(".verdict .caution")) == ["Late", "Late", "Late", "Late"]
-  expect tab.texts(css(".suggested .when")) == ["2027"]
+  expect suggested(tab) == "2027 | £27,600"
 }
 
 test "a verdict brings up the next repair, and outlasts a reload" {
@@ -41,7 +42,7 @@ test "a price falls in the year whose scaffold an earlier verdict paid for" {
   expect text_of(tab, ".verdict .shared") == "£7,200 scaffold"
 
   give_year(tab, 110, 2027)
-  tab.click(pin(112))
+  pick_pin(tab, 112)
   expect text_of(tab, "#verdict-2027 .split-up") == "£34,000 work + free scaffold"
   expect text_of(tab, "#verdict-2028 .split-up") == "£37,400 work + £8,000 scaffold"
 }
@@ -49,7 +50,7 @@ test "a price falls in the year whose scaffold an earlier verdict paid for" {
 test "a year that can't pay for a repair says by how much" {
   tab = open_tab("/")
   give_year(tab, 112, 2029)
-  tab.click(pin(130))
+  pick_pin(tab, 130)
 
   // 2029 has £70,000 less £48,800. This needs £26,250 and £16,200.
   expect text_of(tab, "#verdict-2029 .caution") == "£21,250 over"
@@ -67,17 +68,17 @@ test "each suggestion comes with its reason" {
   tab = open_tab("/")
   expect text_of(tab, ".advice") == "It could hurt someone, so do it this year, whatever it costs."
 
-  tab.click(pin(111))
-  expect text_of(tab, ".suggested .when") == "Defer"
+  pick_pin(tab, 111)
+  expect suggested(tab) == "Defer"
   expect text_of(tab, ".advice").starts_with("It isn't worth its own scaffold.")
 
   // The bell frame brings the coping's scaffold to 2029. With the rose, that year is overspent.
   give_year(tab, 130, 2029)
-  tab.click(pin(111))
+  pick_pin(tab, 111)
   expect text_of(tab, ".advice")
     == "2029 is the cheapest year that's in time and has money to spare."
   give_year(tab, 112, 2029)
-  tab.click(pin(111))
+  pick_pin(tab, 111)
   expect text_of(tab, ".advice")
     .starts_with("It's worth doing in 2029, but that year hasn't enough")
 }
@@ -86,9 +87,7 @@ test "an urgent repair that can't be in time may use the later money that's kept
   tab = open_tab("/")
   set_budget(tab, 2027, "140,000")
   set_budget(tab, 2028, "0")
-  tab.click("Decide")
-  tab.click(pin(112))
-  expect text_of(tab, ".suggested :is(.when, .total)") == "2029 | £48,800"
+  expect suggested_for(tab, 112) == "2029 | £48,800"
 }
 
 test "no money is kept for an urgent repair that's deferred" {
@@ -96,45 +95,25 @@ test "no money is kept for an urgent repair that's deferred" {
   set_budget(tab, 2028, "100,000")
   tab.click("Decide")
   put_off(tab, 112)
-  tab.click(pin(30))
-  expect text_of(tab, ".suggested :is(.when, .total)") == "2027 | £2,200"
-}
-
-// It becomes No. 201. It's urgent, and needs no scaffold.
-fn add_drain(tab: BrowserTab, estimate: Str) {
-  tab.click("Add a defect")
-  tab.type("Title", "Collapsed drain")
-  tab.type("Part", "Nave")
-  tab.type("From (m)", "30")
-  tab.type("To (m)", "33")
-  tab.type("Height (m)", "1")
-  tab.type("Urgency", "Urgent")
-  tab.type("Worsening", "Stable")
-  tab.type(estimate_field, estimate)
-  tab.click("Add it")
+  pick_pin(tab, 30)
+  expect suggested(tab) == "2027 | £2,200"
 }
 
 // The five dangers head the queue, and cost £139,700.
 fn open_with_drain_and_dangers_planned() -> BrowserTab {
   tab = open_tab("/")
   add_drain(tab, "£320,000")
-  tab.press_in(pin(110), "enter")
+  pick_pin(tab, 110)
   for _ in 0..5 { tab.press("1") }
   expect text_of(tab, "#year-2027 .balance") == "£160,300 left"
   tab
-}
-
-fn suggestion_for(tab: BrowserTab, number: Int) -> Text {
-  tab.click("Decide")
-  tab.press_in(pin(number), "enter")
-  text_of(tab, ".suggested :is(.when, .total)")
 }
 
 test "an urgent repair that no year can pay for stays in the queue, and holds nothing back" {
   set_time_limit(120s)
 
   tab = open_with_drain_and_dangers_planned()
-  expect suggestion_for(tab, 22) == "2027 | £1,400"
+  expect suggested_for(tab, 22) == "2027 | £1,400"
   expect tab.name_of(pin(201)).ends_with("Awaiting a verdict.")
 
   // These are also the figures with no drain.
@@ -149,14 +128,14 @@ test "an urgent repair has money kept for it again as soon as a year can pay, to
 
   tab = open_with_drain_and_dangers_planned()
   set_budget(tab, 2027, "459,699")
-  expect suggestion_for(tab, 201) == "Defer" and suggestion_for(tab, 22) == "2027 | £1,400"
+  expect suggested_for(tab, 201) == "Defer" and suggested_for(tab, 22) == "2027 | £1,400"
 
   set_budget(tab, 2027, "459,700")
-  expect suggestion_for(tab, 201) == "2027 | £320,000" and suggestion_for(tab, 22) == "Defer"
+  expect suggested_for(tab, 201) == "2027 | £320,000" and suggested_for(tab, 22) == "Defer"
 }
 
 test "no money is kept for an urgent repair that 2027 could pay for, but not beside the dangers" {
   tab = open_tab("/")
   add_drain(tab, "£250,000")
-  expect suggestion_for(tab, 30) == "2027 | £2,200"
+  expect suggested_for(tab, 30) == "2027 | £2,200"
 }

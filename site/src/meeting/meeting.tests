@@ -1,5 +1,5 @@
 import test_tabs { BrowserTab, css, open_tab, wait }
-import ../helpers { give_year, on_table, percent_wide, pin, text_of }
+import ../helpers { give_year, on_table, percent_wide, pick_pin, pin, text_of }
 
 with test_tabs
 
@@ -38,7 +38,7 @@ test "the drawing follows the year that's chosen, or the verdict that's pointed 
   tab.hover(css("h1"))
   expect tab.count(css(".lift")) == 0
 
-  tab.click(pin(112))
+  pick_pin(tab, 112)
   expect text_of(tab, ".caption strong") == "2028"
 }
 
@@ -61,14 +61,20 @@ test "each year shows what it has spent and has left" {
 
 test "a pin can be picked before and after zooming" {
   tab = open_tab("/")
-  tab.click(pin(112))
+  pick_pin(tab, 112)
   expect on_table(tab) == "Rose window bowing inward"
   unzoomed = tab.bounding_box(css(".elevation")).width
   tab.click("Zoom in")
   wait(1s)
   expect tab.bounding_box(css(".elevation")).width > unzoomed
-  tab.click(pin(110))
+  pick_pin(tab, 110)
   expect on_table(tab) == "Gable cross rocking in the wind"
+}
+
+test "Enter picks a pin too" {
+  tab = open_tab("/")
+  tab.press_in(pin(112), "enter")
+  expect on_table(tab) == "Rose window bowing inward"
 }
 
 test "a zoomed drawing moves to the next repair" {

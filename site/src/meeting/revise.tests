@@ -1,12 +1,15 @@
 import test_tabs { css, open_tab, wait }
-import ../helpers { amend, on_table, pin, search, set_budget, spent_in, text_of, to_decide }
+import ../helpers {
+  amend, on_table, pick_pin, pin, search, set_budget, spent_in, suggested, suggested_for, text_of,
+  to_decide,
+}
 
 with test_tabs
 
 test "a danger is struck out only after a yes, and is restored to await a verdict" {
   tab = open_tab("/")
   tab.press("1")
-  tab.click(pin(110))
+  pick_pin(tab, 110)
   tab.click("Strike out")
   tab.click("Cancel")
   expect spent_in(tab, 2027) == "1 job, £27,600"
@@ -34,7 +37,7 @@ test "a danger is struck out only after a yes, and is restored to await a verdic
 
 test "striking out a lesser defect doesn't ask, and one Undo puts it back on the table" {
   tab = open_tab("/")
-  tab.click(pin(112))
+  pick_pin(tab, 112)
   tab.click("Strike out")
   expect tab.count(pin(112)) == 0 and to_decide(tab) == "166 to decide"
 
@@ -52,15 +55,13 @@ test "no money is kept for a danger that's struck out" {
   // The five dangers cost £139,700, and the rose window £42,000.
   set_budget(tab, 2027, "160000")
   for year in 2028..=2031 { set_budget(tab, year, "0") }
-  tab.click("Decide")
-  tab.click(pin(112))
-  expect text_of(tab, ".suggested .when") == "Defer"
+  expect suggested_for(tab, 112) == "Defer"
 
-  tab.click(pin(110))
+  pick_pin(tab, 110)
   tab.click("Strike out")
   tab.click("Strike it out")
-  tab.click(pin(112))
-  expect text_of(tab, ".suggested .when") == "2027"
+  pick_pin(tab, 112)
+  expect suggested(tab) == "2027 | £42,000"
 }
 
 test "a double click or a held key strikes out one defect" {
@@ -78,7 +79,7 @@ test "a double click or a held key strikes out one defect" {
 test "a defect that another tab strikes out leaves the table, and a late yes gives it no verdict" {
   first = open_tab("/")
   second = open_tab("/")
-  first.click(pin(110))
+  pick_pin(first, 110)
   first.click(css("#verdict-2028"))
   second.click("Strike out")
   second.click("Strike it out")

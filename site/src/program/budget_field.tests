@@ -1,5 +1,7 @@
 import test_tabs { BrowserTab, css, open_tab, role }
-import ../helpers { give_year, pin, put_off, set_budget, text_of }
+import ../helpers {
+  give_year, pick_pin, pin, place_on_table, put_off, set_budget, suggested, text_of, to_decide,
+}
 
 test read_budget {
   "£500,000"             => 500_000
@@ -59,14 +61,8 @@ test "a refused budget doesn't hide one that another tab sets" with test_tabs {
 
 fn notices(tab: BrowserTab) -> Text { text_of(tab, ".notice p") }
 
-fn to_decide(tab: BrowserTab) -> Text { text_of(tab, ".agenda h3") }
-
-// The number and part of the repair that's on the table, and what's suggested for it.
-fn suggestion(tab: BrowserTab) -> Text { text_of(tab, ".case .place, .suggested .when") }
-
-fn suggestion_at(tab: BrowserTab, place_in_queue: Int) -> Text {
-  tab.click(css(".agenda li:nth-child({place_in_queue}) button"))
-  suggestion(tab)
+fn pick_from_queue(tab: BrowserTab, row: Int) {
+  tab.click(css(".agenda li:nth-child({row}) button"))
 }
 
 test "a small raise brings back two repairs as one step, and lowering it again leaves them"
@@ -80,8 +76,10 @@ test "a small raise brings back two repairs as one step, and lowering it again l
   expect text_of(tab, ".minute")
     == "The budget for 2027 is now £301,000. 2 deferred repairs came back."
   expect to_decide(tab) == "2 to decide" and tab.count(css(".returned, .pin .halo")) == 0
-  expect suggestion_at(tab, 1) == "No. 154 · Choir | 2027"
-  expect suggestion_at(tab, 2) == "No. 87 · Nave | 2027"
+  pick_from_queue(tab, 1)
+  expect place_on_table(tab) == "No. 154 · Choir" and suggested(tab) == "2027 | £900"
+  pick_from_queue(tab, 2)
+  expect place_on_table(tab) == "No. 87 · Nave" and suggested(tab) == "2027 | £650"
   expect [154, 87].all(number => tab.name_of(pin(number)).ends_with("Awaiting a verdict."))
 
   tab.click("Undo")
@@ -107,7 +105,7 @@ test "a grant brings back 88 repairs, which outlast a reload and can then be pla
   expect tab.texts(css(".totals dd"))[..2] == ["52 of 200", "£679,219"]
 
   tab.reload()
-  expect to_decide(tab) == "88 to decide" and suggestion(tab).starts_with("No. 78 ")
+  expect to_decide(tab) == "88 to decide" and place_on_table(tab).starts_with("No. 78 ")
   tab.click("Follow all suggestions")
   tab.click("Program")
   expect text_of(tab, "#sheet-2027 .sum strong") == "£499,950"
@@ -128,7 +126,8 @@ test "the first money brings back all that it could pay for, with the urgent rep
   tab.click("Decide")
   expect to_decide(tab) == "60 to decide" and tab.name_of(pin(112)).ends_with("Deferred.")
   for at, number in [5, 171, 200] {
-    expect suggestion_at(tab, at + 1).starts_with("No. {number} ")
+    pick_from_queue(tab, at + 1)
+    expect place_on_table(tab).starts_with("No. {number} ")
   }
 
   tab.click("Follow all suggestions")
@@ -176,8 +175,8 @@ test "putting a budget back brings back the urgent repairs that went for lack of
   expect notices(tab) == "No deferred repair came back."
   tab.click("Decide")
   for number in [130, 112] {
-    tab.press_in(pin(number), "enter")
-    expect suggestion(tab).starts_with("No. {number} ") and suggestion(tab).ends_with("| 2027")
+    pick_pin(tab, number)
+    expect place_on_table(tab).starts_with("No. {number} ") and suggested(tab).starts_with("2027 |")
   }
 }
 
@@ -188,14 +187,14 @@ test "a raise brings back an urgent repair that it lets be in time" with test_ta
   set_budget(tab, 2027, "140,000")
   set_budget(tab, 2028, "0")
   tab.click("Decide")
-  tab.press_in(pin(112), "enter")
-  expect suggestion(tab) == "No. 112 · South transept | 2029"
+  pick_pin(tab, 112)
+  expect place_on_table(tab) == "No. 112 · South transept" and suggested(tab) == "2029 | £48,800"
 
   tab.press("d")
   set_budget(tab, 2028, "400,000")
   expect notices(tab) == "1 deferred repair came back."
   tab.click("Decide it")
-  expect suggestion(tab) == "No. 112 · South transept | 2028"
+  expect place_on_table(tab) == "No. 112 · South transept" and suggested(tab) == "2028 | £45,400"
 }
 
 test "a saved plan loads as it was, though its budget was raised before that brought anything back"
@@ -229,9 +228,10 @@ test "a raise is reported by its field, with a way to the first repair that came
   expect notices(tab) == "2 deferred repairs came back."
 
   tab.click("Decide them")
-  expect suggestion(tab) == "No. 154 · Choir | 2027" and tab.is_focused(css("#case"))
+  expect place_on_table(tab) == "No. 154 · Choir" and suggested(tab) == "2027 | £900"
+  expect tab.is_focused(css("#case"))
   tab.press("s")
-  expect suggestion(tab).starts_with("No. 87 ")
+  expect place_on_table(tab).starts_with("No. 87 ")
 }
 
 test "a raise is reported only until the plan changes again" with test_tabs {

@@ -2,8 +2,8 @@ import csv
 import json
 import test_tabs { BrowserTab, css, open_tab }
 import ../helpers {
-  add_finial, amend, estimate_field, give_year, on_table, pin, put_off, set_budget, text_of,
-  to_decide,
+  add_finial, amend, estimate_field, give_year, on_table, pin, place_on_table, put_off, set_budget,
+  suggested, text_of, to_decide,
 }
 import ../rules/defect { Defect }
 import ../rules/plan { Plan }
@@ -158,7 +158,7 @@ test "a listed repair can be picked and given another year, and both years' list
   tab = open_full_program()
   raise_tender(tab)
   tab.click(css("#sheet-2028 .deferrals tbody tr:first-child .repair"))
-  expect text_of(tab, ".case .place").starts_with("No. 177 ")
+  expect place_on_table(tab).starts_with("No. 177 ")
   tab.click(css("#verdict-2029"))
   tab.click("Program")
   expect listed(tab, 2028) == "173 (£1,300), 166 (£4,140)"
@@ -203,7 +203,7 @@ test "the list follows another tab, and changes nothing by being shown" {
 
   first.click(css(".deferrals .repair"))
   expect on_table(first) == "Rose window bowing inward"
-  expect text_of(first, ".suggested .when") == "2027" and first.stored(:local, "plan") == saved
+  expect suggested(first) == "2027 | £42,000" and first.stored(:local, "plan") == saved
 
   first.click("Program")
   set_budget(second, 2028, "£45,400")

@@ -1,6 +1,6 @@
 import csv
 import test_tabs { BrowserTab, css, open_tab }
-import ../helpers { give_year, on_table, pin, put_off, text_of }
+import ../helpers { give_year, on_table, pick_pin, put_off, set_budget, text_of }
 
 with test_tabs
 
@@ -68,9 +68,7 @@ test "every year has its sheet, and reaches the five-year totals" {
 
 test "what's shown for a full program adds up, with more jobs in a year than a table's usual page" {
   tab = open_tab("/")
-  tab.click("Program")
-  tab.type("Budget for 2027", "600000")
-  tab.press("enter")
+  set_budget(tab, 2027, "600000")
   tab.click("Decide")
   tab.click("Follow all suggestions")
   tab.click("See the program")
@@ -146,9 +144,7 @@ test "pressing repairs are listed until they have a year that's in time" {
 test "a budget can be changed, but not to something that isn't one" {
   tab = open_tab("/")
   give_year(tab, 112, 2028)
-  tab.click("Program")
-  tab.type("Budget for 2028", "45,000")
-  tab.press("enter")
+  set_budget(tab, 2028, "45,000")
   expect text_of(tab, "#sheet-2028 .balance") == "£400 over"
 
   for mistake in ["-5", "lots", "", "1000000000"] {
@@ -165,27 +161,20 @@ test "a year is marked as over on both screens at a pound over its budget, and n
   (budget, marks) = each((55_600, 0), (55_599, 1))
   tab = open_tab("/")
   give_year(tab, 112, 2031)
-  tab.click("Program")
-  tab.type("Budget for 2031", "{budget}")
-  tab.press("enter")
+  set_budget(tab, 2031, "{budget}")
   expect tab.count(css(".year-sheet .over")) == marks
 
   tab.click("Decide")
   expect text_of(tab, ".minute") == "The budget for 2031 is now £{budget.with_commas()}."
   expect tab.count(css(".years .over")) == marks
-  tab.click(pin(112))
+  pick_pin(tab, 112)
   expect text_of(tab, ".verdict[aria-current=true] .when") == "2031"
   expect text_of(tab, "#verdict-2031 .caution") == if marks == 0 { "Late" } else { "£1 over" }
 }
 
 test "with no money, only the dangers are planned, and the end says what's wrong" {
   tab = open_tab("/")
-  tab.click("Program")
-  for year in 2027..=2031 {
-    tab.type("Budget for {year}", "0")
-    tab.press("enter")
-  }
-
+  for year in 2027..=2031 { set_budget(tab, year, "0") }
   tab.click("Decide")
   tab.click("Follow all suggestions")
 
