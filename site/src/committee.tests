@@ -1,4 +1,4 @@
-import test_tabs { css, open_tab, wait }
+import test_tabs { css, open_tab }
 import ./helpers {
   give_year, on_table, pick_pin, pin, put_off, spent_in, suggested, text_of, to_decide,
 }

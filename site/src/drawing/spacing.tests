@@ -1,4 +1,4 @@
-import test_tabs { css, open_tab, wait }
+import test_tabs { css, open_tab }
 import ../helpers { amend, click_once, pin, place_on_table }
 import ../rules/examples { Sketch, sketched }
 import ../survey

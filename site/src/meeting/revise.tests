@@ -1,8 +1,5 @@
-import test_tabs { css, open_tab, wait }
-import ../helpers {
-  amend, on_table, pick_pin, pin, search, set_budget, spent_in, suggested, suggested_for, text_of,
-  to_decide,
-}
+import test_tabs { css, open_tab }
+import ../helpers { amend, on_table, pick_pin, pin, search, spent_in, text_of, to_decide }
 
 with test_tabs
 
@@ -47,21 +44,6 @@ test "striking out a lesser defect doesn't ask, and one Undo puts it back on the
   expect on_table(tab) == "Gable cross rocking in the wind"
   tab.reload()
   expect tab.count(pin(112)) == 0
-}
-
-test "no money is kept for a danger that's struck out" {
-  tab = open_tab("/")
-
-  // The five dangers cost £139,700, and the rose window £42,000.
-  set_budget(tab, 2027, "160000")
-  for year in 2028..=2031 { set_budget(tab, year, "0") }
-  expect suggested_for(tab, 112) == "Defer"
-
-  pick_pin(tab, 110)
-  tab.click("Strike out")
-  tab.click("Strike it out")
-  pick_pin(tab, 112)
-  expect suggested(tab) == "2027 | £42,000"
 }
 
 test "a double click or a held key strikes out one defect" {

@@ -1,4 +1,4 @@
-import ./examples { Sketch, empty_plan, example, sketched }
+import ./examples { FewSketches, empty_plan, example, sketched }
 
 fn advice_on_first(survey: [Defect], plan: Plan) -> Advice { advice_for(survey, plan, survey[0]) }
 
@@ -118,9 +118,6 @@ test "following the advice leaves a deferred danger alone, unless it comes back"
   follow_advice(survey, edit poorer)
   expect survey.map(defect => poorer.year_of(defect.number)) == [some(2027), some(2028), none]
 }
-
-// Each verdict tries every year against every other open repair, so long surveys are slow.
-type FewSketches = List<Sketch> where it.size <= 8
 
 test "following the advice empties the queue, and keeps the years already chosen" (
   sketches: FewSketches,

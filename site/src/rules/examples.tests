@@ -45,6 +45,9 @@ pub type Near = Int where 0 <= it <= 10
 pub type Width = Int where 1 <= it <= 10
 pub type Choice = undecided | defer | schedule(Year)
 
+// Each suggestion tries every year against every other open repair, so long surveys are slow.
+pub type FewSketches = List<Sketch> where it.size <= 8
+
 pub fn sketched(sketches: [Sketch], budget: Budget) -> (List<Defect>, Plan) {
   var survey = List<Defect>()
   for number, it in sketches {

@@ -1,6 +1,6 @@
 import ./advice { advice_for }
 import ./defect { Urgency }
-import ./examples { Sketch, empty_plan, example, sketched }
+import ./examples { FewSketches, Sketch, empty_plan, example, sketched }
 
 // The second of these costs £3,100 in any year, and shares no scaffold with the first.
 fn lesser_and(urgency: Urgency) -> List<Defect> {
@@ -59,8 +59,6 @@ fn cost_with(survey: [Defect], plan: Plan, year: Year, repairs: [Defect]) -> Int
   for repair in repairs { filled.schedule(repair.number, year) }
   filled.bill(survey, year).total
 }
-
-type FewSketches = List<Sketch> where it.size <= 8
 
 test "no suggestion takes money that the dangers need, even out of turn or once they're deferred" (
   sketches: FewSketches,

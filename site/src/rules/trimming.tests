@@ -63,7 +63,11 @@ test "a danger is never listed, in any year, though the year stays over its budg
   expect trimmed(survey[..1], budget: 0, year: year) == some(([], 3100))
 }
 
-// The ticket's steps, word for word, with a whole bill for each figure.
+// A slow model of the list, with a whole bill for each figure.
+//
+// 1. Take repairs out until the year is within its budget: the least urgent first, then the slowest
+//    to worsen, then the one that saves the most, then the highest number. Never take a danger.
+// 2. Going back from the last to the first, keep each one that the year can pay for after all.
 fn trimmed_slowly(jobs: [Defect], year: Year, budget: Int) -> (List<(Int, Int)>, Int)? {
   if cost_after(jobs, year, []) <= budget { return none }
 
@@ -120,7 +124,7 @@ fn survey_of(jobs: [Job]) -> List<Defect> {
   survey
 }
 
-test "the list is what the ticket's steps give, as the budget is squeezed to nothing" (
+test "the list is what the slow model gives, as the budget is squeezed to nothing" (
   jobs: Jobs,
   year: Year,
 ) {
