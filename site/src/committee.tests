@@ -1,6 +1,6 @@
 import test_tabs { css, open_tab }
 import ./helpers {
-  give_year, on_table, pick_pin, pin, put_off, spent_in, suggested, text_of, to_decide,
+  add_finial, give_year, on_table, pick_pin, pin, put_off, spent_in, suggested, text_of, to_decide,
 }
 
 with test_tabs
@@ -95,6 +95,19 @@ test "the last year's scaffold brings repairs back too, and the first year that'
     == "Cheap in 2031 | Cheap in 2031 | Cheap in 2027 | Cheap in 2027 | Cheap in 2031"
 }
 
+test "an added defect's scaffold brings repairs back, and one that's deferred beside it stays away" {
+  tab = open_tab("/")
+  add_finial(tab)
+  give_year(tab, 201, 2027)
+  expect text_of(tab, ".minute")
+    == "No. 201 goes in 2027, and adds £17,200. Its scaffold brings back 2 deferred repairs."
+  expect [111, 133].all(number => tab.name_of(pin(number)).ends_with("Cheap now, in 2027."))
+  expect to_decide(tab) == "169 to decide"
+
+  put_off(tab, 111)
+  expect tab.name_of(pin(111)).ends_with("Deferred.") and to_decide(tab) == "168 to decide"
+}
+
 test "a danger is only put off after a warning" {
   set_time_limit(120s)
 
@@ -133,6 +146,25 @@ test "Undo takes back a verdict and shows its repair, and Redo gives it again" {
   tab.click("Redo")
   tab.reload()
   expect spent_in(tab, 2028) == "1 job, £45,400"
+}
+
+test "the page says when Undo, Redo or another tab has changed the plan" {
+  tab = open_tab("/")
+  put_off(tab, 112)
+  pick_pin(tab, 112)
+  tab.click("Put it back in the queue")
+
+  tab.click("Undo")
+  expect text_of(tab, ".minute") == "The last change was undone."
+  expect on_table(tab) == "Rose window bowing inward"
+  expect text_of(tab, ".case .standing span") == "Deferred" and to_decide(tab) == "166 to decide"
+
+  tab.click("Redo")
+  expect text_of(tab, ".minute") == "The change was made again."
+  expect to_decide(tab) == "167 to decide"
+
+  give_year(open_tab("/"), 30, 2029)
+  expect text_of(tab, ".minute") == "The plan was changed in another tab."
 }
 
 test "a verdict that's given again isn't said to add anything" {

@@ -2,7 +2,7 @@
 // rule by itself.
 import test_tabs { BrowserTab, css, open_tab }
 import ./helpers {
-  add_drain, pick_pin, pin, put_off, set_budget, suggested, suggested_for, text_of,
+  add_drain, give_year, pick_pin, pin, put_off, set_budget, suggested, suggested_for, text_of,
 }
 
 with test_tabs
@@ -24,9 +24,9 @@ test "no money is kept for an urgent repair that's deferred" {
 }
 
 // The five dangers head the queue, and cost £139,700.
-fn open_with_drain_and_dangers_planned() -> BrowserTab {
+fn open_with_drain_and_dangers_planned(estimate: Str) -> BrowserTab {
   tab = open_tab("/")
-  add_drain(tab, "£320,000")
+  add_drain(tab, estimate)
   pick_pin(tab, 110)
   for _ in 0..5 { tab.press("1") }
   expect text_of(tab, "#year-2027 .balance") == "£160,300 left"
@@ -36,7 +36,7 @@ fn open_with_drain_and_dangers_planned() -> BrowserTab {
 test "an urgent repair that no year can pay for stays in the queue, and holds nothing back" {
   set_time_limit(120s)
 
-  tab = open_with_drain_and_dangers_planned()
+  tab = open_with_drain_and_dangers_planned("£320,000")
   expect suggested_for(tab, 22) == "2027 | £1,400"
   expect tab.name_of(pin(201)).ends_with("Awaiting a verdict.")
 
@@ -50,7 +50,7 @@ test "an urgent repair that no year can pay for stays in the queue, and holds no
 test "an urgent repair has money kept for it again as soon as a year can pay, to the pound" {
   set_time_limit(120s)
 
-  tab = open_with_drain_and_dangers_planned()
+  tab = open_with_drain_and_dangers_planned("£320,000")
   set_budget(tab, 2027, "459,699")
   expect suggested_for(tab, 201) == "Defer" and suggested_for(tab, 22) == "2027 | £1,400"
 
@@ -62,6 +62,18 @@ test "no money is kept for an urgent repair that 2027 could pay for, but not bes
   tab = open_tab("/")
   add_drain(tab, "£250,000")
   expect suggested_for(tab, 30) == "2027 | £2,200"
+}
+
+// README.md gives this as a limit.
+test "an urgent repair that only 2029 can pay for holds lesser ones out of 2027 until it's decided" {
+  set_time_limit(120s)
+
+  tab = open_with_drain_and_dangers_planned("£200,000")
+  set_budget(tab, 2029, "£270,000")
+  expect suggested_for(tab, 201) == "2029 | £200,000" and suggested_for(tab, 22) == "Defer"
+
+  give_year(tab, 201, 2029)
+  expect suggested_for(tab, 22) == "2027 | £1,400"
 }
 
 test "no money is kept for a danger that's struck out" {

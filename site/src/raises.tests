@@ -1,7 +1,8 @@
 // What the page does when a budget is raised. rules/budgeting.tests tries the rule by itself.
 import test_tabs { BrowserTab, css, open_tab }
 import ./helpers {
-  give_year, pick_pin, pin, place_on_table, put_off, set_budget, suggested, text_of, to_decide,
+  add_drain, amend, estimate_field, give_year, pick_pin, pin, place_on_table, put_off, set_budget,
+  suggested, text_of, to_decide,
 }
 
 with test_tabs
@@ -138,6 +139,32 @@ test "a raise brings back an urgent repair that it lets be in time" {
   expect notices(tab) == "1 deferred repair came back."
   tab.click("Decide it")
   expect place_on_table(tab) == "No. 112 · South transept" and suggested(tab) == "2028 | £45,400"
+}
+
+test "a raise brings back a defect that was added, once it covers it to the pound" {
+  tab = open_tab("/")
+  add_drain(tab, "£320,000")
+  put_off(tab, 201)
+  set_budget(tab, 2029, "£319,999")
+  expect notices(tab) == "No deferred repair came back."
+
+  set_budget(tab, 2029, "£320,000")
+  expect notices(tab) == "1 deferred repair came back."
+  tab.click("Decide it")
+  expect place_on_table(tab) == "No. 201 · Nave" and suggested(tab) == "2029 | £320,000"
+}
+
+test "a raise judges an amended repair by its new estimate" {
+  tab = open_tab("/")
+  amend(tab, 112, estimate_field, "£400,000")
+  put_off(tab, 112)
+  set_budget(tab, 2028, "£447,999")
+  expect notices(tab) == "No deferred repair came back."
+
+  set_budget(tab, 2028, "£448,000")
+  expect notices(tab) == "1 deferred repair came back."
+  tab.click("Decide it")
+  expect place_on_table(tab) == "No. 112 · South transept" and suggested(tab) == "2028 | £448,000"
 }
 
 test "a saved plan loads as it was, though its budget was raised before that brought anything back" {

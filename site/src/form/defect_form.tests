@@ -169,6 +169,15 @@ test "a planned repair keeps its year at the new price, and the form gives any o
   expect spent_in(tab, 2028).ends_with(" £136,669") and tab.count(css(".agenda")) == 0
 }
 
+test "a planned repair that worsens faster costs more in its year, as the form said it would" {
+  tab = open_tab("/")
+  give_year(tab, 112, 2028)
+  start_amending(tab, 112, "Worsening", "+25% a year")
+  expect text_of(tab, ".outcome") == "2028 will cost £50,500."
+  tab.click("Save")
+  expect spent_in(tab, 2028) == "1 job, £50,500"
+}
+
 test "scaffold that an amendment adds brings repairs back, in the same step" {
   tab = open_tab("/")
   tab.press("1")
@@ -232,6 +241,14 @@ test "a deferred repair awaits a verdict afresh only if the case for it has chan
   amend(tab, 3, field, typed)
   expect text_of(tab, ".minute") == "No. 3 is amended, and {outcome}. No other repair came back."
   expect to_decide(tab) == "{open} to decide"
+}
+
+test "a repair that has come back stays in the queue when its estimate rises" {
+  tab = open_tab("/")
+  give_year(tab, 110, 2027)
+  amend(tab, 111, estimate_field, "£3,000")
+  expect text_of(tab, ".minute")
+    == "No. 111 is amended, and is still in the queue as cheap in 2027. No other repair came back."
 }
 
 test "a danger's urgency is lowered only after a yes, and a no keeps the form as it was typed" {

@@ -1,5 +1,5 @@
 import test_tabs { BrowserTab, css, open_tab }
-import ../helpers { add_finial, amend, estimate_field, search, start_amending, text_of }
+import ../helpers { add_finial, amend, estimate_field, pick_pin, search, start_amending, text_of }
 
 with test_tabs
 
@@ -50,6 +50,31 @@ test "each defect is listed once, by number, as struck out, else added, else ame
   expect text_of(tab, "tbody :is(td:first-child, .badge)") == "201 | Added | 202 | Added"
   search(tab, "amended")
   expect text_of(tab, "tbody :is(td:first-child, .badge)") == "3 | Amended | 112 | Amended"
+}
+
+test "the changes outlast following all suggestions, and putting a repair back in the queue" {
+  set_time_limit(120s)
+
+  tab = open_tab("/")
+  add_finial(tab)
+  amend(tab, 112, estimate_field, "£30,000")
+  pick_pin(tab, 5)
+  tab.click("Strike out")
+  all_three = "No. 5, Crack widening in the stair turret | Struck out | "
+    + "No. 112, Rose window bowing inward | Amended | Estimate was £34,000, now £30,000 | "
+    + "No. 201, Cracked finial | Added"
+
+  tab.click("Follow all suggestions")
+  tab.click("Program")
+  expect tab.texts(css(".totals dd"))[..2] == ["47 of 200", "£678,638"]
+  expect listed(tab).join(" | ") == all_three
+
+  tab.click("Decide")
+  pick_pin(tab, 112)
+  tab.click("Put it back in the queue")
+  tab.click("Program")
+  expect tab.texts(css(".totals dd"))[..2] == ["46 of 200", "£648,638"]
+  expect listed(tab).join(" | ") == all_three
 }
 
 test "everything that differs is listed, and the longest words fit a phone and the paper" {
