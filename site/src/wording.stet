@@ -3,9 +3,7 @@ import ./rules/advice { Advice }
 import ./rules/bill { Bill }
 import ./rules/defect { Defect, Worsening }
 import ./rules/queue { Entry, Status }
-import ./rules/quote { Quote }
 import ./rules/scaffold { Reach }
-import ./rules/years { Year }
 
 pub fn pounds(amount: Int) -> Text { "£{amount.with_commas()}" }
 
@@ -67,40 +65,6 @@ pub fn summary(entry: Entry) -> Text {
   defect = entry.defect
   "No. {defect.number}, {defect.title}. {defect.urgency.label}, {defect.height} m up, "
     + "{rate_of(defect.worsening).lower_ascii()}. {standing(entry.status)}."
-}
-
-pub fn minute_of(defect: Defect, quote: Quote, returned: Int) -> Text {
-  verdict = "No. {defect.number} goes in {quote.year}, and adds {pounds(quote.total)}."
-  if returned == 0 { return verdict }
-  "{verdict} Its scaffold brings back {returned.with_noun("deferred repair", "deferred repairs")}."
-}
-
-pub fn minute_of_amendment(number: Int, was: Status, now: Status, returned: Int) -> Text {
-  outcome = match (was, now) {
-    (_, :scheduled(year)) => "stays in {year}"
-    (_, :returned(year)) => "is still in the queue as cheap in {year}"
-    (_, :deferred) => "stays deferred"
-    (:scheduled(year), :waiting) => "leaves {year} to await a verdict again"
-    (:deferred | :returned(_), :waiting) => "awaits a verdict afresh"
-    (:waiting, :waiting) => "still awaits a verdict"
-  }
-
-  others = if returned == 0 {
-    "No other repair"
-  } else {
-    returned.with_noun("other repair", "other repairs")
-  }
-
-  "No. {number} is amended, and {outcome}. {others} came back."
-}
-
-pub fn came_back(count: Int) -> Text {
-  if count == 0 { return "No deferred repair came back." }
-  "{count.with_noun("deferred repair", "deferred repairs")} came back."
-}
-
-pub fn deferred_from(year: Year, count: Int) -> Text {
-  "{count.with_noun("repair was", "repairs were")} deferred from {year}."
 }
 
 pub fn risks(count: Int) -> Text {

@@ -3,6 +3,7 @@ import extra/zoomable { Zoom, Zoomable }
 import ../committee
 import ../drawing/elevation { Elevation, fractions_of }
 import ../rules/years { first_year }
+import ../state/minute
 import ../wording
 import ./agenda { Agenda }
 import ./case { Case }
@@ -48,10 +49,10 @@ view Sheet() {
     <p class="minute" id="minute" role="status">
       if committee.is_plan_lost {
         <strong>"Your saved plan couldn't be read, so this is a fresh one."</strong>
-      } else if committee.minute.is_empty() {
+      } else if minute.text.is_empty() {
         <Welcome/>
       } else {
-        {committee.minute}
+        {minute.text}
       }
     </p>
     <p class="caption">

@@ -2,8 +2,8 @@
 import ../committee
 import ../rules/years { Budget, Year }
 import ../screens
+import ../state/minute
 import ../sums { read_pounds }
-import ../wording
 
 pub view BudgetField(year: Year) {
   live budget = committee.plan.budget(year)
@@ -39,14 +39,14 @@ pub view BudgetField(year: Year) {
   <div class="notice" role="status">
     if @is_refused {
       <p class="refusal" role="alert">"A budget has to be whole pounds from £0 to £999,999,999."</p>
-    } else if committee.report is some(:raised(raised_year, returned)) and raised_year == year {
-      <Returns numbers={returned}/>
+    } else if minute.year_report is some(:budget_raised(raised, _, returns)) and raised == year {
+      <Returns numbers={returns}/>
     }
   </div>
 }
 
 view Returns(numbers: List<Int>) {
-  <p>{wording.came_back(numbers.size)}</p>
+  <p>{minute.came_back(numbers.size)}</p>
   if numbers.first() is some(first) {
     <button class="primary small" on.click={screens.take_up(first)}>
       if numbers.size == 1 { "Decide it" } else { "Decide them" }

@@ -8,14 +8,15 @@ import ../rules/revisions { last_number }
 import ../rules/trimming { Cut, Trim, trim_for }
 import ../rules/years { Year }
 import ../screens
+import ../state/minute
 import ../wording { pounds }
 
 pub view Deferrals(year: Year) {
   live trim = trim_for(committee.defects, committee.plan, year)
 
-  if committee.report is some(:trimmed(trimmed_year, count)) and trimmed_year == year {
+  if minute.year_report is some(:list_deferred(its_year, count)) and its_year == year {
     <p class="trimmed" id="trimmed" role="status" tabindex="-1">
-      {wording.deferred_from(year, count)}
+      {minute.deferred_from(year, count)}
     </p>
   }
   if @trim is some(trim) { <Suggestion trim={trim}/> }
