@@ -3,6 +3,7 @@ import widgets/shortcuts { Command }
 import ./committee
 import ./rules/years { Year, first_year, years }
 import ./screens
+import ./state/on_table
 
 pub type Order = give_year(year: Year) | defer | take_suggestion | undo | redo | help
 
@@ -31,7 +32,7 @@ pub fn press(key: KeyEvent) {
   match @listener.press(key, available) else return {
     :give_year(year) => decide(year)
     :defer => decide(none)
-    :take_suggestion => if committee.suggestion is some(advice) { decide(advice.year()) }
+    :take_suggestion => if on_table.suggestion is some(advice) { decide(advice.year()) }
     :undo => committee.undo()
     :redo => committee.redo()
     :help => screens.show_help(true)
@@ -39,5 +40,5 @@ pub fn press(key: KeyEvent) {
 }
 
 fn decide(year: Year?) {
-  if committee.current is some(entry) { committee.decide(entry.defect, year) }
+  if on_table.entry is some(entry) { committee.decide(entry.defect, year) }
 }

@@ -2,16 +2,18 @@
 import storage
 import extra/undo
 import ./actions/questions
-import ./rules/advice { Advice, advice_for }
+import ./rules/advice
 import ./rules/budgeting { change_budget }
 import ./rules/defect { Defect }
 import ./rules/plan { Plan }
-import ./rules/queue { Entry, open_entries }
+import ./rules/queue { open_entries }
 import ./rules/revising
 import ./rules/totals { Totals }
 import ./rules/trimming { Trim, make_cuts }
 import ./rules/years { Budget, Year, first_year }
+import ./state/drawn_year
 import ./state/minute { Outcome }
+import ./state/on_table
 import ./survey
 
 live saved = storage.slot("plan", survey.opening_plan, on.outside_change: forget_history())
@@ -34,33 +36,8 @@ var history = undo.History<Plan>.new(max_steps: Size.largest())
 pub live can_undo = @history.can_undo()
 pub live can_redo = @history.can_redo()
 
-// The number of a repair that has been taken out of turn.
-var picked: Int? = none
-
-// The repair that's on the table. It's none once the queue is empty.
-pub live current: Entry? =
-  @entries.first_where(it => it.defect.number == @picked) else @open.first()
-
-pub live suggestion: Advice? = @current.map(it => advice_for(@defects, @plan, it.defect))
-
-var chosen_year: Year = first_year
-
-// The year of a verdict that's being pointed at, which is drawn only for that long.
-var previewed_year: Year? = none
-
-pub live drawn_year: Year = @previewed_year else @chosen_year
-
-pub fn show_year(year: Year) { (@chosen_year, @previewed_year) = (year, none) }
-
-pub fn preview(year: Year?) { @previewed_year = year }
-
 // It's none if the defect is struck out, or its addition has been undone.
 pub fn find(number: Int) -> Defect? { @defects.first_where(it => it.number == number) }
-
-pub fn pick(number: Int) {
-  @picked = number
-  if @current?.status is some(:scheduled(year) | :returned(year)) { show_year(year) }
-}
 
 // Gives the repair a year, or defers it if that's none.
 pub action decide(shown: Defect, year: Year?) {
@@ -75,7 +52,7 @@ pub action decide(shown: Defect, year: Year?) {
   }
 
   if year is some(chosen) { schedule(defect, chosen) } else { defer(defect) }
-  @picked = none
+  on_table.take_first_in_queue()
 }
 
 fn schedule(defect: Defect, year: Year) {
@@ -90,7 +67,7 @@ fn schedule(defect: Defect, year: Year) {
     minute.write(:given_year(defect.number, year, quote.total, returned))
   }
 
-  show_year(year)
+  drawn_year.choose(year)
 }
 
 fn defer(defect: Defect) {
@@ -101,20 +78,20 @@ fn defer(defect: Defect) {
 pub fn reopen(defect: Defect) {
   change(it => it.reopen(defect.number))
   minute.write(:reopened(defect.number))
-  pick(defect.number)
+  on_table.pick(defect.number)
 }
 
 pub fn follow_advice() {
   change(it => advice.follow_advice(survey.revised_by(it), edit it))
   minute.write(:advice_followed)
-  @picked = none
+  on_table.take_first_in_queue()
 }
 
 // Another tab may have saved a change that this one hasn't drawn yet, and then nothing is deferred.
 pub fn defer_listed(shown: Trim) {
   if not change(it => make_cuts(survey.revised_by(it), edit it, shown)) { return }
   minute.write(:list_deferred(shown.year, shown.cuts.size))
-  @picked = none
+  on_table.take_first_in_queue()
 }
 
 pub fn set_budget(year: Year, budget: Budget) {
@@ -176,7 +153,7 @@ pub action strike_out(defect: Defect) {
 fn strike(defect: Defect) {
   change(it => revising.strike_out(edit it, defect.number))
   minute.write(:struck_out(defect.number))
-  @picked = none
+  on_table.take_first_in_queue()
   Window.scroll_into_view("minute")
 }
 
@@ -194,8 +171,8 @@ pub action start_over() {
 fn clear_plan() {
   change(it => it = survey.opening_plan)
   minute.clear_text()
-  @picked = none
-  show_year(first_year)
+  on_table.take_first_in_queue()
+  drawn_year.choose(first_year)
 }
 
 // Saves a change as one step of the history.
@@ -233,7 +210,7 @@ fn restore(restored: Plan, outcome: Outcome) {
   @saved.set(restored)
   minute.clear_year_report()
   minute.write(outcome)
-  if changed is [only] { pick(only) } else { @picked = none }
+  if changed is [only] { on_table.pick(only) } else { on_table.take_first_in_queue() }
 }
 
 // Undo would otherwise erase what was done in the other tab.

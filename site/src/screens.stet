@@ -1,5 +1,6 @@
 // Which of the page's screens is showing.
-import ./committee
+import ./state/drawn_year
+import ./state/on_table
 
 pub table Screen | label: Str {
   meeting        | "Decide"
@@ -19,12 +20,12 @@ pub fn show_help(is_open: Bool) { @is_help_open = is_open }
 
 pub fn show(screen: Screen) {
   @showing = screen
-  committee.preview(none)
+  drawn_year.preview(none)
 }
 
 // Puts a repair on the table from another screen, or from its form.
 pub fn take_up(number: Int) {
-  committee.pick(number)
+  on_table.pick(number)
   show_form(none)
   show(:meeting)
   Window.focus("case")

@@ -2,6 +2,7 @@
 import ../committee
 import ../drawing/pins { Symbol }
 import ../rules/queue { Entry }
+import ../state/on_table
 import ./presses { is_single }
 
 pub view Agenda() {
@@ -25,13 +26,13 @@ pub view Agenda() {
 
 view Item(entry: Entry) {
   defect = entry.defect
-  is_current = committee.current?.defect.number == defect.number
+  is_current = on_table.entry?.defect.number == defect.number
 
   <li>
     <button
       class="plain"
       aria-current={is_current}
-      on.click={if is_single(event) { committee.pick(defect.number) }}
+      on.click={if is_single(event) { on_table.pick(defect.number) }}
     >
       <Symbol urgency={defect.urgency} status={entry.status}/>
       <span class="title">{defect.title}</span>

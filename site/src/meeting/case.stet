@@ -4,6 +4,7 @@ import ../rules/advice { Advice }
 import ../rules/defect { Defect }
 import ../rules/queue { Entry }
 import ../rules/quote { Quote }
+import ../state/drawn_year
 import ../wording { pounds }
 import ./presses { ignore_held_enter, is_single }
 
@@ -22,10 +23,10 @@ pub view Case(entry: Entry, advice: Advice) {
           class.suggested={advice.year() == quote.year}
           aria-current={entry.status == :scheduled(quote.year)}
           on.click={if is_single(event) { committee.decide(@defect, quote.year) }}
-          on.pointerenter={committee.preview(quote.year)}
-          on.pointerleave={committee.preview(none)}
-          on.focus={committee.preview(quote.year)}
-          on.blur={committee.preview(none)}
+          on.pointerenter={drawn_year.preview(quote.year)}
+          on.pointerleave={drawn_year.preview(none)}
+          on.focus={drawn_year.preview(quote.year)}
+          on.blur={drawn_year.preview(none)}
         >
           <strong class="when">"{quote.year}"</strong>
           <Price defect={@defect} quote={quote} dearest={@dearest}/>

@@ -3,7 +3,9 @@ import extra/zoomable { Zoom, Zoomable }
 import ../committee
 import ../drawing/elevation { Elevation, fractions_of }
 import ../rules/years { first_year }
+import ../state/drawn_year
 import ../state/minute
+import ../state/on_table
 import ../wording
 import ./agenda { Agenda }
 import ./case { Case }
@@ -20,7 +22,7 @@ pub view Meeting() {
       <YearStrip/>
     </div>
     <aside aria-label="The queue">
-      if committee.current is some(entry) and committee.suggestion is some(advice) {
+      if on_table.entry is some(entry) and on_table.suggestion is some(advice) {
         <Case entry={entry} advice={advice}/>
       } else {
         <Finished/>
@@ -32,8 +34,8 @@ pub view Meeting() {
 }
 
 view Sheet() {
-  live bill = committee.bills[committee.drawn_year - first_year]
-  live considered = committee.current?.defect
+  live bill = committee.bills[drawn_year.showing - first_year]
+  live considered = on_table.entry?.defect
   var zoom = Zoom.new()
 
   // While the drawing is zoomed in, the next repair would often be out of sight.
@@ -66,7 +68,7 @@ view Sheet() {
         bill={@bill}
         entries={committee.entries}
         considered={@considered}
-        on.pick={committee.pick(value)}
+        on.pick={on_table.pick(value)}
       />
     </Zoomable>
   </div>

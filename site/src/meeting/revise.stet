@@ -2,11 +2,12 @@
 import icons { Icon }
 import ../committee
 import ../screens
+import ../state/on_table
 import ./presses { ignore_held_enter, is_single }
 
 pub view Revise() {
   <div class="revise" role="group" aria-label="Survey" on.keydown={ignore_held_enter(event)}>
-    if committee.current?.defect is some(defect) {
+    if on_table.entry?.defect is some(defect) {
       <button
         class="small"
         on.click={if is_single(event) { screens.show_form(:amending(defect.number)) }}

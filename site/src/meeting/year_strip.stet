@@ -1,6 +1,7 @@
 // The five years side by side. Choosing one puts its scaffold on the drawing.
 import ../committee
 import ../rules/bill { Bill }
+import ../state/drawn_year
 import ../wording { pounds }
 
 pub view YearStrip() {
@@ -17,8 +18,8 @@ view YearTile(bill: Bill, budget: Int) {
   <button
     class="plain year"
     id="year-{bill.year}"
-    aria-pressed={committee.drawn_year == bill.year}
-    on.click={committee.show_year(bill.year)}
+    aria-pressed={drawn_year.showing == bill.year}
+    on.click={drawn_year.choose(bill.year)}
   >
     <strong>"{bill.year}"</strong>
     <svg class="skyline" viewBox="0 -16 48 16" aria-hidden="true">
