@@ -3,6 +3,9 @@ import site
 import widgets/dialog
 import widgets/tabs
 import widgets/tooltips
+import ./actions/revision_actions
+import ./actions/start_over
+import ./actions/verdict_actions
 import ./commands
 import ./committee
 import ./drawing/cathedral { Textures }
@@ -18,23 +21,30 @@ import ./rules/revisions { Revisions }
 import ./rules/trimming
 import ./rules/years { first_year }
 import ./screens { Screen }
+import ./state/history
+import ./actions/budget_actions
 
 // The built page works from any folder of a site.
 const config = site.Config { base: "./" }
 
 // Whichever button or key gives the verdict, a danger is only put off after a yes to the warning.
-claim before committee.schedule(defect, year) {
+claim before verdict_actions.save_year(defect, year) {
   defect.urgency != :dangerous or year == first_year or dialog.confirm returned true
 }
 
-claim before committee.defer(defect) {
+claim before verdict_actions.save_deferral(defect) {
   defect.urgency != :dangerous or dialog.confirm returned true
 }
 
 // The only other ways to give a verdict are to follow the advice, and to defer an overspent year's
 // list. Each has claims of its own.
-claim never uses Plan.give_year except [committee.schedule, advice.follow_advice]
-claim never uses Plan.defer except [committee.defer, advice.follow_advice, trimming.make_cuts]
+claim never uses Plan.give_year except [verdict_actions.save_year, advice.follow_advice]
+
+claim never uses Plan.defer except [
+  verdict_actions.save_deferral,
+  advice.follow_advice,
+  trimming.make_cuts,
+]
 
 // Only the advice's trial plans may skip give_year, or a deferred repair could miss its return.
 claim never uses Plan.schedule except [Plan.give_year, advice.advice_for]
@@ -43,18 +53,28 @@ claim never uses Plan.schedule except [Plan.give_year, advice.advice_for]
 claim never uses Plan.set_budget except [budgeting.change_budget]
 
 // A danger is only struck out, or made less urgent, after a yes.
-claim before committee.strike(defect) {
+claim before revision_actions.save_strike_out(defect) {
   defect.urgency != :dangerous or dialog.confirm returned true
 }
 
-claim before committee.save_amendment(original, amended) {
+claim before revision_actions.save_amendment(original, amended) {
   original.urgency != :dangerous or amended.urgency == :dangerous or dialog.confirm returned true
 }
 
-claim never uses Revisions.strike_out except [committee.strike]
-claim never uses Revisions.amend except [committee.save_amendment]
+claim never uses Revisions.strike_out except [revision_actions.save_strike_out]
+claim never uses Revisions.amend except [revision_actions.save_amendment]
 
-claim before committee.clear_plan() { dialog.confirm returned true }
+claim before start_over.save_opening_plan() { dialog.confirm returned true }
+
+// No view changes the plan by itself, and only Undo and Redo save one that isn't a new step.
+claim never uses committee.change except [
+  verdict_actions.save_year, verdict_actions.save_deferral, verdict_actions.reopen,
+  verdict_actions.follow_advice, budget_actions.set_budget, budget_actions.defer_listed,
+  revision_actions.add, revision_actions.save_amendment, revision_actions.save_strike_out,
+  revision_actions.restore, start_over.save_opening_plan,
+]
+
+claim never uses committee.save_from_history except [history.go_to]
 
 view Page() {
   <div class="page" on.keydown={commands.press(event)}>
@@ -93,13 +113,13 @@ view Masthead() {
       view label(screen) { {screen.label} }
     </tabs.Tabs>
     <div class="tools">
-      <Tool label="Undo" disabled={not committee.can_undo} on.click={committee.undo()}>
+      <Tool label="Undo" disabled={not history.can_undo} on.click={history.undo()}>
         <Icon name={icons.undo_2}/>
       </Tool>
-      <Tool label="Redo" disabled={not committee.can_redo} on.click={committee.redo()}>
+      <Tool label="Redo" disabled={not history.can_redo} on.click={history.redo()}>
         <Icon name={icons.redo_2}/>
       </Tool>
-      <Tool label="Start over" disabled={committee.is_untouched} on.click={committee.start_over()}>
+      <Tool label="Start over" disabled={committee.is_untouched} on.click={start_over.ask()}>
         <Icon name={icons.eraser}/>
       </Tool>
       <Tool label="How it works" on.click={screens.show_help(true)}>

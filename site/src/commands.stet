@@ -1,8 +1,9 @@
 // The keyboard's shortcuts. One list feeds both the keys and the help.
 import widgets/shortcuts { Command }
-import ./committee
+import ./actions/verdict_actions
 import ./rules/years { Year, first_year, years }
 import ./screens
+import ./state/history
 import ./state/on_table
 
 pub type Order = give_year(year: Year) | defer | take_suggestion | undo | redo | help
@@ -33,12 +34,12 @@ pub fn press(key: KeyEvent) {
     :give_year(year) => decide(year)
     :defer => decide(none)
     :take_suggestion => if on_table.suggestion is some(advice) { decide(advice.year()) }
-    :undo => committee.undo()
-    :redo => committee.redo()
+    :undo => history.undo()
+    :redo => history.redo()
     :help => screens.show_help(true)
   }
 }
 
 fn decide(year: Year?) {
-  if on_table.entry is some(entry) { committee.decide(entry.defect, year) }
+  if on_table.entry is some(entry) { verdict_actions.decide(entry.defect, year) }
 }

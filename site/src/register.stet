@@ -2,6 +2,7 @@
 import fields
 import icons { Icon }
 import extra/data_table { DataTable, FilterOption }
+import ./actions/revision_actions
 import ./committee
 import ./rules/defect { Defect, Part, Urgency, Worsening }
 import ./rules/queue { Status }
@@ -55,7 +56,7 @@ fn mark_of(number: Int, revisions: Revisions) -> Text {
 var query = data_table.Query {}
 
 fn restore(number: Int) {
-  committee.restore_defect(number)
+  revision_actions.restore(number)
   screens.report_on(number)
 }
 

@@ -1,5 +1,6 @@
 // The form in which a defect is added or amended.
 import widgets/dialog
+import ../actions/revision_actions
 import ../committee
 import ../drawing/elevation { Placing }
 import ../rules/revisions { last_number }
@@ -36,8 +37,8 @@ pub view DefectForm(purpose: Form) {
 
     defect = @described else return
     if @original is some(before) {
-      if await committee.amend(before, defect) { screens.report_on(defect.number) }
-    } else if committee.add(defect) is some(given) {
+      if await revision_actions.amend(before, defect) { screens.report_on(defect.number) }
+    } else if revision_actions.add(defect) is some(given) {
       screens.report_on(given)
     }
   }

@@ -1,4 +1,5 @@
 // The repairs that still need a verdict, in the order that they'll come up.
+import ../actions/verdict_actions
 import ../committee
 import ../drawing/pins { Symbol }
 import ../rules/queue { Entry }
@@ -14,7 +15,7 @@ pub view Agenda() {
       if @returned > 0 {
         <span class="returned tally">"{@returned} brought back"</span>
       }
-      <button class="small" on.click={if is_single(event) { committee.follow_advice() }}>
+      <button class="small" on.click={if is_single(event) { verdict_actions.follow_advice() }}>
         "Follow all suggestions"
       </button>
     </header>

@@ -1,4 +1,5 @@
 // The repair that's on the table, with its price in each year and a button for each verdict.
+import ../actions/verdict_actions
 import ../committee
 import ../rules/advice { Advice }
 import ../rules/defect { Defect }
@@ -22,7 +23,7 @@ pub view Case(entry: Entry, advice: Advice) {
           id="verdict-{quote.year}"
           class.suggested={advice.year() == quote.year}
           aria-current={entry.status == :scheduled(quote.year)}
-          on.click={if is_single(event) { committee.decide(@defect, quote.year) }}
+          on.click={if is_single(event) { verdict_actions.decide(@defect, quote.year) }}
           on.pointerenter={drawn_year.preview(quote.year)}
           on.pointerleave={drawn_year.preview(none)}
           on.focus={drawn_year.preview(quote.year)}
@@ -38,7 +39,7 @@ pub view Case(entry: Entry, advice: Advice) {
         id="verdict-defer"
         class.suggested={advice.year() is none}
         aria-current={entry.status == :deferred}
-        on.click={if is_single(event) { committee.decide(@defect, none) }}
+        on.click={if is_single(event) { verdict_actions.decide(@defect, none) }}
       >
         <strong class="when">"Defer"</strong>
         <small class="split-up">"Leave it out of the program for now"</small>
@@ -58,7 +59,7 @@ view Standing(entry: Entry) {
     </p>
     :scheduled(_) | :deferred => <p class="standing">
       <span>{wording.standing(entry.status)}</span>
-      <button class="link" on.click={if is_single(event) { committee.reopen(entry.defect) }}>
+      <button class="link" on.click={if is_single(event) { verdict_actions.reopen(entry.defect) }}>
         "Put it back in the queue"
       </button>
     </p>

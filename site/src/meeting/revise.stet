@@ -1,6 +1,6 @@
 // The buttons that change the survey.
 import icons { Icon }
-import ../committee
+import ../actions/revision_actions
 import ../screens
 import ../state/on_table
 import ./presses { ignore_held_enter, is_single }
@@ -14,7 +14,7 @@ pub view Revise() {
       >
         "Amend"
       </button>
-      <button class="small" on.click={if is_single(event) { committee.strike_out(defect) }}>
+      <button class="small" on.click={if is_single(event) { revision_actions.strike_out(defect) }}>
         "Strike out"
       </button>
     }

@@ -1,4 +1,5 @@
 // The field in which a year's budget is typed, and what came of typing it.
+import ../actions/budget_actions
 import ../committee
 import ../rules/years { Budget, Year }
 import ../screens
@@ -22,7 +23,7 @@ pub view BudgetField(year: Year) {
     pounds = read_budget(typed)
     @is_refused = pounds is none
     @mistake = if @is_refused { typed } else { none }
-    if pounds is some(chosen) { committee.set_budget(year, chosen) }
+    if pounds is some(chosen) { budget_actions.set_budget(year, chosen) }
   }
 
   <label>

@@ -1,6 +1,7 @@
 // The repairs that are suggested for deferral while a year is over its budget.
 import fields
 import extra/data_table { Query }
+import ../actions/budget_actions
 import ../committee
 import ../meeting/presses { ignore_held_enter, is_single }
 import ../rules/defect { Urgency }
@@ -27,7 +28,7 @@ view Suggestion(trim: Trim) {
 
   // The button goes with the list, so the focus moves to the report that takes their place.
   fn defer_these() {
-    committee.defer_listed(trim)
+    budget_actions.defer_listed(trim)
     Window.focus("trimmed")
   }
 

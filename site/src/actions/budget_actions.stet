@@ -1,0 +1,28 @@
+// Setting a year's budget, and deferring its list when it's over.
+import ../committee
+import ../rules/budgeting { change_budget }
+import ../rules/queue
+import ../rules/trimming { Trim, make_cuts }
+import ../rules/years { Budget, Year }
+import ../state/minute
+import ../state/on_table
+import ../survey
+
+pub fn set_budget(year: Year, budget: Budget) {
+  is_raise = budget > committee.plan.budget(year)
+  before = copy committee.entries
+  committee.change(it => change_budget(survey.revised_by(it), edit it, year, budget))
+  if is_raise {
+    returns = queue.opened_since(before, committee.entries).map(entry => entry.defect.number)
+    minute.write(:budget_raised(year, budget, returns))
+  } else {
+    minute.write(:budget_set(year, budget))
+  }
+}
+
+// Another tab may have saved a change that this one hasn't drawn yet, and then nothing is deferred.
+pub fn defer_listed(shown: Trim) {
+  if not committee.change(it => make_cuts(survey.revised_by(it), edit it, shown)) { return }
+  minute.write(:list_deferred(shown.year, shown.cuts.size))
+  on_table.take_first_in_queue()
+}
