@@ -37,6 +37,12 @@ pub fn change<R: Owned>(make_change: pure fn(edit Plan) -> R) -> R {
   answer
 }
 
+// The same, for a change that needs prices. It's given the survey of the very plan that it edits,
+// which is newer than `defects` if another tab has just saved.
+pub fn change_with_survey<R: Owned>(make_change: pure fn([Defect], edit Plan) -> R) -> R {
+  change(it => make_change(survey.revised_by(it), edit it))
+}
+
 // Saves a plan that Undo or Redo has come to, which is no new step.
 pub fn save_from_history(reached: Plan) { @saved.set(reached) }
 

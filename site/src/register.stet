@@ -74,7 +74,7 @@ pub view Register() {
     data_table.column("verdict", "Verdict", filter: true),
   ]
   live statuses = Map.of(committee.entries, it => (it.defect.number, it.status))
-  live defects = committee.plan.revisions.register(survey.defects)
+  live defects = survey.register_of(committee.plan)
   live table = data_table.table(
     @defects.map(it => row_for(it, @statuses.get(it.number), committee.plan.revisions)),
     row => "{row.number}",

@@ -2,11 +2,14 @@
 import csv
 import ./rules/defect { Defect, are_numbered_apart }
 import ./rules/plan { Plan }
+import ./rules/record { Change }
+import ./rules/revising
 
 const survey_file: [u8] = embed "survey.csv"
 
-// This is read when the page is built, so a bad row stops the build.
-pub const defects: List<Defect> = read_survey()
+// This is read when the page is built, so a bad row stops the build. It's private, since a plan
+// that was priced from it would miss the committee's revisions.
+const surveyed: List<Defect> = read_survey()
 
 fn read_survey() -> List<Defect> {
   text = survey_file.utf8() else panic("survey.csv isn't UTF-8")
@@ -17,8 +20,16 @@ fn read_survey() -> List<Defect> {
 pub fn revised_by(plan: Plan) -> List<Defect> {
   claim are_numbered_apart(result)
 
-  plan.revisions.survey(defects)
+  plan.revisions.survey(surveyed)
 }
+
+// These three are all else that needs the surveyor's own list.
+
+pub fn register_of(plan: Plan) -> List<Defect> { plan.revisions.register(surveyed) }
+
+pub fn changes_in(plan: Plan) -> List<Change> { record.changes(surveyed, plan.revisions) }
+
+pub fn amend(edit plan: Plan, amended: Defect) { revising.amend(surveyed, edit plan, amended) }
 
 // The plan that the committee inherits. Its predecessors deferred the lesser repairs whose scaffold
 // would have cost more than four times the work.
@@ -26,9 +37,9 @@ pub const opening_plan: Plan = inherited_plan()
 
 fn inherited_plan() -> Plan {
   var plan = Plan([300_000, 170_000, 70_000, 70_000, 70_000])
-  for defect in defects {
+  for defect in surveyed {
     if not defect.is_pressing() and defect.reach().price_alone() > 4 * defect.estimate {
-      plan.defer(defects, defect)
+      plan.defer(surveyed, defect)
     }
   }
 

@@ -6,12 +6,11 @@ import ../rules/trimming { Trim, make_cuts }
 import ../rules/years { Budget, Year }
 import ../state/minute
 import ../state/on_table
-import ../survey
 
 pub fn set_budget(year: Year, budget: Budget) {
   is_raise = budget > committee.plan.budget(year)
   before = copy committee.entries
-  committee.change(it => change_budget(survey.revised_by(it), edit it, year, budget))
+  committee.change_with_survey((defects, plan) => change_budget(defects, edit plan, year, budget))
   if is_raise {
     returns = queue.opened_since(before, committee.entries).map(entry => entry.defect.number)
     minute.write(:budget_raised(year, budget, returns))
@@ -22,7 +21,10 @@ pub fn set_budget(year: Year, budget: Budget) {
 
 // Another tab may have saved a change that this one hasn't drawn yet, and then nothing is deferred.
 pub fn defer_listed(shown: Trim) {
-  if not committee.change(it => make_cuts(survey.revised_by(it), edit it, shown)) { return }
+  if not committee.change_with_survey((defects, plan) => make_cuts(defects, edit plan, shown)) {
+    return
+  }
+
   minute.write(:list_deferred(shown.year, shown.cuts.size))
   on_table.take_first_in_queue()
 }

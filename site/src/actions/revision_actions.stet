@@ -34,7 +34,7 @@ fn save_amendment(original: Defect, amended: Defect) {
   }
 
   before = copy committee.entries
-  committee.change(it => revising.amend(survey.defects, edit it, amended))
+  committee.change(it => survey.amend(edit it, amended))
   was = before.first_where(it => it.defect.number == amended.number) else return
   now = committee.entries.first_where(it => it.defect.number == amended.number) else return
   returned =

@@ -7,7 +7,6 @@ import ../rules/years { Year, first_year }
 import ../state/drawn_year
 import ../state/minute
 import ../state/on_table
-import ../survey
 import ./questions
 
 // Gives the repair a year, or defers it if that's none.
@@ -30,7 +29,7 @@ fn save_year(defect: Defect, year: Year) {
   quote = committee.plan.quote(committee.defects, defect, year)
   before = copy committee.entries
   is_repeated = committee.plan.year_of(defect.number) == year
-  committee.change(it => it.give_year(survey.revised_by(it), defect.number, year))
+  committee.change_with_survey((defects, plan) => plan.give_year(defects, defect.number, year))
   if is_repeated {
     minute.write(:kept_year(defect.number, year))
   } else {
@@ -42,7 +41,7 @@ fn save_year(defect: Defect, year: Year) {
 }
 
 fn save_deferral(defect: Defect) {
-  committee.change(it => it.defer(survey.revised_by(it), defect))
+  committee.change_with_survey((defects, plan) => plan.defer(defects, defect))
   minute.write(:deferred(defect.number))
 }
 
@@ -53,7 +52,7 @@ pub fn reopen(defect: Defect) {
 }
 
 pub fn follow_advice() {
-  committee.change(it => advice.follow_advice(survey.revised_by(it), edit it))
+  committee.change_with_survey((defects, plan) => advice.follow_advice(defects, edit plan))
   minute.write(:advice_followed)
   on_table.take_first_in_queue()
 }

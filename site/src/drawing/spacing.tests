@@ -21,7 +21,7 @@ test "there's room for three hundred at one spot, even in a corner" {
 }
 
 test "the surveyor's pins stay where they are, even beside a crowd" {
-  points = survey.defects.map(point_of)
+  points = survey.revised_by(survey.opening_plan).map(point_of)
   expect spread(points + List.filled(100, (650, -320)))[..200] == points
 }
 

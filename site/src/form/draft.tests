@@ -45,5 +45,7 @@ test "a blank form lacks everything but a remedy" {
 }
 
 test "a form that's untouched gives back each surveyed defect as it was" {
-  for it in survey.defects { expect Draft { original: it }.defect(it.number) == it }
+  for it in survey.revised_by(survey.opening_plan) {
+    expect Draft { original: it }.defect(it.number) == it
+  }
 }

@@ -250,8 +250,9 @@ test "a press that changes the list, by saving a budget that was being typed, de
 
 // As many defects as there can be, all in 2031 with no money, and each as large as it can be.
 fn largest_plan() -> Plan {
+  surveyed = survey.revised_by(survey.opening_plan)
   largest = Defect {
-    ..survey.defects[0],
+    ..surveyed[0],
     title: "W".repeat(80),
     from: 0,
     to: 120,
@@ -262,9 +263,7 @@ fn largest_plan() -> Plan {
   }
 
   var plan = Plan([0, 0, 0, 0, 0])
-  for number in 1..=200 {
-    plan.revisions.amend(survey.defects, Defect { ..largest, number })
-  }
+  for number in 1..=200 { plan.revisions.amend(surveyed, Defect { ..largest, number }) }
 
   for _ in 201..=300 { _ = plan.revisions.add(largest) }
   for number in 1..=300 { plan.schedule(number, 2031) }

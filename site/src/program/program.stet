@@ -3,7 +3,6 @@ import browser
 import icons { Icon }
 import ../committee
 import ../rules/queue { Entry, at_risk }
-import ../rules/record
 import ../screens
 import ../survey
 import ../wording { pounds }
@@ -13,7 +12,7 @@ import ./year_sheet { YearSheet }
 
 pub view Program() {
   live risks = at_risk(committee.entries)
-  live changes = record.changes(survey.defects, committee.plan.revisions)
+  live changes = survey.changes_in(committee.plan)
 
   <div class="program">
     <header>
