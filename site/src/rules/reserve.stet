@@ -1,4 +1,14 @@
-// Keeps lesser repairs from taking the money that dangerous and urgent ones are going to need.
+// Keeps a suggestion from taking the money that dangerous and urgent repairs are going to need.
+// The years that one repair may be suggested are found in these steps:
+//
+// 1. Take away its own verdict, so that it's judged as if it had none.
+// 2. Start a trial of the plan, with every danger that has no year in the first.
+// 3. Find the urgent repairs in the queue that some year of that trial could pay for. Money is kept
+//    for these and for the dangers, which together are the pressing repairs.
+// 4. Fit the urgent ones into the years that are in time, and measure how short of money that is.
+// 5. Fit them in afresh, now letting those that can't be in time be late.
+// 6. Allow each year that passes three tests. The repair has to leave enough for the dangers, leave
+//    enough for the late repairs of step 5, and make the shortfall of step 4 no worse.
 import ./bill { Bill }
 import ./costs { cost_of }
 import ./defect { Defect, Urgency }
@@ -7,61 +17,54 @@ import ./queue { entries, open_entries }
 import ./scaffold { Scaffold }
 import ./years { Year, first_year, years }
 
-// The years that can take this repair and leave the pressing ones no shorter of money. A danger
-// counts even if it's deferred, since the advice is still to do it, and it may return.
+// An urgent repair tries the years in these orders: backward from when it's due, which leaves the
+// earlier money free, and then forward.
+const timely_years: List<Year> = years.filter(year => year <= Urgency.urgent.due).reversed()
+const late_years: List<Year> = years.filter(year => year > Urgency.urgent.due)
+
+// The years that can take this repair and leave the pressing ones no shorter of money.
 pub fn harmless_years(survey: [Defect], plan: Plan, defect: Defect) -> List<Year> {
   claim if result.has(first_year) {
     cost_of(with_dangers(survey, plan, defect), first_year) <= plan.budget(first_year)
   }
 
-  // The dangers are checked by themselves too, so that an urgent repair can't take their place.
-  var harmless = years_beside_pressing(survey, plan, defect)
-  if not fits_beside_dangers(survey, plan, defect) { harmless.retain(year => year != first_year) }
-  harmless
+  var undecided = copy plan
+  undecided.reopen(defect.number)
+  trial = Trial(survey, undecided)
+  urgent = urgent_in_queue(survey, undecided).filter(it => trial.has_a_year_for(it))
+  pressing = survey.filter(it => it.is_dangerous()) + urgent
+  short_now = trial.fitting_in(urgent, timely_years).shortfall(pressing)
+  with_late = trial.fitting_in(urgent, timely_years + late_years)
+  other_urgent = urgent.filter(it => it.number != defect.number)
+
+  years
+    .filter(year => year != first_year or fits_beside_dangers(survey, plan, defect))
+    .filter(year => fits_beside_late_repairs(with_late, defect, year))
+    .filter(year => {
+      var tried = copy undecided
+      tried.schedule(defect.number, year)
+      Trial(survey, tried).fitting_in(other_urgent, timely_years).shortfall(pressing) <= short_now
+    })
 }
 
-fn years_beside_pressing(survey: [Defect], plan: Plan, defect: Defect) -> List<Year> {
-  var without = copy plan
-  without.reopen(defect.number)
-  pressing = repairs_to_provide_for(survey, without)
-  short_now = shortfall(survey, without, pressing)
-
-  // An urgent repair that can't be in time still comes before lesser ones in the years after.
-  with_overdue = pencil_in(survey, without, pressing, may_be_late: true)
-  unclaimed = years.filter(
-    year => defect.is_pressing()
-      or year <= Urgency.urgent.due
-      or with_overdue.quote(survey, defect, year).left >= 0
-  )
-
-  unclaimed.filter(year => {
-    var trial = copy without
-    trial.schedule(defect.number, year)
-    shortfall(survey, trial, pressing) <= short_now
-  })
+// A danger with no year counts in the first even if it's deferred, since the advice is still to do
+// it, and it may return.
+fn presumed_year(plan: Plan, repair: Defect) -> Year? {
+  if plan.year_of(repair.number) is some(year) { return year }
+  if repair.is_dangerous() { first_year } else { none }
 }
 
-// Every danger, and then each urgent repair in the queue that some year could pay for beside them.
-fn repairs_to_provide_for(survey: [Defect], plan: Plan) -> List<Defect> {
-  dangers = survey.filter(it => it.is_dangerous())
-  var by_year = tallies(survey, plan)
-  for danger in dangers {
-    if plan.year_of(danger.number) is none { by_year[0].add(danger) }
-  }
-
-  open = open_entries(entries(survey, plan)).map(entry => entry.defect)
-  urgent = open.filter(it => it.urgency == :urgent)
-  dangers + urgent.filter(it => by_year.any(tally => tally.can_pay_for(it)))
+fn urgent_in_queue(survey: [Defect], plan: Plan) -> List<Defect> {
+  open_entries(entries(survey, plan)).map(entry => entry.defect).filter(it => it.urgency == :urgent)
 }
 
+// The shortfall treats all pressing repairs alike, so it wouldn't stop an urgent one from taking a
+// danger's place.
 fn fits_beside_dangers(survey: [Defect], plan: Plan, defect: Defect) -> Bool {
   claim result
     == (cost_of(with_dangers(survey, plan, defect), first_year) <= plan.budget(first_year))
 
-  jobs = survey.filter(
-    it => it.number == defect.number
-      or if plan.year_of(it.number) is some(year) { year == first_year } else { it.is_dangerous() }
-  )
+  jobs = survey.filter(it => it.number == defect.number or presumed_year(plan, it) == first_year)
   Bill(first_year, jobs).total <= plan.budget(first_year)
 }
 
@@ -74,55 +77,67 @@ pub spec fn with_dangers(survey: [Defect], plan: Plan, defect: Defect) -> [Defec
   )
 }
 
-// How far over their budgets the years would be, if all of these repairs were done in time.
-fn shortfall(survey: [Defect], plan: Plan, repairs: [Defect]) -> Int {
-  penciled = pencil_in(survey, plan, repairs)
-  overspent = tallies(survey, penciled).filter(tally => tally.left < 0)
-
-  // Even a repair that adds nothing is never suggested for such a year, so each counts for a pound.
-  stranded = repairs.count(it => overspent.any(tally => penciled.year_of(it.number) == tally.year))
-  overspent.sum(tally => -tally.left) + stranded
+// An urgent repair that can't be in time still comes before lesser ones in the years after.
+fn fits_beside_late_repairs(with_late: Trial, defect: Defect, year: Year) -> Bool {
+  defect.is_pressing() or not late_years.has(year) or with_late.can_pay_for(defect, year)
 }
 
-// Gives each of these repairs that has no year the last one that's in time and can pay for it.
-// Failing that, an urgent one that may be late gets the first that can pay. The rest overspend the
-// first year.
-fn pencil_in(survey: [Defect], plan: Plan, repairs: [Defect], may_be_late: Bool = false) -> Plan {
-  var penciled = copy plan, by_year = tallies(survey, plan)
-  for repair in repairs {
-    if penciled.year_of(repair.number) is not none { continue }
-    due = repair.urgency.due
-    var choices = years.filter(year => year <= due).reversed()
-    if may_be_late and not repair.is_dangerous() { choices += years.filter(year => year > due) }
-    chosen =
-      choices.first_where(year => by_year[year - first_year].can_pay_for(repair)) else first_year
-    penciled.schedule(repair.number, chosen)
-    by_year[chosen - first_year].add(repair)
-  }
+// The five years as repairs are tried in them. It keeps running tallies, since the committee can
+// make hundreds of repairs urgent, and working out a whole bill for each would take minutes.
+data Trial { tallies: List<Tally> }
 
-  penciled
-}
+// `left` is what the year's budget has after its `jobs`, which are known by their numbers.
+data Tally { year: Year, left: Int, scaffold: Scaffold = Scaffold(), jobs: List<Int> = [] }
 
-// What a year has left as jobs are added to it. The committee can make hundreds of repairs urgent,
-// and working out a whole bill for each would take minutes.
-data Tally { year: Year, left: Int, scaffold: Scaffold }
-
-fn tallies(survey: [Defect], plan: Plan) -> List<Tally> {
-  var by_year = years.map(year => Tally { year, left: plan.budget(year), scaffold: Scaffold() })
+fn Trial.new(survey: [Defect], plan: Plan) -> Trial {
+  var trial = Trial { tallies: years.map(year => Tally { year, left: plan.budget(year) }) }
   for job in survey {
-    if plan.year_of(job.number) is some(year) { by_year[year - first_year].add(job) }
+    if presumed_year(plan, job) is some(year) { trial.add(job, year) }
   }
 
-  by_year
+  trial
+}
+
+// These repairs have no year yet. Each in turn gets the first of `choices` that can pay for it, or
+// else overspends the first year.
+fn Trial.fitting_in(self, repairs: [Defect], choices: [Year]) -> Trial {
+  var trial = copy self
+  for repair in repairs {
+    chosen = choices.first_where(year => trial.can_pay_for(repair, year)) else first_year
+    trial.add(repair, chosen)
+  }
+
+  trial
+}
+
+// How far the years are over their budgets, plus £1 for each pressing repair in a year that's over.
+//
+// The £1 catches a harm that costs no money. Say that 2027 is overspent, and an urgent repair would
+// be free there, since its work is £0 and its scaffold stands. If a lesser repair takes the money
+// that it needs in 2028, it falls back to 2027, and the overspend is no larger. Yet it has lost its
+// year, since an overspent one is never suggested for it.
+fn Trial.shortfall(self, pressing: [Defect]) -> Int {
+  @tallies.sum(tally => {
+    if tally.left >= 0 { return 0 }
+    stranded = pressing.count(it => tally.jobs.has(it.number))
+    tally.left.abs() + stranded
+  })
+}
+
+fn Trial.has_a_year_for(self, job: Defect) -> Bool { years.any(year => @can_pay_for(job, year)) }
+
+fn Trial.can_pay_for(self, job: Defect, year: Year) -> Bool {
+  tally = @tallies[year - first_year]
+  tally.price_of(job) <= tally.left
+}
+
+fn Trial.add(edit self, job: Defect, year: Year) {
+  edit tally = @tallies[year - first_year]
+  tally.left -= tally.price_of(job)
+  tally.scaffold.extend(job.reach())
+  tally.jobs.push(job.number)
 }
 
 fn Tally.price_of(self, job: Defect) -> Int {
   job.work_in(@year) + @scaffold.extra_for(job.reach())
-}
-
-fn Tally.can_pay_for(self, job: Defect) -> Bool { @price_of(job) <= @left }
-
-fn Tally.add(edit self, job: Defect) {
-  @left -= @price_of(job)
-  @scaffold.extend(job.reach())
 }

@@ -181,22 +181,26 @@ test "an urgent repair has money kept for it from the very pound at which a year
   expect advice_for(survey, sketch.with_budget(year, enough - 1), lesser) == :in_time(year)
 }
 
-test "the running tallies pencil in the same years as whole quotes would" (
+test "the running tallies choose the same years as whole quotes would" (
   sketches: List<Sketch>,
   budget: u16,
   may_be_late: Bool,
 ) {
   (survey, plan) = sketched(sketches, Int(budget) * 2)
-  pressing = survey.filter(it => it.is_pressing())
+  unplanned = survey.filter(it => plan.year_of(it.number) is none)
+  urgent = unplanned.filter(it => it.urgency == :urgent)
   var slowly = copy plan
-  for repair in pressing.filter(it => plan.year_of(it.number) is none) {
+  for repair in unplanned.filter(it => it.urgency == :dangerous) + urgent {
     var choices: List<Year> = if repair.is_dangerous() { [2027] } else { [2028, 2027] }
     if may_be_late and not repair.is_dangerous() { choices += [2029, 2030, 2031] }
     chosen = choices.first_where(year => slowly.quote(survey, repair, year).left >= 0)
     slowly.schedule(repair.number, chosen else 2027)
   }
 
-  expect pencil_in(survey, plan, pressing, may_be_late) == slowly
-  expect tallies(survey, slowly).map(tally => tally.left)
-    == slowly.bills(survey).map(bill => slowly.budget(bill.year) - bill.total)
+  tried = if may_be_late { timely_years + late_years } else { timely_years }
+  tallies = Trial(survey, plan).fitting_in(urgent, tried).tallies
+  bills = slowly.bills(survey)
+  expect tallies.map(tally => tally.jobs.sorted())
+    == bills.map(bill => bill.lines.map(line => line.defect.number))
+  expect tallies.map(tally => tally.left) == bills.map(bill => plan.budget(bill.year) - bill.total)
 }
