@@ -17,6 +17,7 @@ import ./register { Register }
 import ./rules/advice
 import ./rules/budgeting
 import ./rules/plan { Plan }
+import ./rules/reserve
 import ./rules/revisions { Revisions }
 import ./rules/trimming
 import ./rules/years { first_year }
@@ -46,8 +47,8 @@ claim never uses Plan.defer except [
   trimming.make_cuts,
 ]
 
-// Only the advice's trial plans may skip give_year, or a deferred repair could miss its return.
-claim never uses Plan.schedule except [Plan.give_year, advice.advice_for]
+// Only trial plans may skip give_year, or a deferred repair could miss its return.
+claim never uses Plan.pencil_in except [reserve.harmless_years]
 
 // Nor may a budget be set without looking for the repairs that a raise brings back.
 claim never uses Plan.set_budget except [budgeting.change_budget]

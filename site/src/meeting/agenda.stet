@@ -4,7 +4,7 @@ import ../committee
 import ../drawing/pins { Symbol }
 import ../rules/queue { Entry }
 import ../state/on_table
-import ./presses { is_single }
+import ../presses { is_single }
 
 pub view Agenda() {
   live returned = committee.open.count(entry => entry.status is :returned(_))

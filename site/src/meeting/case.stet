@@ -7,7 +7,7 @@ import ../rules/queue { Entry }
 import ../rules/quote { Quote }
 import ../state/drawn_year
 import ../wording { pounds }
-import ./presses { ignore_held_enter, is_single }
+import ../presses { ignore_held_enter, is_single }
 
 pub view Case(entry: Entry, advice: Advice) {
   live defect = entry.defect

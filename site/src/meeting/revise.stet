@@ -3,7 +3,7 @@ import icons { Icon }
 import ../actions/revision_actions
 import ../screens
 import ../state/on_table
-import ./presses { ignore_held_enter, is_single }
+import ../presses { ignore_held_enter, is_single }
 
 pub view Revise() {
   <div class="revise" role="group" aria-label="Survey" on.keydown={ignore_held_enter(event)}>

@@ -3,7 +3,7 @@ import fields
 import extra/data_table { Query }
 import ../actions/budget_actions
 import ../committee
-import ../meeting/presses { ignore_held_enter, is_single }
+import ../presses { ignore_held_enter, is_single }
 import ../rules/defect { Urgency }
 import ../rules/revisions { last_number }
 import ../rules/trimming { Cut, Trim, trim_for }

@@ -266,7 +266,7 @@ fn largest_plan() -> Plan {
   for number in 1..=200 { plan.revisions.amend(surveyed, Defect { ..largest, number }) }
 
   for _ in 201..=300 { _ = plan.revisions.add(largest) }
-  for number in 1..=300 { plan.schedule(number, 2031) }
+  for number in 1..=300 { plan.pencil_in(number, 2031) }
   plan
 }
 

@@ -32,7 +32,7 @@ test "the file begins with the mark that Excel needs, and names its columns" {
 test "a title with a comma or a quote stays in its own column" {
   survey = [Defect { ..example(1), title: `The "Green Man", cracked` }]
   var plan = empty_plan()
-  plan.schedule(1, 2031)
+  plan.pencil_in(1, 2031)
   expect rows_of(program_csv(plan.bills(survey)))[1] == [
     "2031",
     "1",

@@ -5,7 +5,7 @@ fn advice_on_first(survey: [Defect], plan: Plan) -> Advice { advice_for(survey, 
 test "a danger is made safe at once, with no money and free scaffold a year later" {
   survey = [example(1, urgency: :dangerous), example(2)]
   var plan = empty_plan(budget: 0)
-  plan.schedule(2, 2028)
+  plan.pencil_in(2, 2028)
   expect advice_on_first(survey, plan) == :make_safe
 }
 
@@ -14,8 +14,8 @@ test "an urgent repair takes the cheapest year that's in time" {
   var plan = empty_plan()
   expect advice_on_first(survey, plan) == :in_time(2027)
 
-  plan.schedule(2, 2028)
-  plan.schedule(3, 2029)
+  plan.pencil_in(2, 2028)
+  plan.pencil_in(3, 2029)
   expect advice_on_first(survey, plan) == :in_time(2028)
 }
 
@@ -39,14 +39,14 @@ test "a desirable repair waits for somebody else's scaffold" {
   var plan = empty_plan()
   expect advice_on_first(survey, plan) == :await_scaffold
 
-  plan.schedule(2, 2030)
+  plan.pencil_in(2, 2030)
   expect advice_on_first(survey, plan) == :in_time(2030)
 }
 
 test "free scaffold isn't worth waiting for if the defect worsens by more" {
   survey = [example(1, urgency: :desirable, worsening: :rapid, estimate: 3000), example(2)]
   var plan = empty_plan()
-  plan.schedule(2, 2031)
+  plan.pencil_in(2, 2031)
 
   // It would cost £5,100 now, and £6,000 then.
   expect advice_on_first(survey, plan) == :in_time(2027)
@@ -55,7 +55,7 @@ test "free scaffold isn't worth waiting for if the defect worsens by more" {
 test "a repair whose only cheap year is full is told so" {
   survey = [example(1, urgency: :desirable), example(2, estimate: 7000)]
   var plan = empty_plan()
-  plan.schedule(2, 2029)
+  plan.pencil_in(2, 2029)
   expect advice_on_first(survey, plan) == :year_is_full(2029)
 }
 
@@ -66,8 +66,8 @@ test "if every year that would do is full, the cheapest of them is named" {
     example(3, estimate: 7000),
   ]
   var plan = empty_plan()
-  plan.schedule(2, 2028)
-  plan.schedule(3, 2030)
+  plan.pencil_in(2, 2028)
+  plan.pencil_in(3, 2030)
 
   // It would cost £3,000 in 2028, and £1,500 in 2030.
   expect advice_on_first(survey, plan) == :year_is_full(2030)

@@ -69,7 +69,7 @@ pub fn sketched(sketches: [Sketch], budget: Budget) -> (List<Defect>, Plan) {
     match it.choice {
       :undecided => {}
       :defer => plan.defer(survey, survey[number])
-      :schedule(year) => plan.schedule(number, year)
+      :schedule(year) => plan.pencil_in(number, year)
     }
   }
 

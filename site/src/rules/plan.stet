@@ -98,8 +98,8 @@ pub fn Plan.quotes(self, survey: [Defect], defect: Defect) -> List<Quote> {
   years.map(year => @quote(survey, defect, year))
 }
 
-// Sets the year and nothing else, which suits a plan that's only being tried out.
-pub fn Plan.schedule(edit self, number: Int, year: Year) {
+// Sets the year and nothing else, so it's only for a plan that's being tried out.
+pub fn Plan.pencil_in(edit self, number: Int, year: Year) {
   claim @year_of(number) == year and differ_only_at(number, old self, self)
 
   @verdicts[number] = :scheduled(year)
@@ -140,7 +140,7 @@ pub fn Plan.give_year(edit self, survey: [Defect], number: Int, year: Year) {
 
   spec start = self
   before = @bill(survey, year).scaffold
-  @schedule(number, year)
+  @verdicts[number] = :scheduled(year)
   after = @bill(survey, year).scaffold
   spec scheduled = self
   @forget_lost_scaffold(survey, year, before, after)

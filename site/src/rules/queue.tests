@@ -15,11 +15,11 @@ fn status_of_first(survey: [Defect], plan: Plan) -> Status { entries(survey, pla
 test "a deferred repair returns when new scaffold makes it cheap, and not before" {
   var plan = empty_plan()
   plan.defer(stack, stack[0])
-  plan.schedule(2, 2028)
-  plan.schedule(3, 2028)
+  plan.pencil_in(2, 2028)
+  plan.pencil_in(3, 2028)
   expect status_of_first(stack, plan) == :deferred
 
-  plan.schedule(4, 2029)
+  plan.pencil_in(4, 2029)
   expect status_of_first(stack, plan) == :returned(2029)
 
   plan.reopen(4)
@@ -30,7 +30,7 @@ test "any year's scaffold brings a repair back" {
   year = each(years)
   var plan = empty_plan()
   plan.defer(stack, stack[0])
-  plan.schedule(4, year)
+  plan.pencil_in(4, year)
   expect status_of_first(stack, plan) == :returned(year)
 }
 
@@ -39,10 +39,10 @@ test "a repair that's cheap in two years names the earlier, even if the later is
   survey = [example(1, to: 20), example(2, to: 15), example(3, to: 20)]
   var plan = empty_plan()
   plan.defer(survey, survey[0])
-  plan.schedule(3, 2030)
+  plan.pencil_in(3, 2030)
   expect status_of_first(survey, plan) == :returned(2030)
 
-  plan.schedule(2, 2028)
+  plan.pencil_in(2, 2028)
   expect status_of_first(survey, plan) == :returned(2028)
 }
 
@@ -50,17 +50,17 @@ test "exactly a quarter of the scaffold left to pay for is cheap" {
   survey = [example(1, from: 0, to: 20), example(2, from: 0, to: 15)]
   var plan = empty_plan()
   plan.defer(survey, survey[0])
-  plan.schedule(2, 2027)
+  plan.pencil_in(2, 2027)
   expect status_of_first(survey, plan) == :returned(2027)
 }
 
 test "a repair that's deferred again stays away until there's newer scaffold" {
   var plan = empty_plan()
-  plan.schedule(4, 2029)
+  plan.pencil_in(4, 2029)
   plan.defer(stack, stack[0])
   expect status_of_first(stack, plan) == :deferred
 
-  plan.schedule(4, 2027)
+  plan.pencil_in(4, 2027)
   expect status_of_first(stack, plan) == :returned(2027)
 }
 
@@ -85,7 +85,7 @@ test "work on the ground never returns, since no scaffold helps it" {
   survey = [example(1, height: 1), example(2)]
   var plan = empty_plan()
   plan.defer(survey, survey[0])
-  plan.schedule(2, 2027)
+  plan.pencil_in(2, 2027)
   expect status_of_first(survey, plan) == :deferred
 }
 
@@ -103,7 +103,7 @@ test "dangers come first, then what has returned, and then the rest by urgency a
   var plan = empty_plan()
   plan.defer(survey, survey[4])
   plan.defer(survey, survey[7])
-  plan.schedule(7, 2030)
+  plan.pencil_in(7, 2030)
 
   expect open_entries(entries(survey, plan)).map(entry => entry.defect.number) == [6, 5, 4, 3, 2, 1]
 }

@@ -42,7 +42,7 @@ pub fn harmless_years(survey: [Defect], plan: Plan, defect: Defect) -> List<Year
     .filter(year => fits_beside_late_repairs(with_late, defect, year))
     .filter(year => {
       var tried = copy undecided
-      tried.schedule(defect.number, year)
+      tried.pencil_in(defect.number, year)
       Trial(survey, tried).fitting_in(other_urgent, timely_years).shortfall(pressing) <= short_now
     })
 }

@@ -41,7 +41,7 @@ test "an urgent repair keeps its money even if it would be free in a year that's
     example(3, estimate: 0),
   ]
   var plan = empty_plan(budget: 0)
-  plan.schedule(3, 2027)
+  plan.pencil_in(3, 2027)
   plan.set_budget(2028, 2100)
   expect not harmless_years(survey, plan, survey[0]).has(2028)
 }
@@ -49,14 +49,14 @@ test "an urgent repair keeps its money even if it would be free in a year that's
 test "a repair that has a year is judged as if it hadn't" {
   survey = lesser_and(:dangerous)
   var plan = empty_plan(budget: 4099)
-  plan.schedule(1, 2027)
+  plan.pencil_in(1, 2027)
   expect harmless_years(survey, plan, survey[0]) == [2028, 2029, 2030, 2031]
 }
 
 // What a year would cost if these repairs were added to it.
 fn cost_with(survey: [Defect], plan: Plan, year: Year, repairs: [Defect]) -> Int {
   var filled = copy plan
-  for repair in repairs { filled.schedule(repair.number, year) }
+  for repair in repairs { filled.pencil_in(repair.number, year) }
   filled.bill(survey, year).total
 }
 
@@ -194,7 +194,7 @@ test "the running tallies choose the same years as whole quotes would" (
     var choices: List<Year> = if repair.is_dangerous() { [2027] } else { [2028, 2027] }
     if may_be_late and not repair.is_dangerous() { choices += [2029, 2030, 2031] }
     chosen = choices.first_where(year => slowly.quote(survey, repair, year).left >= 0)
-    slowly.schedule(repair.number, chosen else 2027)
+    slowly.pencil_in(repair.number, chosen else 2027)
   }
 
   tried = if may_be_late { timely_years + late_years } else { timely_years }

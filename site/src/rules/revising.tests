@@ -9,14 +9,14 @@ fn statuses(surveyed: [Defect], plan: Plan) -> List<Status> {
 
 test "a new defect awaits a verdict, even if one was left under its number" {
   var plan = empty_plan()
-  plan.schedule(201, 2031)
+  plan.pencil_in(201, 2031)
   expect add(edit plan, example(0, urgency: :dangerous)) == 201
   expect statuses([], plan) == [Status.waiting]
 }
 
 fn keeps_year(year: Year, was: Urgency, now: Urgency) -> Bool {
   var plan = empty_plan()
-  plan.schedule(1, year)
+  plan.pencil_in(1, year)
   amend([example(1, urgency: was)], edit plan, example(1, urgency: now, estimate: 9_999_999))
   plan.year_of(1) == year
 }

@@ -3,7 +3,7 @@ import ./examples { empty_plan, example }
 test "the totals take in every year, and leave out what has none" {
   survey = List.filled_by(12, number => example(number, worsening: :steady))
   var plan = empty_plan(budget: 4500)
-  for number in 0..10 { plan.schedule(number, years[number / 2]) }
+  for number in 0..10 { plan.pencil_in(number, years[number / 2]) }
   plan.defer(survey, survey[10])
 
   // Two jobs share £2,100 of scaffold each year. The years cost from £4,100 to £4,900, so 2029

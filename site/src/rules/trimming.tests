@@ -5,7 +5,7 @@ import ./queue { entries }
 
 fn all_in(year: Year, survey: [Defect], budget: Budget) -> Plan {
   var plan = empty_plan(budget)
-  for defect in survey { plan.schedule(defect.number, year) }
+  for defect in survey { plan.pencil_in(defect.number, year) }
   plan
 }
 
