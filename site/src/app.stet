@@ -19,7 +19,7 @@ import ./rules/budgeting
 import ./rules/plan { Plan }
 import ./rules/reserve
 import ./rules/revisions { Revisions }
-import ./rules/trimming
+import ./rules/deferral_list
 import ./rules/years { first_year }
 import ./screens { Screen }
 import ./state/history
@@ -44,7 +44,7 @@ claim never uses Plan.give_year except [verdict_actions.save_year, advice.follow
 claim never uses Plan.defer except [
   verdict_actions.save_deferral,
   advice.follow_advice,
-  trimming.make_cuts,
+  deferral_list.defer_list,
 ]
 
 // Only trial plans may skip give_year, or a deferred repair could miss its return.
@@ -70,7 +70,7 @@ claim before start_over.save_opening_plan() { dialog.confirm returned true }
 // No view changes the plan by itself, and only Undo and Redo save one that isn't a new step.
 claim never uses committee.change except [
   verdict_actions.save_year, verdict_actions.save_deferral, verdict_actions.reopen,
-  verdict_actions.follow_advice, budget_actions.set_budget, budget_actions.defer_listed,
+  verdict_actions.follow_advice, budget_actions.set_budget, budget_actions.defer_list,
   revision_actions.add, revision_actions.save_amendment, revision_actions.save_strike_out,
   revision_actions.restore, start_over.save_opening_plan,
 ]

@@ -2,7 +2,7 @@
 import ../committee
 import ../rules/budgeting { change_budget }
 import ../rules/queue
-import ../rules/trimming { Trim, make_cuts }
+import ../rules/deferral_list { DeferralList }
 import ../rules/years { Budget, Year }
 import ../state/minute
 import ../state/on_table
@@ -20,11 +20,11 @@ pub fn set_budget(year: Year, budget: Budget) {
 }
 
 // Another tab may have saved a change that this one hasn't drawn yet, and then nothing is deferred.
-pub fn defer_listed(shown: Trim) {
-  if not committee.change_with_survey((defects, plan) => make_cuts(defects, edit plan, shown)) {
-    return
-  }
-
-  minute.write(:list_deferred(shown.year, shown.cuts.size))
+pub fn defer_list(shown: DeferralList) {
+  is_deferred = committee.change_with_survey(
+    (defects, plan) => deferral_list.defer_list(defects, edit plan, shown)
+  )
+  if not is_deferred { return }
+  minute.write(:list_deferred(shown.year, shown.repairs.size))
   on_table.take_first_in_queue()
 }

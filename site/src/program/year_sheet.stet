@@ -10,7 +10,7 @@ import ../rules/years { Budget }
 import ../screens
 import ../wording { pounds }
 import ./budget_field { BudgetField }
-import ./deferrals { Deferrals }
+import ./deferral_list_panel { DeferralListPanel }
 
 pub view YearSheet(bill: Bill) {
   live budget: Budget = committee.plan.budget(bill.year)
@@ -23,7 +23,7 @@ pub view YearSheet(bill: Bill) {
         {wording.balance(@budget, bill.total)}
       </strong>
     </header>
-    <Deferrals year={bill.year}/>
+    <DeferralListPanel year={bill.year}/>
     if bill.lines.is_empty() {
       <p class="nothing">"No repair has been given this year yet."</p>
     } else {

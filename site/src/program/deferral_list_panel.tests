@@ -13,7 +13,7 @@ with test_tabs
 
 // A year's list, as each repair's number and saving.
 fn listed(tab: BrowserTab, year: Int) -> Text {
-  cells = tab.texts(css("#sheet-{year} .deferrals td"))
+  cells = tab.texts(css("#sheet-{year} .deferral-list td"))
   cells.chunks(4).map(row => "{row[0]} ({row[3]})").join(", ")
 }
 
@@ -23,7 +23,7 @@ fn lists(tab: BrowserTab) -> Int { tab.count(css("h4", text: "Suggested for defe
 
 fn total_of(tab: BrowserTab, year: Int) -> Text { text_of(tab, "#sheet-{year} .sum strong") }
 
-fn report(tab: BrowserTab) -> Text { text_of(tab, ".trimmed") }
+fn report(tab: BrowserTab) -> Text { text_of(tab, ".list-deferred") }
 
 fn open_full_program() -> BrowserTab {
   tab = open_tab("/")
@@ -51,8 +51,8 @@ test "a high tender gives its year a list, where a year that's exactly on budget
   expect outcome(tab, 2028) == "2028 would then cost £169,529, with £471 left."
 
   tab.click("Defer these")
-  expect text_of(tab, "#sheet-2028 .trimmed") == "3 repairs were deferred from 2028."
-  expect tab.is_focused(css(".trimmed")) and total_of(tab, 2028) == "£169,529"
+  expect text_of(tab, "#sheet-2028 .list-deferred") == "3 repairs were deferred from 2028."
+  expect tab.is_focused(css(".list-deferred")) and total_of(tab, 2028) == "£169,529"
 
   tab.reload()
   expect tab.texts(css(".finished p"))[0].starts_with("The program has 49 repairs for £679,079,")
@@ -88,14 +88,14 @@ test "a repair that was taken out is kept if the year can pay for it after all" 
   expect listed(tab, 2028) == "177 (£1,300), 173 (£1,300), 166 (£4,140), 176 (£3,812)"
   expect outcome(tab, 2028) == "2028 would then cost £159,117, with £883 left."
 
-  shown = text_of(tab, ".deferrals")
+  shown = text_of(tab, ".deferral-list")
   tab.click("Defer these")
   expect total_of(tab, 2028) == "£159,117" and lists(tab) == 0
   expect tab.texts(css("#sheet-2028 td:first-child")).has("168")
 
   tab.click("Undo")
   expect total_of(tab, 2028) == "£169,669" and tab.value("Budget for 2028") == "160,000"
-  expect text_of(tab, ".deferrals") == shown and report(tab) == ""
+  expect text_of(tab, ".deferral-list") == shown and report(tab) == ""
 }
 
 test "a year with no money lists all its repairs" {
@@ -122,7 +122,7 @@ test "urgent repairs are listed if need be, and a lesser one that fits stays" {
   expect to_decide(tab) == "169 to decide"
   set_budget(tab, 2028, "£30,000")
   expect total_of(tab, 2028) == "£85,139"
-  expect tab.texts(css(".deferrals td"))[..4]
+  expect tab.texts(css(".deferral-list td"))[..4]
     == ["112", "Rose window bowing inward", "Urgent", "£37,400"]
   expect listed(tab, 2028) == "112 (£37,400), 130 (£37,075)"
   expect outcome(tab, 2028) == "2028 would then cost £10,664, with £19,336 left."
@@ -157,14 +157,14 @@ test "a listed repair can be picked and given another year, and both years' list
 
   tab = open_full_program()
   raise_tender(tab)
-  tab.click(css("#sheet-2028 .deferrals tbody tr:first-child .repair"))
+  tab.click(css("#sheet-2028 .deferral-list tbody tr:first-child .repair"))
   expect place_on_table(tab).starts_with("No. 177 ")
   tab.click(css("#verdict-2029"))
   tab.click("Program")
   expect listed(tab, 2028) == "173 (£1,300), 166 (£4,140)"
   expect listed(tab, 2029) == "177 (£7,300)"
 
-  tab.click(css("#sheet-2029 .deferrals footer button"))
+  tab.click(css("#sheet-2029 .deferral-list footer button"))
   expect report(tab) == "1 repair was deferred from 2029."
   expect (total_of(tab, 2029), total_of(tab, 2028)) == ("£69,975", "£174,969")
   expect listed(tab, 2028) == "173 (£1,300), 166 (£4,140)" and lists(tab) == 1
@@ -177,7 +177,7 @@ test "a danger is never listed, and the page says why its year would still be ov
   give_year(tab, 110, 2027)
   set_budget(tab, 2027, "£20,000")
   why = "What remains is dangerous, and a danger is never suggested for deferral."
-  expect text_of(tab, ".deferrals :is(h4, p, button)")
+  expect text_of(tab, ".deferral-list :is(h4, p, button)")
     == "Suggested for deferral | Nothing can be suggested. {why}"
 
   tab.click("Decide")
@@ -201,7 +201,7 @@ test "the list follows another tab, and changes nothing by being shown" {
   saved = second.stored(:local, "plan")
   expect listed(first, 2028) == "112 (£45,400)"
 
-  first.click(css(".deferrals .repair"))
+  first.click(css(".deferral-list .repair"))
   expect on_table(first) == "Rose window bowing inward"
   expect suggested(first) == "2027 | £42,000" and first.stored(:local, "plan") == saved
 
@@ -217,7 +217,7 @@ test "deferring a list saves the same plan as deferring each by hand, with the s
   for tab in [at_once, by_hand] {
     for number in [130, 112, 133] { give_year(tab, number, 2028) }
     set_budget(tab, 2028, "£30,000")
-    tab.click(css(".deferrals tbody tr:last-child .repair"))
+    tab.click(css(".deferral-list tbody tr:last-child .repair"))
   }
 
   at_once.click("Program")
@@ -279,13 +279,13 @@ test "the longest list is all on one page, fits a phone, and can be deferred" {
   tab.click("Program")
 
   // The work doubles by 2031, and the last to go takes down 24 bays at £21,600.
-  cuts = listed(tab, 2031).split_text(", ").list()
-  expect cuts.size == 300 and (cuts[0], cuts[299]) == ("300 (£19,999,998)", "1 (£20,518,398)")
+  rows = listed(tab, 2031).split_text(", ").list()
+  expect rows.size == 300 and (rows[0], rows[299]) == ("300 (£19,999,998)", "1 (£20,518,398)")
   expect not tab.overflows_horizontally(css("html"))
-  expect not tab.overflows_horizontally(css(".deferrals"))
+  expect not tab.overflows_horizontally(css(".deferral-list"))
 
   tab.click("Defer these")
   expect report(tab) == "300 repairs were deferred from 2031."
-  box = tab.bounding_box(css(".trimmed"))
+  box = tab.bounding_box(css(".list-deferred"))
   expect box.y >= 0.0 and box.y + box.height <= 740.0
 }

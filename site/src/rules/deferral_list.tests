@@ -9,19 +9,19 @@ fn all_in(year: Year, survey: [Defect], budget: Budget) -> Plan {
   plan
 }
 
-// Each cut's number and saving, and what the year would then cost.
-fn figures(trim: Trim?) -> (List<(Int, Int)>, Int)? {
-  trim.map(it => (it.cuts.map(cut => (cut.defect.number, cut.saving)), it.total))
+// Each listed repair's number and saving, and what the year would then cost.
+fn figures(list: DeferralList?) -> (List<(Int, Int)>, Int)? {
+  list.map(it => (it.repairs.map(repair => (repair.defect.number, repair.saving)), it.total))
 }
 
-fn trimmed(survey: [Defect], budget: Budget, year: Year = 2027) -> (List<(Int, Int)>, Int)? {
-  figures(trim_for(survey, all_in(year, survey, budget), year))
+fn listed_at(survey: [Defect], budget: Budget, year: Year = 2027) -> (List<(Int, Int)>, Int)? {
+  figures(deferral_list_for(survey, all_in(year, survey, budget), year))
 }
 
 test "a year has no list until it's a pound over, and an empty one never has" {
-  expect trimmed([example(1)], budget: 3100) is none
-  expect trimmed([example(1)], budget: 3099) == some(([(1, 3100)], 0))
-  expect trimmed([], budget: 0) is none
+  expect listed_at([example(1)], budget: 3100) is none
+  expect listed_at([example(1)], budget: 3099) == some(([(1, 3100)], 0))
+  expect listed_at([], budget: 0) is none
 }
 
 test "the least urgent goes first, then the slowest, the biggest saving and the highest number" {
@@ -33,7 +33,7 @@ test "the least urgent goes first, then the slowest, the biggest saving and the 
     example(5, height: 0, worsening: :slow, estimate: 300),
     example(6, height: 0, urgency: :urgent, estimate: 400),
   ]
-  expect trimmed(survey, budget: 0)
+  expect listed_at(survey, budget: 0)
     == some(([(1, 10), (2, 200), (4, 100), (3, 100), (5, 300), (6, 400)], 0))
 }
 
@@ -43,7 +43,7 @@ test "a shared scaffold is saved by the last job to leave it, which then goes be
     example(2, estimate: 900),
     example(3, height: 0, estimate: 500),
   ]
-  expect trimmed(survey, budget: 0) == some(([(2, 900), (1, 2200), (3, 500)], 0))
+  expect listed_at(survey, budget: 0) == some(([(2, 900), (1, 2200), (3, 500)], 0))
 }
 
 test "the last to be taken out is the first to be kept, and its scaffold is then no saving" {
@@ -52,15 +52,15 @@ test "the last to be taken out is the first to be kept, and its scaffold is then
     example(2, urgency: :desirable, worsening: :slow),
     example(3, estimate: 9000),
   ]
-  expect trimmed(survey, budget: 3100) == some(([(1, 3100), (3, 9000)], 3100))
+  expect listed_at(survey, budget: 3100) == some(([(1, 3100), (3, 9000)], 3100))
 }
 
 test "a danger is never listed, in any year, though the year stays over its budget" {
   year = each(2027, 2031)
   survey = [example(1, urgency: :dangerous), example(2, urgency: :urgent, estimate: 500)]
-  expect trimmed(survey, budget: 3100, year: year) == some(([(2, 500)], 3100))
-  expect trimmed(survey, budget: 3099, year: year) == some(([(2, 500)], 3100))
-  expect trimmed(survey[..1], budget: 0, year: year) == some(([], 3100))
+  expect listed_at(survey, budget: 3100, year: year) == some(([(2, 500)], 3100))
+  expect listed_at(survey, budget: 3099, year: year) == some(([(2, 500)], 3100))
+  expect listed_at(survey[..1], budget: 0, year: year) == some(([], 3100))
 }
 
 // A slow model of the list, with a whole bill for each figure.
@@ -68,7 +68,7 @@ test "a danger is never listed, in any year, though the year stays over its budg
 // 1. Take repairs out until the year is within its budget: the least urgent first, then the slowest
 //    to worsen, then the one that saves the most, then the highest number. Never take a danger.
 // 2. Going back from the last to the first, keep each one that the year can pay for after all.
-fn trimmed_slowly(jobs: [Defect], year: Year, budget: Int) -> (List<(Int, Int)>, Int)? {
+fn listed_slowly(jobs: [Defect], year: Year, budget: Int) -> (List<(Int, Int)>, Int)? {
   if cost_after(jobs, year, []) <= budget { return none }
 
   var taken = List<Int>()
@@ -132,8 +132,8 @@ test "the list is what the slow model gives, as the budget is squeezed to nothin
   dangers = cost_after(survey.filter(it => it.urgency == :dangerous), year, [])
   var budget = cost_after(survey, year, [])
   while budget >= max(0, dangers - 1) {
-    expected = trimmed_slowly(survey, year, budget)
-    expect trimmed(survey, budget, year: year) == expected
+    expected = listed_slowly(survey, year, budget)
+    expect listed_at(survey, budget, year: year) == expected
 
     // The next budget is exactly what's left to pay for, and the one after is a pound less.
     budget = if expected is some((_, total)) and total < budget { total } else { budget - 1 }
@@ -143,20 +143,20 @@ test "the list is what the slow model gives, as the budget is squeezed to nothin
 test "a list that's out of date defers nothing" {
   survey = [example(1), example(2)]
   var plan = all_in(2027, survey, budget: 3100)
-  shown = trim_for(survey, plan, 2027) else panic("the year is over its budget")
+  shown = deferral_list_for(survey, plan, 2027) else panic("the year is over its budget")
   plan.set_budget(2027, 3099)
   before = copy plan
-  expect not make_cuts(survey, edit plan, shown) and plan == before
+  expect not defer_list(survey, edit plan, shown) and plan == before
 }
 
-test "a repair that's been cut doesn't come straight back, however cheap its scaffold is" (
+test "a repair deferred with its list doesn't come straight back, however cheap its scaffold is" (
   jobs: Jobs,
   budget: u16,
 ) {
   survey = survey_of(jobs)
   var plan = all_in(2028, survey, Int(budget) / 2)
-  shown = trim_for(survey, plan, 2028) else return
-  expect make_cuts(survey, edit plan, shown)
-  expect entries(survey, plan).count(it => it.status == :deferred) == shown.cuts.size
+  shown = deferral_list_for(survey, plan, 2028) else return
+  expect defer_list(survey, edit plan, shown)
+  expect entries(survey, plan).count(it => it.status == :deferred) == shown.repairs.size
   expect plan.bill(survey, 2028).total == shown.total
 }

@@ -6,59 +6,59 @@ import ../committee
 import ../presses { ignore_held_enter, is_single }
 import ../rules/defect { Urgency }
 import ../rules/revisions { last_number }
-import ../rules/trimming { Cut, Trim, trim_for }
+import ../rules/deferral_list { ListedRepair, DeferralList, deferral_list_for }
 import ../rules/years { Year }
 import ../screens
 import ../state/minute
 import ../wording { pounds }
 
-pub view Deferrals(year: Year) {
-  live trim = trim_for(committee.defects, committee.plan, year)
+pub view DeferralListPanel(year: Year) {
+  live list = deferral_list_for(committee.defects, committee.plan, year)
 
   if minute.year_report is some(:list_deferred(its_year, count)) and its_year == year {
-    <p class="trimmed" id="trimmed" role="status" tabindex="-1">
+    <p class="list-deferred" id="list-deferred" role="status" tabindex="-1">
       {minute.deferred_from(year, count)}
     </p>
   }
-  if @trim is some(trim) { <Suggestion trim={trim}/> }
+  if @list is some(list) { <OfferToDefer list={list}/> }
 }
 
-view Suggestion(trim: Trim) {
-  live budget = committee.plan.budget(trim.year)
+view OfferToDefer(list: DeferralList) {
+  live budget = committee.plan.budget(list.year)
 
   // The button goes with the list, so the focus moves to the report that takes their place.
   fn defer_these() {
-    budget_actions.defer_listed(trim)
-    Window.focus("trimmed")
+    budget_actions.defer_list(list)
+    Window.focus("list-deferred")
   }
 
-  <div class="deferrals">
+  <div class="deferral-list">
     <div>
       <h4>"Suggested for deferral"</h4>
       <p class="why">
-        if trim.cuts.is_empty() {
+        if list.repairs.is_empty() {
           "Nothing can be suggested. {only_dangers}"
         } else {
           "Each saving is the work and any scaffold that comes down, once those above it have gone."
         }
       </p>
     </div>
-    if not trim.cuts.is_empty() {
-      <Cuts trim={trim}/>
+    if not list.repairs.is_empty() {
+      <ListedRepairs list={list}/>
       <footer>
         <p class="outcome">
-          "{trim.year} would then cost " <strong>{pounds(trim.total)}</strong>
-          if trim.total <= @budget {
-            ", with {wording.balance(@budget, trim.total)}."
+          "{list.year} would then cost " <strong>{pounds(list.total)}</strong>
+          if list.total <= @budget {
+            ", with {wording.balance(@budget, list.total)}."
           } else {
-            ", and still be {wording.balance(@budget, trim.total)}. {only_dangers}"
+            ", and still be {wording.balance(@budget, list.total)}. {only_dangers}"
           }
         </p>
         // Pressing it saves a budget that's still being typed. If that changes the list, the key
         // replaces the button before it's released, so a list that nobody has read isn't deferred.
         <button
           class="primary"
-          key={trim.cuts.map(cut => cut.defect.number)}
+          key={list.repairs.map(repair => repair.defect.number)}
           on.keydown={ignore_held_enter(event)}
           on.click={if is_single(event) { defer_these() }}
         >
@@ -75,12 +75,12 @@ data Row { number: Int, title: Text, urgency: Urgency, saving: Int }
 
 Row is fields.Fields
 
-fn row_for(cut: Cut) -> Row {
-  defect = cut.defect
-  Row { number: defect.number, title: defect.title, urgency: defect.urgency, saving: cut.saving }
+fn row_for(repair: ListedRepair) -> Row {
+  defect = repair.defect
+  Row { number: defect.number, title: defect.title, urgency: defect.urgency, saving: repair.saving }
 }
 
-view Cuts(trim: Trim) {
+view ListedRepairs(list: DeferralList) {
   // Each saving depends on the rows above it, so they can't be sorted or put on separate pages.
   live columns = [
     data_table.column("number", "No.", sortable: false),
@@ -88,11 +88,11 @@ view Cuts(trim: Trim) {
     data_table.column("urgency", "Urgency", sortable: false),
     data_table.column("saving", "Saves", sortable: false),
   ]
-  live table = data_table.table(trim.cuts.map(row_for), row => "{row.number}", @columns, Query {
+  live table = data_table.table(list.repairs.map(row_for), row => "{row.number}", @columns, Query {
     page_size: last_number,
   })
 
-  <data_table.Table table={@table} label="Suggested for deferral from {trim.year}">
+  <data_table.Table table={@table} label="Suggested for deferral from {list.year}">
     view cell(row, field) {
       match field {
         "title" => <button class="plain repair" on.click={screens.take_up(row.number)}>

@@ -1,5 +1,5 @@
 // Why a repair that a year can't pay for never becomes affordable as others are kept.
-part of trimming
+part of deferral_list
 
 // More jobs never cost less.
 proof fn cost_grows(
@@ -47,7 +47,7 @@ proof fn keeping_one(jobs: [Defect], listed: [Defect], kept: Defect, others: [De
   }
 }
 
-proof fn cuts_leave_the_rest(
+proof fn list_leaves_the_rest(
   survey: [Defect],
   before: Plan,
   after: Plan,
@@ -64,6 +64,6 @@ proof fn cuts_leave_the_rest(
   )
 
   if survey.size > 0 {
-    cuts_leave_the_rest(survey[..survey.size - 1], before, after, listed, year)
+    list_leaves_the_rest(survey[..survey.size - 1], before, after, listed, year)
   }
 }

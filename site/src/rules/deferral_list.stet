@@ -5,26 +5,26 @@ import ./plan { Plan }
 import ./scaffold { Scaffold }
 import ./years { Budget, Year }
 
-part proofs/trimming
+part proofs/deferral_list
 
-// `saving` is what the year saves by it, once the cuts before it have been made.
-pub data Cut { defect: Defect, saving: Int }
+// `saving` is what the year saves by it, once those above it have gone.
+pub data ListedRepair { defect: Defect, saving: Int }
 
-// `total` is what the year would cost after all the cuts.
-pub data Trim { year: Year, cuts: List<Cut>, total: Int }
+// `total` is what the year would cost without all of these repairs.
+pub data DeferralList { year: Year, repairs: List<ListedRepair>, total: Int }
 
-pub fn trim_for(survey: [Defect], plan: Plan, year: Year) -> Trim? {
+pub fn deferral_list_for(survey: [Defect], plan: Plan, year: Year) -> DeferralList? {
   claim (result is none) == (plan.cost_in(survey, year) <= plan.budget(year))
-  claim if result is some(trim) {
-    trim.year == year and is_itemized(plan.jobs_in(survey, year), trim)
+  claim if result is some(list) {
+    list.year == year and is_itemized(plan.jobs_in(survey, year), list)
   }
 
-  claim if result is some(trim) {
-    is_fair_choice(plan.jobs_in(survey, year), year, plan.budget(year), listed_in(trim))
+  claim if result is some(list) {
+    is_fair_choice(plan.jobs_in(survey, year), year, plan.budget(year), listed_in(list))
   }
 
-  claim if result is some(trim) {
-    has_none_to_spare(plan.jobs_in(survey, year), year, plan.budget(year), listed_in(trim))
+  claim if result is some(list) {
+    has_none_to_spare(plan.jobs_in(survey, year), year, plan.budget(year), listed_in(list))
   }
 
   jobs = survey.filter(it => plan.year_of(it.number) == year)
@@ -36,14 +36,14 @@ pub fn trim_for(survey: [Defect], plan: Plan, year: Year) -> Trim? {
 }
 
 // Each saving is what the year's cost falls by, once those above it have gone.
-spec fn is_itemized(jobs: [Defect], trim: Trim) -> Bool {
-  listed = listed_in(trim)
-  trim.total == cost_without(jobs, listed, trim.year)
-    and trim.total == cost_of(jobs, trim.year) - trim.cuts.sum(cut => cut.saving)
-    and every at, cut in trim.cuts {
-      cut.saving
-        == cost_without(jobs, listed[..at], trim.year)
-          - cost_without(jobs, listed[..at + 1], trim.year)
+spec fn is_itemized(jobs: [Defect], list: DeferralList) -> Bool {
+  listed = listed_in(list)
+  list.total == cost_without(jobs, listed, list.year)
+    and list.total == cost_of(jobs, list.year) - list.repairs.sum(repair => repair.saving)
+    and every at, repair in list.repairs {
+      repair.saving
+        == cost_without(jobs, listed[..at], list.year)
+          - cost_without(jobs, listed[..at + 1], list.year)
     }
 }
 
@@ -64,20 +64,21 @@ spec fn has_none_to_spare(jobs: [Defect], year: Year, budget: Int, listed: [Defe
 
 // Defers the repairs of a list that was shown. It returns false, and defers none, if that's no
 // longer the year's list.
-pub fn make_cuts(survey: [Defect], edit plan: Plan, shown: Trim) -> Bool {
-  claim result == (trim_for(survey, old plan, shown.year) == shown)
+pub fn defer_list(survey: [Defect], edit plan: Plan, shown: DeferralList) -> Bool {
+  claim result == (deferral_list_for(survey, old plan, shown.year) == shown)
   claim result or identical(plan, old plan)
 
   // The year costs exactly what was said, and has fallen by the sum of the savings.
   claim if result {
     plan.cost_in(survey, shown.year) == shown.total
-      and shown.total == (old plan).cost_in(survey, shown.year) - shown.cuts.sum(cut => cut.saving)
+      and shown.total
+        == (old plan).cost_in(survey, shown.year) - shown.repairs.sum(repair => repair.saving)
   }
 
   // Just the listed repairs are deferred. No other verdict changes, and no budget or defect.
   claim plan.budgets == (old plan).budgets and identical(plan.revisions, (old plan).revisions)
   claim every number: Int {
-    if result and shown.cuts.any(cut => cut.defect.number == number) {
+    if result and shown.repairs.any(repair => repair.defect.number == number) {
       plan.verdicts.get(number) is some(:deferred(_))
     } else {
       plan.verdicts.get(number) == (old plan).verdicts.get(number)
@@ -87,22 +88,22 @@ pub fn make_cuts(survey: [Defect], edit plan: Plan, shown: Trim) -> Bool {
   // This asks no question, so it must never put off a danger.
   claim before Plan.defer(_, _, defect) { defect.urgency != :dangerous }
 
-  if trim_for(survey, plan, shown.year) != shown { return false }
+  if deferral_list_for(survey, plan, shown.year) != shown { return false }
 
   spec start = plan
-  for at, cut in shown.cuts {
+  for at, repair in shown.repairs {
     invariant every number: Int {
-      if shown.cuts[..at].any(it => it.defect.number == number) {
+      if shown.repairs[..at].any(it => it.defect.number == number) {
         plan.verdicts.get(number) is some(:deferred(_))
       } else {
         plan.verdicts.get(number) == start.verdicts.get(number)
       }
     }
 
-    plan.defer(survey, cut.defect)
+    plan.defer(survey, repair.defect)
   }
 
-  proof cuts_leave_the_rest(survey, start, plan, listed_in(shown), shown.year)
+  proof list_leaves_the_rest(survey, start, plan, listed_in(shown), shown.year)
   true
 }
 
@@ -173,26 +174,26 @@ fn still_unpaid(jobs: [Defect], year: Year, budget: Budget, taken: [Defect]) -> 
 }
 
 // The savings are worked out afresh, since a repair that was kept may still need the scaffold.
-fn itemize(jobs: [Defect], year: Year, listed: [Defect]) -> Trim {
+fn itemize(jobs: [Defect], year: Year, listed: [Defect]) -> DeferralList {
   claim result.year == year and identical(listed_in(result), listed) and is_itemized(jobs, result)
 
-  var cuts = List<Cut>()
+  var repairs = List<ListedRepair>()
   var total = total_of(jobs, year)
   for at, defect in listed {
-    invariant identical(cuts.map(cut => cut.defect), listed[..at])
+    invariant identical(repairs.map(repair => repair.defect), listed[..at])
     invariant total == cost_without(jobs, listed[..at], year)
-    invariant total == cost_of(jobs, year) - cuts.sum(cut => cut.saving)
-    invariant every above, cut in cuts {
-      cut.saving
+    invariant total == cost_of(jobs, year) - repairs.sum(repair => repair.saving)
+    invariant every above, repair in repairs {
+      repair.saving
         == cost_without(jobs, listed[..above], year) - cost_without(jobs, listed[..above + 1], year)
     }
 
     lower = total_of(without(jobs, listed[..at + 1]), year)
-    cuts.push(Cut { defect, saving: total - lower })
+    repairs.push(ListedRepair { defect, saving: total - lower })
     total = lower
   }
 
-  Trim { year, cuts, total }
+  DeferralList { year, repairs, total }
 }
 
 fn without(jobs: [Defect], gone: [Defect]) -> List<Defect> {
@@ -208,7 +209,7 @@ fn total_of(jobs: [Defect], year: Year) -> Int {
   jobs.sum(job => job.work_in(year)) + Scaffold.for_jobs(jobs.map(job => job.reach())).price()
 }
 
-spec fn listed_in(trim: Trim) -> [Defect] { trim.cuts.map(cut => cut.defect) }
+spec fn listed_in(list: DeferralList) -> [Defect] { list.repairs.map(repair => repair.defect) }
 
 spec fn is_among(job: Defect, listed: [Defect]) -> Bool {
   listed.any(it => it.number == job.number)

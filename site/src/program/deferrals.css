@@ -1,16 +1,0 @@
-.deferrals, .trimmed { grid-column: 1 / -1; padding: 10px 16px; border: 1px solid var(--border); border-left: 3px solid var(--danger-ink) }
-.deferrals { display: grid; grid-template-columns: minmax(0, 2fr) minmax(0, 3fr); gap: 10px 28px }
-.trimmed { border-left-color: var(--scheduled); scroll-margin: 8rem }
-
-h4 { margin: 4px 0; font-size: 1rem }
-p { margin: 0 }
-.why { color: var(--muted-foreground) }
-footer { display: flex; flex-wrap: wrap; grid-column: 1 / -1; align-items: center; justify-content: end; gap: 8px 16px }
-
-@media (max-width: 68rem) {
-  .deferrals { grid-template-columns: minmax(0, 1fr) }
-}
-
-@media print {
-  .deferrals, .trimmed { display: none }
-}
