@@ -2,8 +2,8 @@
 import csv
 import ./rules/defect { Defect, are_numbered_apart }
 import ./rules/plan { Plan }
-import ./rules/record { Change }
-import ./rules/revising
+import ./rules/revise_plan
+import ./rules/revisions { Revision }
 
 const survey_file: [u8] = embed "survey.csv"
 
@@ -27,9 +27,9 @@ pub fn revised_by(plan: Plan) -> List<Defect> {
 
 pub fn register_of(plan: Plan) -> List<Defect> { plan.revisions.register(surveyed) }
 
-pub fn changes_in(plan: Plan) -> List<Change> { record.changes(surveyed, plan.revisions) }
+pub fn revisions_in(plan: Plan) -> List<Revision> { plan.revisions.list(surveyed) }
 
-pub fn amend(edit plan: Plan, amended: Defect) { revising.amend(surveyed, edit plan, amended) }
+pub fn amend(edit plan: Plan, amended: Defect) { revise_plan.amend(surveyed, edit plan, amended) }
 
 // The plan that the committee inherits. Its predecessors deferred the lesser repairs whose scaffold
 // would have cost more than four times the work.

@@ -2,7 +2,7 @@
 import ../committee
 import ../rules/defect { Defect }
 import ../rules/queue
-import ../rules/revising
+import ../rules/revise_plan
 import ../state/minute
 import ../state/on_table
 import ../survey
@@ -10,7 +10,7 @@ import ./questions
 
 // Returns the number that it was given, or none if there are no more.
 pub fn add(defect: Defect) -> Int? {
-  number = try committee.change(it => revising.add(edit it, defect))
+  number = try committee.change(it => revise_plan.add(edit it, defect))
   minute.write(:added(number))
   number
 }
@@ -54,13 +54,13 @@ pub action strike_out(defect: Defect) {
 }
 
 fn save_strike_out(defect: Defect) {
-  committee.change(it => revising.strike_out(edit it, defect.number))
+  committee.change(it => revise_plan.strike_out(edit it, defect.number))
   minute.write(:struck_out(defect.number))
   on_table.take_first_in_queue()
   Window.scroll_into_view("minute")
 }
 
 pub fn restore(number: Int) {
-  committee.change(it => revising.restore(edit it, number))
+  committee.change(it => revise_plan.restore(edit it, number))
   minute.write(:restored(number))
 }

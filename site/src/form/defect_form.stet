@@ -4,7 +4,7 @@ import ../actions/revision_actions
 import ../committee
 import ../drawing/elevation { Placing }
 import ../rules/revisions { last_number }
-import ../rules/revising { forecast }
+import ../rules/revise_plan { forecast }
 import ../rules/scaffold { Scaffold }
 import ../screens { Form }
 import ../wording { pounds }

@@ -11,7 +11,7 @@ import ./agenda { Agenda }
 import ./case { Case }
 import ./finished { Finished }
 import ./legend { Legend }
-import ./revise { Revise }
+import ./revision_buttons { RevisionButtons }
 import ./year_strip { YearStrip }
 
 pub view Meeting() {
@@ -27,7 +27,7 @@ pub view Meeting() {
       } else {
         <Finished/>
       }
-      <Revise/>
+      <RevisionButtons/>
       if not committee.open.is_empty() { <Agenda/> }
     </aside>
   </div>

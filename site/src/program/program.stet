@@ -6,13 +6,13 @@ import ../rules/queue { Entry, at_risk }
 import ../screens
 import ../survey
 import ../wording { pounds }
-import ./changes { Changes }
+import ./revision_list { RevisionList }
 import ./spreadsheet { program_csv }
 import ./year_sheet { YearSheet }
 
 pub view Program() {
   live risks = at_risk(committee.entries)
-  live changes = survey.changes_in(committee.plan)
+  live revisions = survey.revisions_in(committee.plan)
 
   <div class="program">
     <header>
@@ -32,7 +32,7 @@ pub view Program() {
     </p>
     if not @risks.is_empty() { <Risks entries={@risks}/> }
     for bill in committee.bills key bill.year { <YearSheet bill={bill}/> }
-    if not @changes.is_empty() { <Changes changes={@changes}/> }
+    if not @revisions.is_empty() { <RevisionList revisions={@revisions}/> }
   </div>
 }
 

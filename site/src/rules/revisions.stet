@@ -1,5 +1,6 @@
-// How the committee's survey differs from the surveyor's. Wherever a function takes `surveyed`,
-// that's the surveyor's own list, which never changes.
+// A revision is a defect that the committee has added, amended or struck out. This file keeps and
+// lists them, and revise_plan.stet has what each does to the verdicts. Wherever a function takes
+// `surveyed`, that's the surveyor's own list, which never changes.
 import json { Json }
 import ./defect { Defect, are_numbered_apart }
 
@@ -53,6 +54,30 @@ pub fn Revisions.survey(self, surveyed: [Defect]) -> List<Defect> {
   claim identical(result, @register(surveyed).filter(it => not @struck_out.has(it.number)))
 
   @register(surveyed).filter(it => not @struck_out.has(it.number))
+}
+
+pub type Kind = struck_out | added | amended(as_surveyed: Defect)
+
+// `defect` is as it's now described.
+pub data Revision { defect: Defect, kind: Kind }
+
+pub fn Revisions.list(self, surveyed: [Defect]) -> List<Revision> {
+  proved require is_well_numbered(surveyed)
+  claim result.map(revision => revision.defect)
+    == @register(surveyed).filter(it => @struck_out.has(it.number) or not surveyed.has(it))
+
+  var found = List<Revision>()
+  for at, defect in @register(surveyed) {
+    if @struck_out.has(defect.number) {
+      found.push(Revision { defect, kind: :struck_out })
+    } else if at >= surveyed.size {
+      found.push(Revision { defect, kind: :added })
+    } else if defect != surveyed[at] {
+      found.push(Revision { defect, kind: :amended(surveyed[at]) })
+    }
+  }
+
+  found
 }
 
 // It's none once the last has been given.

@@ -2,7 +2,7 @@
 import extra/undo
 import ../committee
 import ../rules/plan { Plan }
-import ../rules/revising
+import ../rules/revise_plan
 import ../survey
 import ./minute { Outcome }
 import ./on_table
@@ -30,7 +30,7 @@ pub fn redo() {
 // If just one defect differs, or else just one verdict, its repair goes on the table, so that the
 // change can be seen.
 fn go_to(reached: Plan, outcome: Outcome) {
-  revised = revising.differing(committee.defects, survey.revised_by(reached))
+  revised = revise_plan.differing(committee.defects, survey.revised_by(reached))
   changed = if revised.is_empty() {
     committee.plan.changed_in(reached, committee.defects).map(it => it.number)
   } else {

@@ -1,18 +1,18 @@
-// The list of defects that have been added, amended or struck out.
+// "Changes since the survey": the defects that have been added, amended or struck out.
 import ../form/draft { Field }
 import ../rules/defect { Defect }
-import ../rules/record { Change }
+import ../rules/revisions { Revision }
 import ../wording { pounds }
 
-pub view Changes(changes: List<Change>) {
+pub view RevisionList(revisions: List<Revision>) {
   <section class="changes">
     <h3>"Changes since the survey"</h3>
     <ul>
-      for change in changes key change.defect.number {
-        defect = change.defect
+      for revision in revisions key revision.defect.number {
+        defect = revision.defect
         <li>
           <p class="which">"No. {defect.number}, {defect.title}"</p>
-          match change.kind {
+          match revision.kind {
             :struck_out => <strong>"Struck out"</strong>
             :added => <strong>"Added"</strong>
             :amended(as_surveyed) => {

@@ -1,4 +1,4 @@
-// What a change to the survey does to the plan.
+// Makes a revision in a plan, with all that it does to the verdicts.
 import ./bill { Bill }
 import ./costs { hire_of }
 import ./defect { Defect, Urgency }

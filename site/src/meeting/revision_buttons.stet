@@ -1,11 +1,11 @@
-// The buttons that change the survey.
+// The buttons that revise the survey.
 import icons { Icon }
 import ../actions/revision_actions
 import ../screens
 import ../state/on_table
 import ../presses { ignore_held_enter, is_single }
 
-pub view Revise() {
+pub view RevisionButtons() {
   <div class="revise" role="group" aria-label="Survey" on.keydown={ignore_held_enter(event)}>
     if on_table.entry?.defect is some(defect) {
       <button
