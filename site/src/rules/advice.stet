@@ -1,5 +1,5 @@
 // The verdict that the page suggests for a repair. The committee is free to ignore it.
-import ./costs { cost_of, hire_grows, hire_of, reaches_of, work_of }
+import ./costs { cost_of, hire_grows, is_cheap_hire, reaches_of, work_of }
 import ./defect { Defect, are_numbered_apart }
 import ./plan { Plan, cost_with_one_more, decide_alike_but_for, differ_only_at, same_others }
 import ./queue { entries, is_in_queue, open_entries }
@@ -105,7 +105,7 @@ pub spec fn can_spare(
 pub spec fn is_worth_doing(survey: [Defect], plan: Plan, defect: Defect, year: Year) -> Bool {
   left = plan.left_to_hire(survey, defect, year)
   defect.urgency is :dangerous | :urgent
-    or left * 4 <= hire_of([defect.reach()])
+    or is_cheap_hire(left, defect)
     or (defect.urgency == :necessary and left <= work_of(defect, year))
 }
 

@@ -38,3 +38,6 @@ spec fn hire_of_level(reaches: [Reach], bay: Int, level: Int) -> Int {
 pub spec fn hire_added(others: [Reach], reach: Reach) -> Int {
   hire_of(others + [reach]) - hire_of(others)
 }
+
+// A quarter or less of the job's scaffold is left to hire.
+pub spec fn is_cheap_hire(left: Int, job: Defect) -> Bool { left * 4 <= hire_of([job.reach()]) }

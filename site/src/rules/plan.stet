@@ -3,7 +3,7 @@
 import json { Json }
 import ./bill { Bill }
 import ./costs {
-  cost_of, extra_is_hire_added, hire_added, hire_grows, hire_of, reaches_of, work_of,
+  cost_of, extra_is_hire_added, hire_added, hire_grows, hire_of, is_cheap_hire, reaches_of, work_of,
 }
 import ./defect { Defect, are_numbered_apart }
 import ./queue { is_in_queue, is_newly_cheap }
@@ -15,7 +15,7 @@ import ./years { Budget, Budgets, ByYear, Year, first_year, year_count, years }
 part proofs/plan
 
 // A deferral keeps what the repair's scaffold would have cost in each year at the time, so that
-// only scaffold that's new since then can bring it back. `give_year` raises a price that
+// only scaffold that's new since then can bring it back. `bring_back` raises a price that
 // depended on scaffold that has come down.
 pub type Verdict = scheduled(year: Year) | deferred(access_then: ByYear)
 pub Verdict is Json
@@ -110,17 +110,7 @@ pub fn Plan.give_year(edit self, survey: [Defect], number: Int, year: Year) {
   proved require are_numbered_apart(survey)
   claim @year_of(number) == year and decide_alike_but_for(number, old self, self)
   claim identical(@revisions, old @revisions)
-
-  // No chance is missed. Whatever happened before, each repair without a year that this scaffold
-  // makes cheaper, and leaves cheap, is then in the queue.
-  claim every other in survey {
-    left = @left_to_hire(survey, other, year)
-    if @year_of(other.number) is none
-        and left < (old self).left_to_hire(survey, other, year)
-        and left * 4 <= hire_of([other.reach()]) {
-      is_in_queue(survey, self, other)
-    }
-  }
+  claim misses_no_return(survey, old self, survey, self, year)
 
   // A deferral that it makes no cheaper is left just as it was.
   claim every other in survey {
@@ -138,24 +128,10 @@ pub fn Plan.give_year(edit self, survey: [Defect], number: Int, year: Year) {
     }
   }
 
-  spec start = self
   before = @bill(survey, year).scaffold
+  proof extras_are_left_to_hire(survey, self, year, before)
   @verdicts[number] = :scheduled(year)
-  after = @bill(survey, year).scaffold
-  spec scheduled = self
-  @forget_lost_scaffold(survey, year, before, after)
-
-  proof same_jobs(survey, scheduled, self, year)
-  proof extras_are_left_to_hire(survey, start, year, before)
-  proof extras_are_left_to_hire(survey, self, year, after)
-  prove every other in survey {
-    if @year_of(other.number) is none
-        and after.extra_for(other.reach()) < before.extra_for(other.reach())
-        and @left_to_hire(survey, other, year) * 4 <= hire_of([other.reach()])
-        and @verdicts.get(other.number) is some(:deferred(then)) {
-      is_newly_cheap(survey, self, other, then, year)
-    }
-  }
+  @bring_back(survey, year, before)
 }
 
 // A deferral's prices are as they were, except that this year's may have risen to `price`.
@@ -166,9 +142,57 @@ spec fn only_catches_up(then: ByYear, kept: ByYear, year: Year, price: Int) -> B
   }
 }
 
+// Whatever happened earlier, each repair without a year that a change makes cheaper in this year,
+// and leaves cheap, is then in the queue. `was` and `now` are the surveys of the two plans.
+pub spec fn misses_no_return(
+  was: [Defect],
+  before: Plan,
+  now: [Defect],
+  after: Plan,
+  year: Year,
+) -> Bool {
+  every other in now {
+    left = after.left_to_hire(now, other, year)
+    if after.year_of(other.number) is none
+        and left < before.left_to_hire(was, other, year)
+        and is_cheap_hire(left, other) {
+      is_in_queue(now, after, other)
+    }
+  }
+}
+
+// Ends any change that may have added to a year's scaffold, which stood as `before` until then.
+pub fn Plan.bring_back(edit self, survey: [Defect], year: Year, before: Scaffold) {
+  proved require are_numbered_apart(survey)
+  claim decide_alike(old self, self) and identical(@revisions, old @revisions)
+  claim every other in survey {
+    left = @left_to_hire(survey, other, year)
+    if @year_of(other.number) is none and left < before.extra_for(other.reach()) {
+      is_in_queue(survey, self, other) or not is_cheap_hire(left, other)
+    } else {
+      @verdicts.get(other.number) == (old @verdicts).get(other.number)
+    }
+  }
+
+  spec start = self
+  after = @bill(survey, year).scaffold
+  @forget_lost_scaffold(survey, year, before, after)
+
+  proof same_jobs(survey, start, self, year)
+  proof extras_are_left_to_hire(survey, self, year, after)
+  prove every other in survey {
+    if @year_of(other.number) is none
+        and after.extra_for(other.reach()) < before.extra_for(other.reach())
+        and is_cheap_hire(@left_to_hire(survey, other, year), other)
+        and @verdicts.get(other.number) is some(:deferred(then)) {
+      is_newly_cheap(survey, self, other, then, year)
+    }
+  }
+}
+
 // Scaffold that stood when a repair was deferred may have come down since, and the low price that
 // the deferral kept would then hide whatever replaces it.
-pub fn Plan.forget_lost_scaffold(
+fn Plan.forget_lost_scaffold(
   edit self,
   survey: [Defect],
   year: Year,

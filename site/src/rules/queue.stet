@@ -1,6 +1,6 @@
 // Where each repair stands, and the order in which the committee takes those that are open.
 import ./bill { Bill }
-import ./costs { extra_is_hire_added, hire_of, reaches_of }
+import ./costs { extra_is_hire_added, is_cheap_hire, reaches_of }
 import ./defect { Defect }
 import ./plan { Plan }
 import ./quote { is_cheap }
@@ -59,7 +59,7 @@ pub spec fn is_newly_cheap(
   year: Year,
 ) -> Bool {
   left = plan.left_to_hire(survey, defect, year)
-  left * 4 <= hire_of([defect.reach()]) and left < then[year - first_year]
+  is_cheap_hire(left, defect) and left < then[year - first_year]
 }
 
 fn status_of(defect: Defect, plan: Plan, bills: [Bill]) -> Status {
@@ -94,8 +94,7 @@ fn year_of_return(defect: Defect, access_then: ByYear, bills: [Bill]) -> Year? {
 fn has_made_cheap(bill: Bill, defect: Defect, access_then: ByYear) -> Bool {
   spec access_now = bill.scaffold.extra_for(defect.reach())
   claim result
-    == (access_now * 4 <= defect.reach().price_alone()
-      and access_now < access_then[bill.year - first_year])
+    == (is_cheap_hire(access_now, defect) and access_now < access_then[bill.year - first_year])
 
   access = bill.scaffold.extra_for(defect.reach())
   is_cheap(access, defect) and access < access_then[bill.year - first_year]

@@ -1,9 +1,9 @@
 // Makes a revision in a plan, with all that it does to the verdicts.
 import ./bill { Bill }
-import ./costs { hire_of }
 import ./defect { Defect, Urgency }
-import ./plan { Plan, decide_alike_but_for, differ_only_at, extras_are_left_to_hire, same_jobs }
-import ./queue { is_in_queue, is_newly_cheap }
+import ./plan {
+  Plan, decide_alike_but_for, differ_only_at, extras_are_left_to_hire, misses_no_return,
+}
 import ./revisions { is_well_numbered, replacing }
 import ./scaffold { Bay, Level }
 import ./years { Year }
@@ -57,16 +57,9 @@ pub fn amend(surveyed: [Defect], edit plan: Plan, amended: Defect) {
     }
   }
 
-  // As after a verdict, each repair without a year that it makes cheaper, and leaves cheap, is then
-  // in the queue.
-  claim every other in now {
-    if plan.year_of(number) is some(its_year) and plan.year_of(other.number) is none {
-      left = plan.left_to_hire(now, other, its_year)
-      if left < (old plan).left_to_hire(was, other, its_year)
-          and left * 4 <= hire_of([other.reach()]) {
-        is_in_queue(now, plan, other)
-      }
-    }
+  // Its scaffold brings deferred repairs back, as a verdict's does.
+  claim if plan.year_of(number) is some(its_year) {
+    misses_no_return(was, old plan, now, plan, its_year)
   }
 
   start = copy plan
@@ -79,25 +72,13 @@ pub fn amend(surveyed: [Defect], edit plan: Plan, amended: Defect) {
 
   year = plan.year_of(amended.number) else return
   before = start.bill(earlier, year).scaffold
-  after = plan.bill(survey, year).scaffold
-  spec revised = plan
-  plan.forget_lost_scaffold(survey, year, before, after)
-
-  proof same_jobs(survey, revised, plan, year)
   proof extras_are_left_to_hire(earlier, start, year, before)
-  proof extras_are_left_to_hire(survey, plan, year, after)
+  plan.bring_back(survey, year, before)
+
+  // The amended repair has a year, so each one that hasn't is as it was.
   prove every other in survey {
     if plan.year_of(other.number) is none {
       earlier.has(other) and start.year_of(other.number) is none
-    }
-  }
-
-  prove every other in survey {
-    if plan.year_of(other.number) is none
-        and after.extra_for(other.reach()) < before.extra_for(other.reach())
-        and plan.left_to_hire(survey, other, year) * 4 <= hire_of([other.reach()])
-        and plan.verdicts.get(other.number) is some(:deferred(then)) {
-      is_newly_cheap(survey, plan, other, then, year)
     }
   }
 }

@@ -41,7 +41,7 @@ pub proof fn cost_with_one_more(
 }
 
 // A year's jobs depend on nothing but which repairs have that year.
-pub proof fn same_jobs(survey: [Defect], before: Plan, after: Plan, year: Year) {
+proof fn same_jobs(survey: [Defect], before: Plan, after: Plan, year: Year) {
   require every it in survey {
     (after.year_of(it.number) == year) == (before.year_of(it.number) == year)
   }
