@@ -9,6 +9,7 @@ import ./rules/queue { Status }
 import ./rules/revisions { Revisions, first_added_number }
 import ./screens
 import ./survey
+import ./urgency_label { UrgencyLabel }
 import ./wording { pounds }
 
 // The table sorts by `worsening`, and shows and searches `rate`, which is the same thing in words.
@@ -93,7 +94,7 @@ pub view Register() {
         match field {
           "title" => <Title row={row}/>
           "height" => "{row.height} m"
-          "urgency" => <span class="urgency {row.urgency.name}">{row.urgency.label}</span>
+          "urgency" => <UrgencyLabel urgency={row.urgency}/>
           "worsening" => "{row.rate}"
           "estimate" => "{pounds(row.estimate)}"
           "scaffold_alone" => "{pounds(row.scaffold_alone)}"

@@ -6,6 +6,7 @@ import ../rules/defect { Defect }
 import ../rules/queue { Entry }
 import ../rules/quote { Quote }
 import ../state/drawn_year
+import ../urgency_label { UrgencyLabel }
 import ../wording { pounds }
 import ../presses { ignore_held_enter, is_single }
 
@@ -71,7 +72,7 @@ view Suggested() { <span class="suggestion">"Suggested"</span> }
 view Particulars(defect: Defect) {
   <header>
     <p class="place">"No. {defect.number} · {defect.part.label}"</p>
-    <span class="urgency {defect.urgency.name}">{defect.urgency.label}</span>
+    <UrgencyLabel urgency={defect.urgency}/>
   </header>
   <h2>{defect.title}</h2>
   if not defect.remedy.is_empty() { <p class="remedy">{wording.sentence(defect.remedy)}</p> }

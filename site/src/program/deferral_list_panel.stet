@@ -10,6 +10,7 @@ import ../rules/deferral_list { ListedRepair, DeferralList, deferral_list_for }
 import ../rules/years { Year }
 import ../screens
 import ../state/minute
+import ../urgency_label { UrgencyLabel }
 import ../wording { pounds }
 
 pub view DeferralListPanel(year: Year) {
@@ -98,7 +99,7 @@ view ListedRepairs(list: DeferralList) {
         "title" => <button class="plain repair" on.click={screens.take_up(row.number)}>
           {row.title}
         </button>
-        "urgency" => <span class="urgency {row.urgency.name}">{row.urgency.label}</span>
+        "urgency" => <UrgencyLabel urgency={row.urgency}/>
         "saving" => "{pounds(row.saving)}"
         else => "{row.number}"
       }

@@ -13,13 +13,13 @@ dd { margin: 0; font-family: var(--font-heading); font-size: 1.9rem; line-height
 h3 { margin: 0 0 6px; font-size: 1rem }
 ul { columns: 31rem; margin: 0; padding: 0; list-style: none }
 li { display: flex; flex-wrap: wrap; align-items: baseline; gap: 0 8px; margin: 0; padding: 2px 0; break-inside: avoid }
-li .urgency { width: 6rem }
+li :global(.urgency) { width: 6rem }
 li button { max-width: 100%; text-align: start }
 small { color: var(--muted-foreground) }
 
 @media (max-width: 36rem) {
   li { display: grid; grid-template-columns: auto 1fr; padding: 5px 0 }
-  li .urgency { width: auto }
+  li :global(.urgency) { width: auto }
   li button { grid-area: 1 / 1 / 2 / -1; justify-self: start; text-align: start }
 }
 

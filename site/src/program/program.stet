@@ -5,6 +5,7 @@ import ../committee
 import ../rules/queue { Entry, at_risk }
 import ../screens
 import ../survey
+import ../urgency_label { UrgencyLabel }
 import ../wording { pounds }
 import ./revision_list { RevisionList }
 import ./spreadsheet { program_csv }
@@ -60,7 +61,7 @@ view Risks(entries: List<Entry>) {
       for entry in entries key entry.defect.number {
         defect = entry.defect
         <li>
-          <span class="urgency {defect.urgency.name}">{defect.urgency.label}</span>
+          <UrgencyLabel urgency={defect.urgency}/>
           <button class="link" on.click={screens.take_up(defect.number)}>{defect.title}</button>
           <small>{wording.standing(entry.status)}</small>
         </li>

@@ -8,6 +8,7 @@ import ../rules/defect { Urgency }
 import ../rules/revisions { last_number }
 import ../rules/years { Budget }
 import ../screens
+import ../urgency_label { UrgencyLabel }
 import ../wording { pounds }
 import ./budget_field { BudgetField }
 import ./deferral_list_panel { DeferralListPanel }
@@ -112,7 +113,7 @@ view Jobs(bill: Bill) {
           <button class="plain repair" on.click={screens.take_up(job.number)}>{job.title}</button>
           <small class="part">{job.part}</small>
         </span>
-        "urgency" => <span class="urgency {job.urgency.name}">{job.urgency.label}</span>
+        "urgency" => <UrgencyLabel urgency={job.urgency}/>
         "work" => "{pounds(job.work)}"
         "access" => "{pounds(job.access)}"
         "total" => <strong>{pounds(job.total)}</strong>
