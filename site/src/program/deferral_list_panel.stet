@@ -1,17 +1,14 @@
 // The repairs that are suggested for deferral while a year is over its budget.
-import fields
-import extra/data_table { Query }
 import ../actions/budget_actions
 import ../committee
 import ../presses { ignore_held_enter, is_single }
-import ../rules/defect { Urgency }
-import ../rules/revisions { last_number }
+import ../rules/defect
+import ../rules/revisions
 import ../rules/deferral_list { ListedRepair, DeferralList, deferral_list_for }
 import ../rules/years { Year }
-import ../screens
 import ../state/minute
-import ../urgency_label { UrgencyLabel }
 import ../wording { pounds }
+import ./repair_table { RepairTable, Row }
 
 pub view DeferralListPanel(year: Year) {
   live list = deferral_list_for(committee.defects, committee.plan, year)
@@ -45,7 +42,13 @@ view OfferToDefer(list: DeferralList) {
       </p>
     </div>
     if not list.repairs.is_empty() {
-      <ListedRepairs list={list}/>
+      // Each saving depends on the rows above it, so they can't be sorted.
+      <RepairTable
+        label="Suggested for deferral from {list.year}"
+        rows={list.repairs.map(row_for)}
+        sums={[:saving]}
+        is_sortable={false}
+      />
       <footer>
         <p class="outcome">
           "{list.year} would then cost " <strong>{pounds(list.total)}</strong>
@@ -72,37 +75,4 @@ view OfferToDefer(list: DeferralList) {
 
 const only_dangers = "What remains is dangerous, and a danger is never suggested for deferral."
 
-data Row { number: Int, title: Text, urgency: Urgency, saving: Int }
-
-Row is fields.Fields
-
-fn row_for(repair: ListedRepair) -> Row {
-  defect = repair.defect
-  Row { number: defect.number, title: defect.title, urgency: defect.urgency, saving: repair.saving }
-}
-
-view ListedRepairs(list: DeferralList) {
-  // Each saving depends on the rows above it, so they can't be sorted or put on separate pages.
-  live columns = [
-    data_table.column("number", "No.", sortable: false),
-    data_table.column("title", "Repair", sortable: false, cell_class: "wrap"),
-    data_table.column("urgency", "Urgency", sortable: false),
-    data_table.column("saving", "Saves", sortable: false),
-  ]
-  live table = data_table.table(list.repairs.map(row_for), row => "{row.number}", @columns, Query {
-    page_size: last_number,
-  })
-
-  <data_table.Table table={@table} label="Suggested for deferral from {list.year}">
-    view cell(row, field) {
-      match field {
-        "title" => <button class="plain repair" on.click={screens.take_up(row.number)}>
-          {row.title}
-        </button>
-        "urgency" => <UrgencyLabel urgency={row.urgency}/>
-        "saving" => "{pounds(row.saving)}"
-        else => "{row.number}"
-      }
-    }
-  </data_table.Table>
-}
+fn row_for(repair: ListedRepair) -> Row { Row { ..Row(repair.defect), saving: repair.saving } }

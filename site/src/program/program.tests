@@ -35,6 +35,19 @@ test "a year lists its jobs with their shares of one scaffold" {
   expect text_of(tab, ".totals dd") == "4 of 200 | £121,175 | £43,300 | £8,000"
 }
 
+test "a year's jobs can be sorted, but its list for deferral can't" {
+  tab = open_tab("/")
+  for number in [89, 110, 112] { give_year(tab, number, 2027) }
+  set_budget(tab, 2027, "0")
+  for order in ["89 | 112 | 110", "110 | 112 | 89"] {
+    tab.click(css(".jobs th button", text: "Scaffold share"))
+    expect text_of(tab, ".jobs td:first-child") == order
+  }
+
+  expect text_of(tab, ".deferral-list th") == "No. | Repair | Urgency | Saves"
+  expect tab.count(css(".deferral-list th button")) == 0
+}
+
 // One job in each of the first four years, and two that share a scaffold in the last.
 fn fill_every_year(tab: BrowserTab) {
   give_year(tab, 89, 2027)

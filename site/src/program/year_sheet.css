@@ -10,9 +10,7 @@ figcaption { margin-top: 8px; color: var(--foreground); font-size: .85rem; text-
 .runs { columns: 13rem; column-gap: 28px; margin: 4px 0 0; padding: 0; list-style: none; font-variant-numeric: tabular-nums }
 .runs li { display: flex; justify-content: space-between; margin: 0 }
 
-.nothing, .part { color: var(--muted-foreground) }
-.part { display: inline-block; margin-inline-start: 6px }
-.nothing { grid-column: 1 / -1; margin: 0 }
+.nothing { grid-column: 1 / -1; margin: 0; color: var(--muted-foreground) }
 .sum { margin: 10px 0 0; text-align: end }
 .sum strong { font-size: 1.15rem }
 .whose { display: none }

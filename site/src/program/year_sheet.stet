@@ -1,17 +1,14 @@
 // One year of the program: its scaffold, its jobs and its sums.
-import fields
-import extra/data_table { Query }
 import ../committee
 import ../drawing/elevation { Elevation }
 import ../rules/bill { Bill, Line }
-import ../rules/defect { Urgency }
-import ../rules/revisions { last_number }
+import ../rules/defect
 import ../rules/years { Budget }
 import ../screens
-import ../urgency_label { UrgencyLabel }
 import ../wording { pounds }
 import ./budget_field { BudgetField }
 import ./deferral_list_panel { DeferralListPanel }
+import ./repair_table { RepairTable, Row }
 
 pub view YearSheet(bill: Bill) {
   live budget: Budget = committee.plan.budget(bill.year)
@@ -30,7 +27,12 @@ pub view YearSheet(bill: Bill) {
     } else {
       <ScaffoldOrder bill={bill}/>
       <div class="jobs">
-        <Jobs bill={bill}/>
+        <RepairTable
+          label="Jobs in {bill.year}"
+          rows={bill.lines.map(row_for)}
+          sums={[:work, :access, :total]}
+          is_sortable={true}
+        />
         <p class="sum">
           <span class="whose">"Total for {bill.year}: "</span>
           "{pounds(bill.work)} work + {pounds(bill.access)} scaffold = "
@@ -61,64 +63,12 @@ view ScaffoldOrder(bill: Bill) {
   </figure>
 }
 
-data Job {
-  number: Int,
-  title: Text,
-  part: Text,
-  urgency: Urgency,
-  work: Int,
-  access: Int,
-  total: Int,
-}
-
-Job is fields.Fields
-
-fn job_for(line: Line) -> Job {
-  defect = line.defect
-  Job {
-    number: defect.number,
-    title: defect.title,
-    part: defect.part.label,
-    urgency: defect.urgency,
+fn row_for(line: Line) -> Row {
+  Row {
+    ..Row(line.defect),
+    part: line.defect.part.label,
     work: line.work,
     access: line.access,
     total: line.total,
   }
-}
-
-view Jobs(bill: Bill) {
-  // A year's jobs are all on one page, so that they can be seen to add up.
-  var query = Query { page_size: last_number }
-
-  live columns = [
-    data_table.column("number", "No."),
-    data_table.column("title", "Repair", cell_class: "wrap"),
-    data_table.column("urgency", "Urgency"),
-    data_table.column("work", "Work"),
-    data_table.column("access", "Scaffold share"),
-    data_table.column("total", "Total"),
-  ]
-  live table = data_table.table(
-    bill.lines.map(job_for),
-    job => "{job.number}",
-    @columns,
-    @query,
-    on.query: @query = value,
-  )
-
-  <data_table.Table table={@table} label="Jobs in {bill.year}">
-    view cell(job, field) {
-      match field {
-        "title" => <span>
-          <button class="plain repair" on.click={screens.take_up(job.number)}>{job.title}</button>
-          <small class="part">{job.part}</small>
-        </span>
-        "urgency" => <UrgencyLabel urgency={job.urgency}/>
-        "work" => "{pounds(job.work)}"
-        "access" => "{pounds(job.access)}"
-        "total" => <strong>{pounds(job.total)}</strong>
-        else => "{job.number}"
-      }
-    }
-  </data_table.Table>
 }

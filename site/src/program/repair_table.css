@@ -1,0 +1,1 @@
+.part { display: inline-block; margin-inline-start: 6px; color: var(--muted-foreground) }
