@@ -6,7 +6,7 @@ import ./actions/revision_actions
 import ./committee
 import ./rules/defect { Defect, Part, Urgency, Worsening }
 import ./rules/queue { Status }
-import ./rules/revisions { Revisions, first_added_number }
+import ./rules/revisions { Origin }
 import ./screens
 import ./survey
 import ./urgency_label { UrgencyLabel }
@@ -31,11 +31,11 @@ data Row {
 Row is fields.Fields
 
 // A defect that's struck out has no status.
-fn row_for(defect: Defect, status: Status?, revisions: Revisions) -> Row {
+fn row_for(defect: Defect, status: Status?, origin: Origin) -> Row {
   Row {
     number: defect.number,
     title: defect.title,
-    mark: mark_of(defect.number, revisions),
+    mark: wording.mark_of(origin),
     part: defect.part.label,
     height: defect.height,
     urgency: defect.urgency,
@@ -46,11 +46,6 @@ fn row_for(defect: Defect, status: Status?, revisions: Revisions) -> Row {
     verdict: status.map(wording.standing) else "Struck out",
     is_struck_out: status is none,
   }
-}
-
-fn mark_of(number: Int, revisions: Revisions) -> Text {
-  if number >= first_added_number { return "Added" }
-  if revisions.amended.has(number) { "Amended" } else { "" }
 }
 
 // This is kept here so that a search outlasts a trip to another screen.
@@ -75,9 +70,12 @@ pub view Register() {
     data_table.column("verdict", "Verdict", filter: true),
   ]
   live statuses = Map.of(committee.entries, it => (it.defect.number, it.status))
+  live origins = Map.of(survey.revisions_in(committee.plan), it => (it.defect.number, it.origin))
   live defects = survey.register_of(committee.plan)
   live table = data_table.table(
-    @defects.map(it => row_for(it, @statuses.get(it.number), committee.plan.revisions)),
+    @defects.map(
+      it => row_for(it, @statuses.get(it.number), @origins.get(it.number) else :surveyed)
+    ),
     row => "{row.number}",
     @columns,
     @query,

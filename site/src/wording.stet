@@ -3,6 +3,7 @@ import ./rules/advice { Advice }
 import ./rules/bill { Bill }
 import ./rules/defect { Defect, Worsening }
 import ./rules/queue { Entry, Status }
+import ./rules/revisions { Origin }
 import ./rules/scaffold { Reach }
 
 pub fn pounds(amount: Int) -> Text { "£{amount.with_commas()}" }
@@ -59,6 +60,12 @@ pub fn standing(status: Status) -> Text {
     :scheduled(year) => "Planned for {year}"
     :deferred => "Deferred"
   }
+}
+
+pub table mark_of(origin: Origin) -> Str {
+  :surveyed   => ""
+  :added      => "Added"
+  :amended(_) => "Amended"
 }
 
 pub fn summary(entry: Entry) -> Text {

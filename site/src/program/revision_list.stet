@@ -12,11 +12,11 @@ pub view RevisionList(revisions: List<Revision>) {
         defect = revision.defect
         <li>
           <p class="which">"No. {defect.number}, {defect.title}"</p>
-          match revision.kind {
-            :struck_out => <strong>"Struck out"</strong>
-            :added => <strong>"Added"</strong>
-            :amended(as_surveyed) => {
-              <strong>"Amended"</strong>
+          if revision.is_struck_out {
+            <strong>"Struck out"</strong>
+          } else {
+            <strong>{wording.mark_of(revision.origin)}</strong>
+            if revision.origin is :amended(as_surveyed) {
               <Differences as_surveyed={as_surveyed} now={defect}/>
             }
           }

@@ -56,10 +56,11 @@ pub fn Revisions.survey(self, surveyed: [Defect]) -> List<Defect> {
   @register(surveyed).filter(it => not @struck_out.has(it.number))
 }
 
-pub type Kind = struck_out | added | amended(as_surveyed: Defect)
+// Where a defect's description comes from. An amended one has the surveyor's too.
+pub type Origin = surveyed | added | amended(as_surveyed: Defect)
 
 // `defect` is as it's now described.
-pub data Revision { defect: Defect, kind: Kind }
+pub data Revision { defect: Defect, origin: Origin, is_struck_out: Bool }
 
 pub fn Revisions.list(self, surveyed: [Defect]) -> List<Revision> {
   proved require is_well_numbered(surveyed)
@@ -68,12 +69,14 @@ pub fn Revisions.list(self, surveyed: [Defect]) -> List<Revision> {
 
   var found = List<Revision>()
   for at, defect in @register(surveyed) {
-    if @struck_out.has(defect.number) {
-      found.push(Revision { defect, kind: :struck_out })
-    } else if at >= surveyed.size {
-      found.push(Revision { defect, kind: :added })
-    } else if defect != surveyed[at] {
-      found.push(Revision { defect, kind: :amended(surveyed[at]) })
+    origin: Origin = match surveyed.get(at) {
+      none => :added
+      some(as_surveyed) => if defect == as_surveyed { :surveyed } else { :amended(as_surveyed) }
+    }
+
+    is_struck_out = @struck_out.has(defect.number)
+    if is_struck_out or origin != :surveyed {
+      found.push(Revision { defect, origin, is_struck_out })
     }
   }
 
