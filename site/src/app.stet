@@ -3,6 +3,7 @@ import site
 import widgets/dialog
 import widgets/tabs
 import widgets/tooltips
+import ./actions/budget_actions
 import ./actions/revision_actions
 import ./actions/start_over
 import ./actions/verdict_actions
@@ -16,14 +17,13 @@ import ./program/program { Program }
 import ./register { Register }
 import ./rules/advice
 import ./rules/budgeting
+import ./rules/deferral_list
 import ./rules/plan { Plan }
 import ./rules/reserve
 import ./rules/revisions { Revisions }
-import ./rules/deferral_list
 import ./rules/years { first_year }
 import ./screens { Screen }
 import ./state/history
-import ./actions/budget_actions
 
 // The built page works from any folder of a site.
 const config = site.Config { base: "./" }

@@ -23,8 +23,7 @@ pub fn revised_by(plan: Plan) -> List<Defect> {
   plan.revisions.survey(surveyed)
 }
 
-// These three are all else that needs the surveyor's own list.
-
+// The same, with those that are struck out too.
 pub fn register_of(plan: Plan) -> List<Defect> { plan.revisions.register(surveyed) }
 
 pub fn revisions_in(plan: Plan) -> List<Revision> { plan.revisions.list(surveyed) }

@@ -1,8 +1,8 @@
 // Setting a year's budget, and deferring its list when it's over.
 import ../committee
 import ../rules/budgeting { change_budget }
-import ../rules/queue
 import ../rules/deferral_list { DeferralList }
+import ../rules/queue
 import ../rules/years { Budget, Year }
 import ../state/minute
 import ../state/on_table

@@ -3,14 +3,14 @@ import widgets/dialog
 import ../actions/revision_actions
 import ../committee
 import ../drawing/elevation { Placing }
-import ../rules/revisions { last_number }
+import ../rules/defect { Defect }
 import ../rules/revise_plan { forecast }
+import ../rules/revisions { last_number }
 import ../rules/scaffold { Scaffold }
 import ../screens { Form }
 import ../wording { pounds }
 import ./draft { Draft, Field }
 import ./entry_field { EntryField }
-import ../rules/defect { Defect }
 
 pub view DefectForm(purpose: Form) {
   // Another tab can change this while the form is open, or take it away.

@@ -2,9 +2,9 @@
 import ../actions/verdict_actions
 import ../committee
 import ../drawing/pins { Symbol }
+import ../presses { is_single }
 import ../rules/queue { Entry }
 import ../state/on_table
-import ../presses { is_single }
 
 pub view Agenda() {
   live returned = committee.open.count(entry => entry.status is :returned(_))

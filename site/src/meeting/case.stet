@@ -1,6 +1,7 @@
 // The repair that's on the table, with its price in each year and a button for each verdict.
 import ../actions/verdict_actions
 import ../committee
+import ../presses { ignore_held_enter, is_single }
 import ../rules/advice { Advice }
 import ../rules/defect { Defect }
 import ../rules/queue { Entry }
@@ -8,7 +9,6 @@ import ../rules/quote { Quote }
 import ../state/drawn_year
 import ../urgency_label { UrgencyLabel }
 import ../wording { pounds }
-import ../presses { ignore_held_enter, is_single }
 
 pub view Case(entry: Entry, advice: Advice) {
   live defect = entry.defect

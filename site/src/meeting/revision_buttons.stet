@@ -1,9 +1,9 @@
 // The buttons that revise the survey.
 import icons { Icon }
 import ../actions/revision_actions
+import ../presses { ignore_held_enter, is_single }
 import ../screens
 import ../state/on_table
-import ../presses { ignore_held_enter, is_single }
 
 pub view RevisionButtons() {
   <div class="revise" role="group" aria-label="Survey" on.keydown={ignore_held_enter(event)}>

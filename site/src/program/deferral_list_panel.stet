@@ -3,8 +3,8 @@ import ../actions/budget_actions
 import ../committee
 import ../presses { ignore_held_enter, is_single }
 import ../rules/defect
-import ../rules/revisions
 import ../rules/deferral_list { ListedRepair, DeferralList, deferral_list_for }
+import ../rules/revisions
 import ../rules/years { Year }
 import ../state/minute
 import ../wording { pounds }
