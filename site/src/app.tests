@@ -1,6 +1,26 @@
 import test_tabs { css, open_tab }
+import ./helpers { pick_pin, spent_in, text_of }
 
 with test_tabs
+
+test "the example in README.md runs as shown" {
+  tab = open_tab("/")
+  tab.click(css("#verdict-2027"))
+  expect text_of(tab, ".minute")
+    == "No. 110 goes in 2027, and adds £27,600. Its scaffold brings back 2 deferred repairs."
+
+  pick_pin(tab, 112)
+  expect tab.texts(css(".verdict .total"))[..2] == ["£34,000", "£45,400"]
+  tab.click(css("#verdict-2027"))
+  expect spent_in(tab, 2027) == "2 jobs, £61,600"
+
+  tab.click("Follow all suggestions")
+  expect tab.texts(css(".finished p"))[0]
+    == "The program has 48 repairs for £678,884, and leaves 152 deferred. Sharing scaffold saves £355,300."
+
+  tab.click("See the program")
+  expect text_of(tab, "#sheet-2027 :is(.balance, .sum strong)") == "£150 left | £299,850"
+}
 
 test "each defect is pinned at its place and height, in the shape of its urgency" {
   tab = open_tab("/")
