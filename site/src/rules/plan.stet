@@ -165,6 +165,8 @@ pub spec fn misses_no_return(
 pub fn Plan.bring_back(edit self, survey: [Defect], year: Year, before: Scaffold) {
   proved require are_numbered_apart(survey)
   claim decide_alike(old self, self) and identical(@revisions, old @revisions)
+
+  // A repair that the new scaffold makes cheap is in the queue. One that's no cheaper is untouched.
   claim every other in survey {
     left = @left_to_hire(survey, other, year)
     if @year_of(other.number) is none and left < before.extra_for(other.reach()) {
@@ -180,14 +182,6 @@ pub fn Plan.bring_back(edit self, survey: [Defect], year: Year, before: Scaffold
 
   proof same_jobs(survey, start, self, year)
   proof extras_are_left_to_hire(survey, self, year, after)
-  prove every other in survey {
-    if @year_of(other.number) is none
-        and after.extra_for(other.reach()) < before.extra_for(other.reach())
-        and is_cheap_hire(@left_to_hire(survey, other, year), other)
-        and @verdicts.get(other.number) is some(:deferred(then)) {
-      is_newly_cheap(survey, self, other, then, year)
-    }
-  }
 }
 
 // Scaffold that stood when a repair was deferred may have come down since, and the low price that
