@@ -165,9 +165,10 @@ An overspent year's list, "Suggested for deferral", is made in two steps.
 2. Going back from the last to the first, each one that the year can pay for after all is kept.
 
 The rest are listed in the order they were taken, above what the year would then cost and its balance.
-The page says so if it would still be over. A year that has only dangers gets the heading and the
-reason, but no rows or button. The list follows the plan, in any tab, and changes no verdict or other
-suggestion by itself. It isn't printed or downloaded.
+If its dangers alone cost too much, all its other repairs are listed, and the page says that it
+would still be over. A year that has only dangers gets the heading and the reason, but no rows or
+button. The list follows the plan, in any tab, and changes no verdict or other suggestion by itself.
+It isn't printed or downloaded.
 
 **Defer these** defers them as if by hand, in that order. The year says how many went, and the first
 repair in the queue goes on the table. If the list changes just as the button is pressed, as it can
@@ -279,7 +280,7 @@ These are all in site/src.
 | Where | What it has |
 |-|-|
 | rules/ | Plain functions and their claims, with the longer proofs in rules/proofs/ |
-| survey.csv, survey.stet | The surveyor's defects, and the opening plan |
+| survey.csv, survey.stet | The surveyor's defects, where a bad row stops the build, and the opening plan |
 | committee.stet | The saved plan, and what's worked out from it |
 | state/ | What isn't saved: Undo, the repair on the table, the drawn year, and the minute, which says what the last change did |
 | actions/ | Each way to change the plan, and the questions that are asked first |
